@@ -1,0 +1,91 @@
+// Tells from a file's name whether it's an automatic save, of which piece, and where it comes in
+// that piece's history.
+import scan
+import time
+
+// What the saves of one pattern piece have in common: all of their name but the stamp.
+pub data Piece { before: Text, after: Text, is_dated: Bool }
+
+// Returns the saves' name, with * for a date and a time, or # for a number.
+pub fn Piece.title(self) -> Text { "{@before}{if @is_dated { "*" } else { "#" }}{@after}" }
+
+// A later save of the piece has a higher `order`. `dated` is the time in the name, read as UTC.
+pub data Stamp { piece: Piece, order: Int, dated: Moment? }
+
+const digits = ascii_set("0123456789")
+const separators = ascii_set("-_.: ")
+
+// Returns none if the name isn't a save's. A bare number is a stamp only if `is_numbered`, because
+// it may as well be what tells two pieces apart.
+pub fn parse(name: Str, is_numbered: Bool) -> Stamp? {
+  starts = number_starts(name)
+  for start in starts {
+    if date_stamp(name, start) is some(stamp) { return stamp }
+  }
+
+  for start in reverse starts {
+    if follows_autosave(name[..start]) { return number_stamp(name, start) }
+  }
+
+  if not is_numbered { return none }
+  number_stamp(name, try starts.last_where(start => stands_alone(name, start)))
+}
+
+// Returns where each run of digits begins.
+fn number_starts(name: Str) -> List<Size> {
+  var starts = List<Size>()
+  for at, byte in name.bytes {
+    if byte.is_digit() and (at == 0 or not name[at - 1].is_digit()) { starts.push(at) }
+  }
+
+  starts
+}
+
+fn follows_autosave(before: Str) -> Bool {
+  before.lower_ascii().trim_chars(separators).ends_with("autosave")
+}
+
+// Whether the number isn't part of a word, as it is in "v2" and ".sm2d".
+fn stands_alone(name: Str, start: Size) -> Bool {
+  after = name.get(name.skip(start, digits))
+  not (start > 0 and name[start - 1].is_letter()) and not (after is some(byte) and byte.is_letter())
+}
+
+fn number_stamp(name: Str, start: Size) -> Stamp? {
+  end = name.skip(start, digits)
+  piece = Piece { before: name[..start], after: name[end..], is_dated: false }
+  Stamp { piece, order: try name[start..end].to_int(), dated: none }
+}
+
+// Reads a stamp such as 2027-01-08_14-05, 2027-01-08T14:05:30 or 20270108-140530.
+fn date_stamp(name: Str, start: Size) -> Stamp? {
+  var scanner = scan.new(name[start..])
+  year = try eat_number(edit scanner, 4)
+  date_separator = scanner.eat_while(separators)
+  month = try eat_number(edit scanner, 2)
+  if not scanner.eat(date_separator) { return none }
+  date = try time.Date.of(year, month, try eat_number(edit scanner, 2))
+
+  if not scanner.eat("T") { scanner.skip_while(separators) }
+  hour = try eat_number(edit scanner, 2)
+  time_separator = scanner.eat_while(separators)
+  minute = try eat_number(edit scanner, 2)
+
+  // After any other separator, two digits belong to the piece's name.
+  var second = 0, after = scanner.rest
+  if scanner.eat(time_separator) and eat_number(edit scanner, 2) is some(number) {
+    (second, after) = (number, scanner.rest)
+  }
+
+  if after.get(0) is some(byte) and byte.is_digit() { return none }
+  dated = date.at(try time.TimeOfDay.of(hour, minute, second))
+  piece = Piece { before: name[..start], after, is_dated: true }
+  Stamp { piece, order: dated.seconds(), dated }
+}
+
+fn eat_number(edit scanner: scan.Scanner, width: Size) -> Int? {
+  text = try scanner.rest.slice(0, width)
+  number = try text.parse_digits(10)
+  _ = scanner.eat(text)
+  Int(number)
+}

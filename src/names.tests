@@ -1,0 +1,50 @@
+import time
+
+fn title(name: Str, is_numbered: Bool = false) -> Text? { parse(name, is_numbered)?.piece.title() }
+
+fn date_in(name: Str) -> Text? { time.format(try parse(name, false)?.dated) }
+
+test "a date and a time are a stamp, however they're punctuated" {
+  stamp = each("2027-01-08_14-05-30", "2027-01-08T14:05:30", "20270108-140530", "20270108140530")
+  expect title("panel 2 {stamp}.txt") == "panel 2 *.txt"
+  expect date_in("panel 2 {stamp}.txt") == "2027-01-08T14:05:30.000Z"
+}
+
+test "the seconds may be left out" {
+  expect date_in("yoke.2027-01-08 14.05.txt") == "2027-01-08T14:05:00.000Z"
+  expect title("yoke.2027-01-08 14.05.txt") == "yoke.*.txt"
+  expect title("2027-01-08_14-05_12.txt") == "*_12.txt"
+}
+
+test "a number after the word autosave is a stamp" {
+  expect title("panel-2.Autosave-17.txt") == "panel-2.Autosave-#.txt"
+  expect title("cape.sm2d.autosave9") == "cape.sm2d.autosave#"
+  expect parse("cape.autosave.010", false)?.order == 10
+}
+
+test "a bare number is a stamp only on request" {
+  expect title("panel-2.0017.sm2d") is none
+  expect title("panel-2.0017.sm2d", true) == "panel-2.#.sm2d"
+  expect title("sleeve-v2.sm2d", true) is none
+}
+
+test "other files aren't saves" {
+  name = each(
+    "bodice.txt",
+    "panel-2.autosave.txt",
+    "bodice-2027-01-08.txt",
+    "bodice-2027-02-30_14-05.txt",
+    "bodice-2027-01-08_24-05.txt",
+    "bodice-20270108-14053.txt",
+    "bodice.autosave-99999999999999999999",
+    "",
+  )
+
+  expect title(name) is none
+}
+
+test "a stamp is cut out of any name without harm to the rest" (before: Text, after: Text) {
+  name = "{before}é2027-01-08_14-05é{after}"
+  stamp = parse(name, true) else panic("it has a stamp")
+  expect name.starts_with(stamp.piece.before) and name.ends_with(stamp.piece.after)
+}
