@@ -1,0 +1,62 @@
+// Traces what happened to one piece, from its saves in order.
+import ./lines { Change, Digest, Lines }
+
+// A save that could be read.
+pub data Save {
+  name: Text,
+  size: Size,
+  digest: Digest,
+  order: Int,
+  taken: Moment,    // the time in its name, or else `written`
+  written: Moment,  // when the file was last modified
+}
+
+// What happened when the work moved on from a state.
+pub data Ending {
+  lost: Size,       // lines that the next state doesn't have
+  pause: Duration,  // how long the work had stood still
+}
+
+pub data Facts {
+  line_count: Size,
+  since: Moment,    // when the first save of the state was taken
+  change: Change,   // from the state before
+  ending: Ending?,  // none until a different save follows
+}
+
+// A run of saves with the same contents, which the drafting program leaves while nobody is working.
+// The last of them stands for the state.
+pub data State { save: Save, repeats: List<Save>, facts: Facts }
+
+// Empty saves are kept apart, so that each real save is compared with the real one before it.
+pub data History { states: List<State> = [], empties: List<Save> = [] }
+
+// Takes the saves one at a time, so that a heap of them never has to fit in memory.
+pub type Tracer { pub readonly history: History = History {}, latest: Lines = Set() }
+
+pub fn Tracer.new() -> Tracer { Tracer {} }
+
+pub fn Tracer.add(edit self, take save: Save, text: Str) {
+  if edit @history.states.last() is some(state) and state.save.digest == save.digest {
+    state.repeats.push(replace(edit state.save, save))
+    return
+  }
+
+  current = lines.of(text)
+  if current.is_empty() {
+    @history.empties.push(save)
+    return
+  }
+
+  change = lines.compare(@latest, current).change()
+  if edit @history.states.last() is some(state) {
+    state.facts.ending = Ending { lost: change.lost, pause: pause_between(state.facts.since, save) }
+  }
+
+  facts = Facts { line_count: current.size, since: save.taken, change, ending: none }
+  @history.states.push(State { save, repeats: [], facts })
+  @latest = current
+}
+
+// A clock that was set back shows no pause.
+pub fn pause_between(since: Moment, next: Save) -> Duration { max(next.taken - since, 0s) }

@@ -1,0 +1,40 @@
+import ./samples { at_minute, draft, history_of }
+
+fn endings(saves: [(Int, Text)]) -> List<Ending?> {
+  history_of(saves).states.map(state => state.facts.ending)
+}
+
+test "each state knows what changed in it, and what the next one lost" {
+  states = history_of([(0, draft(0, 10)), (5, draft(3, 12))]).states
+  expect states.map(state => state.facts) == [
+    Facts {
+      line_count: 10,
+      since: at_minute(0),
+      change: Change { added: 10 },
+      ending: Ending { lost: 3, pause: 5m },
+    },
+    Facts {
+      line_count: 9,
+      since: at_minute(5),
+      change: Change { added: 2, lost: 3 },
+      ending: none,
+    },
+  ]
+}
+
+test "saves that repeat while nobody works are one state, and don't hide the pause" {
+  states = history_of([(0, "a"), (20, "a"), (40, "a"), (45, "a\nb")]).states
+  expect states.map(state => state.save.name) == ["40", "45"]
+  expect states[0].repeats.map(save => save.name) == ["0", "20"]
+  expect states[0].facts.ending == Ending { lost: 0, pause: 45m }
+}
+
+test "real saves are compared across an empty one" {
+  history = history_of([(0, "a\nb"), (5, ""), (10, "a\nc"), (15, "\n")])
+  expect history.empties.map(save => save.name) == ["5", "15"]
+  expect history.states.map(state => state.facts.ending?.lost) == [1, none]
+}
+
+test "a clock that was set back makes no pause" {
+  expect endings([(60, "a"), (5, "b")])[0]?.pause == 0s
+}
