@@ -1,5 +1,6 @@
 // Traces what happened to one piece, from its saves in order.
 import ./lines { Change, Digest, Lines }
+import ./returns { Trail }
 
 // A save that could be read.
 pub data Save {
@@ -13,8 +14,9 @@ pub data Save {
 
 // What happened when the work moved on from a state.
 pub data Ending {
-  lost: Size,       // lines that the next state doesn't have
-  pause: Duration,  // how long the work had stood still
+  lost: Size,          // lines that the next state doesn't have
+  pause: Duration,     // how long the work had stood still
+  is_abandoned: Bool,  // the work went back to an earlier state
 }
 
 pub data Facts {
@@ -32,9 +34,9 @@ pub data State { save: Save, repeats: List<Save>, facts: Facts }
 pub data History { states: List<State> = [], empties: List<Save> = [] }
 
 // Takes the saves one at a time, so that a heap of them never has to fit in memory.
-pub type Tracer { pub readonly history: History = History {}, latest: Lines = Set() }
+pub type Tracer { pub readonly history: History = History {}, latest: Lines = Set(), trail: Trail }
 
-pub fn Tracer.new() -> Tracer { Tracer {} }
+pub fn Tracer.new() -> Tracer { Tracer { trail: Trail.new() } }
 
 pub fn Tracer.add(edit self, take save: Save, text: Str) {
   if edit @history.states.last() is some(state) and state.save.digest == save.digest {
@@ -48,9 +50,12 @@ pub fn Tracer.add(edit self, take save: Save, text: Str) {
     return
   }
 
-  change = lines.compare(@latest, current).change()
+  difference = lines.compare(@latest, current)
+  change = difference.change()
+  is_return = @trail.step(save.digest, difference)
   if edit @history.states.last() is some(state) {
-    state.facts.ending = Ending { lost: change.lost, pause: pause_between(state.facts.since, save) }
+    pause = pause_between(state.facts.since, save)
+    state.facts.ending = Ending { lost: change.lost, pause, is_abandoned: is_return }
   }
 
   facts = Facts { line_count: current.size, since: save.taken, change, ending: none }

@@ -11,7 +11,7 @@ test "each state knows what changed in it, and what the next one lost" {
       line_count: 10,
       since: at_minute(0),
       change: Change { added: 10 },
-      ending: Ending { lost: 3, pause: 5m },
+      ending: Ending { lost: 3, pause: 5m, is_abandoned: false },
     },
     Facts {
       line_count: 9,
@@ -26,7 +26,7 @@ test "saves that repeat while nobody works are one state, and don't hide the pau
   states = history_of([(0, "a"), (20, "a"), (40, "a"), (45, "a\nb")]).states
   expect states.map(state => state.save.name) == ["40", "45"]
   expect states[0].repeats.map(save => save.name) == ["0", "20"]
-  expect states[0].facts.ending == Ending { lost: 0, pause: 45m }
+  expect states[0].facts.ending == Ending { lost: 0, pause: 45m, is_abandoned: false }
 }
 
 test "real saves are compared across an empty one" {
@@ -37,4 +37,14 @@ test "real saves are compared across an empty one" {
 
 test "a clock that was set back makes no pause" {
   expect endings([(60, "a"), (5, "b")])[0]?.pause == 0s
+}
+
+test "the last state before a return is abandoned" {
+  expect endings([(0, "a"), (5, "a\nb"), (10, "a\nb\nc"), (15, "a")]).map(end => end?.is_abandoned)
+    == [false, false, true, none]
+}
+
+test "the same contents after an empty save aren't a return" {
+  expect endings([(0, "a"), (5, "a\nb"), (10, ""), (15, "a\nb")]).map(end => end?.is_abandoned)
+    == [false, none]
 }
