@@ -1,0 +1,84 @@
+import ./samples { at_minute, draft, history_of }
+
+const usual = Rules { pause: 30m, large_deletion: 20 }
+
+fn reasons_in(history: History) -> List<Reason> {
+  rank(history, usual, at_minute(10_000))
+    .sorted_by(ranked => ranked.save.order)
+    .map(ranked => ranked.reason)
+}
+
+fn reasons(saves: [(Int, Text)]) -> List<Reason> { reasons_in(history_of(saves)) }
+
+fn reason_before_losing(lost: Int, line_count: Int) -> Reason {
+  reasons([(0, draft(0, line_count)), (5, draft(lost, line_count) + "new")])[0]
+}
+
+test "each kind of save gets its reason" {
+  found = reasons([
+    (0, draft(0, 100)),
+    (5, draft(0, 102)),
+    (10, draft(0, 102)),
+    (35, draft(0, 104)),
+    (40, draft(0, 110)),
+    (45, draft(0, 104)),
+    (50, ""),
+    (55, draft(20, 104)),
+  ])
+
+  expect found == [
+    :progress(100),
+    :repeat,
+    :session_end(30m),
+    :progress(2),
+    :abandoned(6),
+    :before_large_deletion(20, 104),
+    :empty,
+    :newest,
+  ]
+}
+
+test "a deletion is large from 20 lines, or from a quarter of the save and 3 lines" {
+  expect reason_before_losing(20, 1000) == :before_large_deletion(20, 1000)
+  expect reason_before_losing(19, 1000) == :progress(1019)
+  expect reason_before_losing(10, 40) == :before_large_deletion(10, 40)
+  expect reason_before_losing(10, 41) == :progress(51)
+  expect reason_before_losing(3, 3) == :before_large_deletion(3, 3)
+  expect reason_before_losing(2, 3) == :progress(5)
+}
+
+test "a pause just short of the limit doesn't end a session" {
+  expect reasons([(0, "a"), (29, "a\nb")]) == [:progress(1), :newest]
+}
+
+test "an empty save doesn't take the place of the newest real one" {
+  expect reasons([(0, "a"), (5, ""), (10, "\n")]) == [:newest, :empty, :newest_but_empty]
+  expect reasons([(0, ""), (5, "")]) == [:empty, :newest_but_empty]
+  expect reasons([]) == []
+}
+
+test "a save from the future doesn't expose the one that was really written last" {
+  expect reasons([(0, "a"), (5, "a\nb"), (9_000_000, "a\nc")])
+    == [:progress(1), :last_written, :newest]
+}
+
+test "the save that was written last stays, even if its name sorts earlier" {
+  var history = history_of([(0, "a"), (5, "a"), (10, "a\nb")])
+  history.states[0].repeats[0].written = at_minute(60)
+  expect reasons_in(history) == [:repeat, :last_written, :newest]
+}
+
+test "reasons rank from empty saves up to those that always stay" {
+  ascending: List<Reason> = [
+    :empty,
+    :repeat,
+    :progress(1),
+    :progress(1_000_000),
+    :session_end(30m),
+    :session_end(48h),
+    :abandoned(1),
+  ]
+
+  worths = ascending.map(reason => Ranked { save: samples.save_at(0, ""), reason }.worth())
+  for at in 1..worths.size { expect worths[at - 1] < worths[at] }
+}
