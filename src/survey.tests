@@ -1,0 +1,47 @@
+import io
+import system { FakeDisk }
+
+with Fs, Disk, FileInfo, FileControl = FakeDisk.new()
+
+fn put(name: Str, contents: [u8]) {
+  io.make_folders("saves")
+  io.save("saves/{name}", contents)
+}
+
+fn look() -> List<Survey> { of(io.Folder.open_to_read("saves"), false) }
+
+test "saves are sorted into pieces, by the value of their stamps" {
+  for name in ["cape.autosave10", "cape.autosave9", "hood.autosave1", "cape.txt"] { put(name, "a") }
+  expect look().map(found => found.names)
+    == [["cape.autosave9", "cape.autosave10"], ["hood.autosave1"]]
+}
+
+test "links and folders aren't saves" {
+  put("cape.autosave1", "a")
+  io.make_folders("saves/cape.autosave2")
+  file_details.make_symlink("cape.autosave1", "saves/cape.autosave3")
+  expect look().map(found => found.names) == [["cape.autosave1"]]
+}
+
+test "saves that can't be judged stay out of the history" {
+  put("cape.autosave1", "a")
+  put("cape.autosave2", ['a', 0, 0])
+  put("cape.autosave3", ['a', 0xc3])
+  put("cape.autosave4", "half of")
+  writer = io.open_to_write("saves/cape.autosave4")
+
+  [found] = look() else panic("there's one piece")
+  expect found.history.states.map(state => state.save.name) == ["cape.autosave1"]
+  expect found.unreadable.values() == [:not_text, :not_text, :being_written]
+  writer.sync()
+}
+
+test "a save that may not be opened doesn't stop the others from being read" {
+  put("cape.autosave1", "a")
+  put("cape.autosave2", "b")
+  Fs.denied = ["saves/cape.autosave1"]
+
+  [found] = look() else panic("there's one piece")
+  expect found.history.states.map(state => state.save.name) == ["cape.autosave2"]
+  expect found.unreadable.values() == [:failed(:denied)]
+}
