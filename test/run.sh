@@ -3,5 +3,7 @@
 set -e
 
 mkdir saves
-touch saves/cape.autosave1 saves/cape.autosave2
-test "$("$PROGRAM" saves)" = 'cape.autosave#: 2 saves'
+echo hem > saves/cape.autosave1
+echo hem > saves/cape.autosave2
+"$PROGRAM" saves --allowance 4B > out
+grep -q 'delete  cape.autosave1' out
