@@ -1,6 +1,6 @@
 // Traces what happened to one piece, from its saves in order.
-import ./lines { Change, Digest, Lines }
-import ./returns { Trail }
+import ./lines { Change, Digest }
+import ./returns { Trail, Walk }
 
 // A save that could be read.
 pub data Save {
@@ -34,9 +34,11 @@ pub data State { save: Save, repeats: List<Save>, facts: Facts }
 pub data History { states: List<State> = [], empties: List<Save> = [] }
 
 // Takes the saves one at a time, so that a heap of them never has to fit in memory.
-pub type Tracer { pub readonly history: History = History {}, latest: Lines = Set(), trail: Trail }
+pub type Tracer { pub readonly history: History, pub readonly walk: Walk }
 
-pub fn Tracer.new() -> Tracer { Tracer { trail: Trail.new() } }
+pub fn Tracer.new(take trail: Trail = Trail {}) -> Tracer {
+  Tracer { history: History {}, walk: Walk.new(trail) }
+}
 
 pub fn Tracer.add(edit self, take save: Save, text: Str) {
   if edit @history.states.last() is some(state) and state.save.digest == save.digest {
@@ -50,17 +52,16 @@ pub fn Tracer.add(edit self, take save: Save, text: Str) {
     return
   }
 
-  difference = lines.compare(@latest, current)
-  change = difference.change()
-  is_return = @trail.step(save.digest, difference)
+  line_count = current.size
+  left_at = @history.states.last()?.save.order else Int.min_value()
+  step = @walk.step(left_at, save.order, save.digest, current)
   if edit @history.states.last() is some(state) {
     pause = pause_between(state.facts.since, save)
-    state.facts.ending = Ending { lost: change.lost, pause, is_abandoned: is_return }
+    state.facts.ending = Ending { lost: step.change.lost, pause, is_abandoned: step.is_return }
   }
 
-  facts = Facts { line_count: current.size, since: save.taken, change, ending: none }
+  facts = Facts { line_count, since: save.taken, change: step.change, ending: none }
   @history.states.push(State { save, repeats: [], facts })
-  @latest = current
 }
 
 // A clock that was set back shows no pause.

@@ -1,20 +1,22 @@
 import ./lines
 import ./samples { draft }
 
-fn walk(edit trail: Trail, texts: [Text]) -> List<Bool> {
-  var latest = lines.of(""), verdicts = List<Bool>()
-  for text in texts {
-    current = lines.of(text)
-    verdicts.push(trail.step(lines.digest_of(text), lines.compare(latest, current)))
-    latest = current
+// Takes the steps to the texts at these positions, and returns which are returns.
+fn Walk.visit(edit self, texts: [Text], positions: [Int]) -> List<Bool> {
+  var left_at = -1, verdicts = List<Bool>()
+  for at in positions {
+    verdicts.push(@step(left_at, at, lines.digest_of(texts[at]), lines.of(texts[at])).is_return)
+    left_at = at
   }
 
   verdicts
 }
 
+fn all_positions(texts: [Text]) -> List<Int> { List.filled_by(texts.size, at => Int(at)) }
+
 fn returns(texts: [Text]) -> List<Bool> {
-  var trail = Trail.new()
-  walk(edit trail, texts)
+  var walk = Walk.new(Trail {})
+  walk.visit(texts, all_positions(texts))
 }
 
 test "the very same contents are a return, however little was undone" {
@@ -40,13 +42,37 @@ test "steady work, a finished line and a deletion of old lines aren't returns" {
   expect not returns([draft(0, 50), draft(0, 60), draft(30, 60)]).has(true)
 }
 
-type Word = dart | hem | notch | seam
+test "a return is recognized after the earlier state's save is gone" {
+  texts: List<Text> = [draft(0, 100), draft(0, 108), draft(0, 100) + each("", "one more")]
+  var first = Walk.new(Trail {})
+  _ = first.visit(texts, [0, 1])
 
-test "the gaps are those that comparing every pair of saves gives" (saves: List<List<Word>>) {
-  texts = saves.map(words => words.map(word => word.name).join("\n"))
-  latest = texts.last() else return
-  var trail = Trail.new()
-  _ = walk(edit trail, texts)
-  expect trail.gaps
-    == texts.map(text => lines.compare(lines.of(text), lines.of(latest)).change().total())
+  var second = Walk.new(first.trail)
+  expect second.visit(texts, [1, 2]) == [false, true]
+  expect second.trail.footprints.map(footprint => footprint.order) == [0, 1, 2]
+}
+
+test "saves that are restored from a backup aren't returns to themselves" {
+  texts: List<Text> = [draft(0, 10), draft(0, 20), draft(0, 30)]
+  var first = Walk.new(Trail {})
+  _ = first.visit(texts, [0, 1, 2])
+
+  var second = Walk.new(first.trail)
+  expect second.visit(texts, [0, 1, 2]) == [false, false, false]
+  expect second.trail == first.trail
+}
+
+type Word = dart | hem | notch | seam
+data Sample { words: List<Word>, is_in_first_walk: Bool, is_in_second_walk: Bool }
+
+test "the gaps are those that comparing every pair of saves gives" (samples: List<Sample>) {
+  texts = samples.map(sample => sample.words.map(word => word.name).join("\n"))
+  var first = Walk.new(Trail {})
+  _ = first.visit(texts, all_positions(texts).filter(at => samples[at].is_in_first_walk))
+
+  var second = Walk.new(first.trail)
+  _ = second.visit(texts, all_positions(texts).filter(at => samples[at].is_in_second_walk))
+  expect second.gaps == second.trail.footprints.map(footprint => {
+    lines.compare(lines.of(texts[footprint.order]), second.current).change().total()
+  })
 }
