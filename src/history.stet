@@ -30,6 +30,10 @@ pub data Facts {
 // The last of them stands for the state.
 pub data State { save: Save, repeats: List<Save>, facts: Facts }
 
+pub fn State.saves(self) -> List<Save> { @repeats + [@save] }
+
+pub fn State.first_save(self) -> Save { @repeats.first() else @save }
+
 // Empty saves are kept apart, so that each real save is compared with the real one before it.
 pub data History { states: List<State> = [], empties: List<Save> = [] }
 

@@ -68,7 +68,7 @@ fn reason_from(facts: Facts, rules: Rules) -> Reason {
 fn find_last_written(states: [State], now: Moment) -> Size? {
   var found: (Moment, Size)? = none
   for at, state in states {
-    for written in state.repeats.map(save => save.written) + [state.save.written] {
+    for written in state.saves().map(save => save.written) {
       if written > now or (found is some((latest, _)) and written < latest) { continue }
       found = (written, at)
     }

@@ -28,3 +28,37 @@ pub fn history_of(saves: [(Int, Text)]) -> History {
   for (minute, text) in saves { tracer.add(save_at(minute, text), text) }
   tracer.history
 }
+
+pub type Amount = Int where 0 <= it <= 30
+
+// What can happen between two saves.
+pub type Edit = write(Amount) | erase(Amount) | undo(saves: Amount, written: Amount) | rest | blank
+
+// Someone at work on a piece.
+pub data Work { minute: Int = 0, drafts: List<List<Int>> = [], next_line: Int = 0 }
+
+// Returns the text of the next save.
+pub fn Work.save_after(edit self, change: Edit) -> Text {
+  @minute += if change is :rest { 20 } else { 5 }
+  var points = copy @drafts.last() else []
+  match change {
+    :write(count) => @write(edit points, count)
+    :erase(count) => points.remove_range(0, min(count, points.size))
+    :undo(saves, written) => {
+      if @drafts.get(@drafts.size - 2 - saves % 4) is some(earlier) { points = earlier }
+      @write(edit points, written % 5)
+    }
+    :rest => {}
+    :blank => return "\n"
+  }
+
+  @drafts.push(points)
+  points.map(point => "point {point}\n").join("")
+}
+
+fn Work.write(edit self, edit points: List<Int>, count: Int) {
+  for _ in 0..count {
+    points.push(@next_line)
+    @next_line += 1
+  }
+}

@@ -1,0 +1,99 @@
+import ./history { Tracer }
+import ./plan
+import ./ranking { Reason, Rules }
+import ./samples { at_minute, draft, save_at }
+
+const piece = Piece { before: "", after: "", is_dated: false }
+const usual = Rules { pause: 30m, large_deletion: 20 }
+
+// The saves of one piece by minute, and their ledger.
+data Shelf { saves: Map<Int, Text> = Map(), ledger: Ledger = Ledger {} }
+
+// Returns the survivors' reasons.
+fn Shelf.thin(edit self, allowance: Int) -> Map<Int, Reason> {
+  var tracer = Tracer.new(@ledger.trail_of(piece))
+  for minute in @saves.keys().sorted() {
+    tracer.add(save_at(minute, @saves[minute]), @saves[minute])
+  }
+
+  recalled = @ledger.recall(tracer.history)
+  decided = plan.decide([recalled], usual, at_minute(1_000_000), allowance)
+  doomed = Set.of(decided.doomed.map(ranked => ranked.save.name))
+  @ledger.record(piece, recalled, tracer.walk.trail, doomed)
+  @ledger.forget(doomed)
+  @ledger = decode(@ledger.encode()) else panic("a ledger reads back")
+  @saves.retain((minute, _) => not doomed.has("{minute}"))
+  Map.of(decided.kept, ranked => (ranked.save.order, ranked.reason))
+}
+
+fn shelf_of(saves: [(Int, Text)]) -> Shelf { Shelf { saves: Map.of_pairs(saves) } }
+
+test "an abandoned save stays when the saves that showed it up are gone" {
+  var shelf = shelf_of([(0, "a"), (5, "a\nb"), (10, "a"), (15, "a\nc")])
+  expected = Map.of_pairs([(5, Reason.abandoned(1)), (15, Reason.newest)])
+  expect shelf.thin(0) == expected
+  expect shelf.thin(0) == expected
+}
+
+test "a gap that thinning left isn't a pause or a large deletion" {
+  var shelf = Shelf {}
+  for step in 0..20 {
+    shelf.saves[step * 5] = draft(100 + 2 * step, 300 + 2 * step)
+  }
+
+  expect shelf.thin(4000).size == 2
+  expect shelf.thin(4000)[0] == :progress(202)
+}
+
+test "when a protected save is removed by hand, the one before it takes its place" {
+  var shelf = shelf_of([(0, draft(0, 100)), (5, draft(0, 101)), (10, draft(50, 101))])
+  _ = shelf.thin(1_000_000)
+  _ = shelf.saves.swap_remove(5)
+  expect shelf.thin(0)[0] == :before_large_deletion(50, 100)
+}
+
+test "a save that was away for one run is still protected when it's back" {
+  var shelf = shelf_of([(0, "a"), (5, "a\nb"), (10, "a"), (15, "a\nc")])
+  _ = shelf.thin(0)
+  _ = shelf.saves.swap_remove(5)
+  _ = shelf.thin(0)
+  shelf.saves[5] = "a\nb"
+  expect shelf.thin(0)[5] == :abandoned(1)
+}
+
+test "a save that turns up late, or is rewritten, is measured afresh" {
+  var shelf = shelf_of([(0, draft(0, 100)), (10, draft(0, 101)), (20, draft(0, 102))])
+  _ = shelf.thin(1_000_000)
+  minute = each(5, 10)
+  shelf.saves[minute] = draft(500, 600)
+  reasons = shelf.thin(0)
+  expect reasons[0] == :before_large_deletion(100, 100)
+  expect reasons[minute] == :abandoned(100)
+}
+
+test "a ledger that's damaged or cut short is refused" (position: u16, flipped: u8) {
+  var shelf = shelf_of([(0, "a"), (5, "a\nb")])
+  _ = shelf.thin(0)
+  var contents = shelf.ledger.encode()
+  at = Int(position) % contents.size
+  if flipped == 0 { contents.truncate(at) } else { contents[at] ^= flipped }
+  expect decode(contents) is none
+}
+
+test "thinning along the way changes no survivor's reason, and loses no protected save" (
+  events: List<(samples.Edit, u16?)>,
+) {
+  var whole = Shelf {}, thinned = Shelf {}, work = samples.Work {}
+  for (change, allowance) in events {
+    text = work.save_after(change)
+    whole.saves[work.minute] = text
+    thinned.saves[work.minute] = text
+    if allowance is some(size) { _ = thinned.thin(size) }
+  }
+
+  expected = whole.thin(Int.max_value())
+  for minute, reason in thinned.thin(Int.max_value()) { expect reason == expected[minute] }
+  for minute, reason in expected {
+    if ranking.tier_of(reason) is :protected { expect thinned.saves.has(minute) }
+  }
+}
