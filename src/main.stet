@@ -1,17 +1,20 @@
 // thinsaves FOLDER --allowance SIZE
 import cli
+import file_changes
 import io
 import settings
 import ./plan
 import ./ranking { Rules }
-import ./report
+import ./report { Outcome }
 import ./survey
+import ./sweep
 
 // Thins the automatic saves in a folder by what changed in them. A save is a text file with a date
 // and a time in its name, or the word "autosave" and a number.
 data Options {
   folder: cli.File,
   allowance: Allowance,            // the room that the saves may take, such as 500K or 20M
+  dry_run: Bool,                   // show what would be deleted, and change nothing
   pause: Pause = 30m,              // this long without a change ends a work session
   large_deletion: LineCount = 20,  // losing this many lines is a large deletion
   numbered: Bool,                  // also take names such as cape.0017.txt for saves
@@ -20,6 +23,7 @@ data Options {
 Options is cli.Cli {
   folder as "FOLDER"
   allowance as "-a --allowance SIZE"
+  dry_run as "-n --dry-run"
   large_deletion as "--large-deletion LINES"
 }
 
@@ -40,17 +44,49 @@ Allowance is Shown, FromText {
   }
 }
 
-fn run(options: Options) {
-  folder = io.Folder.open_to_read(options.folder.path())
-  surveys = survey.of(folder, options.numbered)
+data AlreadyRunning {}
+
+fn thin(options: Options) -> Outcome {
+  claim if options.dry_run {
+    file_changes.remove_if_same_in never called and io.Folder.save never called
+  }
+
+  // Holding the folder open keeps every later call inside it, even if it's moved or replaced.
+  path = options.folder.path()
+  folder = if options.dry_run { io.Folder.open_to_read(path) } else { io.Folder.open_to_edit(path) }
+  _lock = folder.lock(wait: 0s, shared: options.dry_run) catch io.Error { reason: :busy, .. } {
+    fail AlreadyRunning {}
+  }
+
+  known = sweep.load_ledger(folder)
+  surveys = survey.of(folder, known, options.numbered)
   rules = Rules { pause: options.pause, large_deletion: options.large_deletion }
   allowance = options.allowance.bytes
   decided = plan.decide(surveys.map(found => found.history), rules, Clock.now(), allowance)
-  io.with_stdout(add => add(report.listing(surveys, decided) + report.summary(decided, allowance)))
+
+  var reprieves = Map<Text, sweep.Reprieve>()
+  if not options.dry_run and not surveys.is_empty() {
+    reprieves = sweep.carry_out(folder, surveys, decided, known)
+  }
+
+  Outcome { surveys, plan: decided, reprieves, allowance, is_dry_run: options.dry_run }
 }
 
 fn main() -> u8 {
   options = cli.read<Options>("thinsaves") catch e { return cli.report(e) }
-  run(options) catch e { return io.report(2, "thinsaves: {e}") }
-  0
+  outcome = thin(options) catch e {
+    return io.report(2, match e {
+      io.Error(error) => "thinsaves: {error}"
+      AlreadyRunning(_) => "thinsaves: another run is using this folder"
+      sweep.Refusal(:damaged_ledger) => "thinsaves: nothing was deleted, because {sweep.ledger_name} is damaged. Restore it, or remove it and try --dry-run first"
+      sweep.Refusal(:survivor_changed(name)) =>
+        "thinsaves: nothing was deleted, because {name} changed during the run. Try again"
+    })
+  }
+
+  io.with_stdout(add => add(outcome.listing() + outcome.summary())) catch e {
+    return io.report(2, "thinsaves: the report is incomplete: {e}")
+  }
+
+  if outcome.is_within_allowance() { 0 } else { 1 }
 }

@@ -1,5 +1,5 @@
 // These tests run the real main on a simulated machine.
-import server/scenarios { CommandResult, run_command, write_file }
+import server/scenarios { CommandResult, main_host, read_file, run_command, write_file }
 import ./samples { draft }
 
 fn with_tool(scene: fn()) { scenarios.run(main, autostart: false, scene) }
@@ -22,10 +22,19 @@ fn work_a_day() {
   write_file("saves/cape.txt", "the pattern itself")
 }
 
-test "the plan gives each save's reason" with scenarios {
+fn disk_files() -> Map<Text, List<u8>> { main_host().edit_disk(disk => disk.files) }
+
+// Returns the times of the saves that are left.
+fn survivors() -> List<Text> {
+  disk_files().keys().sorted().filter_map(path => {
+    Text(try (try path.strip_prefix("saves/cape_2027-01-05_")).strip_suffix(".txt"))
+  })
+}
+
+test "a dry run gives each save's reason" with scenarios {
   with_tool(() => {
     work_a_day()
-    expect run_command("saves -a 4K") == CommandResult {
+    expect run_command("saves -a 4K --dry-run") == CommandResult {
       stdout: """
         cape_*.txt
           delete  cape_2027-01-05_14-00.txt  1.0 kB  work in progress: 100 lines changed
@@ -42,6 +51,63 @@ test "the plan gives each save's reason" with scenarios {
 
         """,
     }
+  })
+}
+
+test "a dry run changes nothing" with scenarios {
+  with_tool(() => {
+    work_a_day()
+    before = disk_files()
+    expect run_command("saves -n -a 0B").exit_code == 1
+    expect disk_files() == before
+  })
+}
+
+test "a run deletes down to the allowance, and a second one finds nothing to do" with scenarios {
+  with_tool(() => {
+    work_a_day()
+    first = run_command("saves -a 4K")
+    expect first.exit_code == 0
+    expect first.stdout.ends_with(
+      "Deleted 4 saves (3.1 kB) and kept 4 (3.7 kB). The allowance is 4.0 kB.\n"
+    )
+    expect survivors() == ["14-10", "17-05", "17-10", "17-20", "17-25"]
+    expect read_file("saves/cape.txt") == "the pattern itself"
+
+    expect run_command("saves -a 4K").stdout
+      == first.stdout.replace("4 saves (3.1 kB)", "0 saves (0 B)")
+  })
+}
+
+test "the saves that always stay do so even beyond the allowance, which is reported"
+    with scenarios {
+  with_tool(() => {
+    work_a_day()
+    result = run_command("saves -a 2K")
+    expect result.exit_code == 1
+    expect result.stdout.ends_with("The saves that always stay exceed the allowance by 680 B.\n")
+    expect survivors() == ["17-05", "17-10", "17-20", "17-25"]
+  })
+}
+
+test "nothing is deleted while the ledger is damaged" with scenarios {
+  with_tool(() => {
+    work_a_day()
+    write_file("saves/thinsaves.ledger", each("", "not what was written"))
+    before = disk_files()
+    result = run_command("saves -a 0B")
+    expect result.exit_code == 2 and result.stderr.contains("thinsaves.ledger is damaged")
+    expect disk_files() == before
+  })
+}
+
+test "a folder with no saves is left as it is" with scenarios {
+  with_tool(() => {
+    write_file("saves/panel-1.txt", "a")
+    write_file("saves/panel-2.txt", "a")
+    before = disk_files()
+    expect run_command("saves -a 0B").stdout.starts_with("No saves were found.")
+    expect disk_files() == before
   })
 }
 

@@ -12,6 +12,8 @@ fn charge(ranked: Ranked) -> Size {
   if ranked.reason is :newest_but_empty { 0 } else { ranked.save.size }
 }
 
+pub fn Plan.kept_size(self) -> Int { @kept.sum(ranked => charge(ranked)) }
+
 spec fn total_charge(saves: [Ranked]) -> Int { saves.sum(ranked => charge(ranked)) }
 
 spec fn real_bytes(saves: [Ranked]) -> Int {

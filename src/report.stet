@@ -1,9 +1,11 @@
 // Words what became of each save, and why.
 import printf
 import unicode
+import ./history { Save }
 import ./plan { Plan }
-import ./ranking { Ranked, Reason }
+import ./ranking { Reason }
 import ./survey { Obstacle, Survey }
+import ./sweep { Reprieve }
 
 fn size_text(bytes: Int) -> Text { printf.format_size(bytes, :decimal) }
 
@@ -35,7 +37,7 @@ fn label(reason: Reason) -> Text {
   }
 }
 
-pub fn obstacle_text(obstacle: Obstacle) -> Text {
+fn obstacle_text(obstacle: Obstacle) -> Text {
   match obstacle {
     :not_text => "not readable as text"
     :being_written => "still being written"
@@ -43,20 +45,43 @@ pub fn obstacle_text(obstacle: Obstacle) -> Text {
   }
 }
 
-fn total_size(saves: [Ranked]) -> Int { saves.sum(ranked => ranked.save.size) }
-
-fn row(verb: Str, ranked: Ranked) -> List<Text> {
-  ["", verb, ranked.save.name, size_text(ranked.save.size), label(ranked.reason)]
+fn reprieve_text(reprieve: Reprieve) -> Text {
+  match reprieve {
+    :changed => "changed while the cleaner was running"
+    :failed(reason) => "couldn't be deleted ({reason})"
+  }
 }
 
-// Lists each piece's saves from first to last, with what's to become of them.
-pub fn listing(surveys: [Survey], plan: Plan) -> Text {
+// What a run did, or would have done.
+pub data Outcome {
+  surveys: List<Survey>,
+  plan: Plan,
+  reprieves: Map<Text, Reprieve>,
+  allowance: Int,
+  is_dry_run: Bool,
+}
+
+fn row(verb: Str, save: Save, reason: Str) -> List<Text> {
+  ["", verb, save.name, size_text(save.size), reason]
+}
+
+// Lists each piece's survivors from first to last. A dry run lists the doomed saves too.
+pub fn Outcome.listing(self) -> Text {
   var rows = Map<Text, List<Text>>()
-  for ranked in plan.kept { rows[ranked.save.name] = row("keep", ranked) }
-  for ranked in plan.doomed { rows[ranked.save.name] = row("delete", ranked) }
+  for ranked in @plan.kept {
+    rows[ranked.save.name] = row("keep", ranked.save, label(ranked.reason))
+  }
+
+  for ranked in @plan.doomed {
+    if @is_dry_run {
+      rows[ranked.save.name] = row("delete", ranked.save, label(ranked.reason))
+    } else if @reprieves.get(ranked.save.name) is some(reprieve) {
+      rows[ranked.save.name] = row("leave", ranked.save, reprieve_text(reprieve))
+    }
+  }
 
   var text = ""
-  for found in surveys {
+  for found in @surveys {
     for name, obstacle in found.unreadable {
       rows[name] = ["", "leave", name, "", obstacle_text(obstacle)]
     }
@@ -69,8 +94,25 @@ pub fn listing(surveys: [Survey], plan: Plan) -> Text {
   text
 }
 
-pub fn summary(plan: Plan, allowance: Int) -> Text {
-  "Would delete {saves_text(plan.doomed.size)} ({size_text(total_size(plan.doomed))}) "
-    + "and keep {plan.kept.size} ({size_text(total_size(plan.kept))}). "
-    + "The allowance is {size_text(allowance)}.\n"
+pub fn Outcome.summary(self) -> Text {
+  if @surveys.is_empty() {
+    return "No saves were found. --help says how they have to be named.\n"
+  }
+
+  deleted = @plan.doomed.filter(ranked => not @reprieves.has(ranked.save.name))
+  freed = size_text(deleted.sum(ranked => ranked.save.size))
+  (delete, keep) = if @is_dry_run { ("Would delete", "keep") } else { ("Deleted", "kept") }
+  var text = "{delete} {saves_text(deleted.size)} ({freed}) and {keep} {@plan.kept.size} "
+  text.add("({size_text(@plan.kept_size())}). The allowance is {size_text(@allowance)}.\n")
+
+  if @excess() > 0 {
+    text.add("The saves that always stay exceed the allowance by {size_text(@excess())}.\n")
+  }
+
+  if not @reprieves.is_empty() { text.add("Couldn't delete {saves_text(@reprieves.size)}.\n") }
+  text
 }
+
+fn Outcome.excess(self) -> Int { @plan.kept_size() - @allowance }
+
+pub fn Outcome.is_within_allowance(self) -> Bool { @excess() <= 0 and @reprieves.is_empty() }

@@ -4,8 +4,10 @@ import io
 import system { FsError }
 import unix { Metadata }
 import ./history { History, Save, Tracer }
+import ./ledger { Ledger }
 import ./lines
 import ./names { Piece, Stamp }
+import ./returns { Trail }
 
 // Why a save can't be judged. Such a save is in no history, so no plan can delete it.
 pub type Obstacle = not_text | being_written | failed(FsError)
@@ -14,6 +16,7 @@ pub data Survey {
   piece: Piece,
   names: List<Text>,  // of all the piece's saves, from first to last
   history: History,
+  trail: Trail,
   unreadable: Map<Text, Obstacle>,
 }
 
@@ -45,8 +48,8 @@ fn read_whole(folder: io.Folder, name: Str) -> Reading {
   Reading { text: contents.into_text() else fail Obstacle.not_text, metadata }
 }
 
-fn survey_piece(folder: io.Folder, piece: Piece, files: [(Text, Stamp)]) -> Survey {
-  var tracer = Tracer.new(), unreadable = Map<Text, Obstacle>()
+fn survey_piece(folder: io.Folder, known: Ledger, piece: Piece, files: [(Text, Stamp)]) -> Survey {
+  var tracer = Tracer.new(known.trail_of(piece)), unreadable = Map<Text, Obstacle>()
   for (name, stamp) in files {
     reading = read_save(folder, name) catch obstacle {
       unreadable[name] = obstacle
@@ -66,7 +69,13 @@ fn survey_piece(folder: io.Folder, piece: Piece, files: [(Text, Stamp)]) -> Surv
     tracer.add(save, reading.text)
   }
 
-  Survey { piece, names: files.map(file => file.0), history: tracer.history, unreadable }
+  Survey {
+    piece,
+    names: files.map(file => file.0),
+    history: known.recall(tracer.history),
+    trail: tracer.walk.trail,
+    unreadable,
+  }
 }
 
 // If the system won't say, the attempt to read it will report why.
@@ -75,12 +84,14 @@ fn may_be_file(folder: io.Folder, name: Str) -> Bool {
 }
 
 // Only regular files that are directly in the folder can be saves.
-pub fn of(folder: io.Folder, is_numbered: Bool) -> List<Survey> {
+pub fn of(folder: io.Folder, known: Ledger, is_numbered: Bool) -> List<Survey> {
   var pieces = Map<Piece, List<(Text, Stamp)>>()
   for name in folder.list_names() {
     stamp = names.parse(name, is_numbered) else continue
     if may_be_file(folder, name) { pieces.get_or_insert(stamp.piece, []).push((name, stamp)) }
   }
 
-  pieces.map((piece, files) => survey_piece(folder, piece, files.sorted_by(file => file.1.order)))
+  pieces.map(
+    (piece, files) => survey_piece(folder, known, piece, files.sorted_by(file => file.1.order))
+  )
 }

@@ -8,7 +8,7 @@ fn put(name: Str, contents: [u8]) {
   io.save("saves/{name}", contents)
 }
 
-fn look() -> List<Survey> { of(io.Folder.open_to_read("saves"), false) }
+fn look() -> List<Survey> { of(io.Folder.open_to_read("saves"), Ledger {}, false) }
 
 test "saves are sorted into pieces, by the value of their stamps" {
   for name in ["cape.autosave10", "cape.autosave9", "hood.autosave1", "cape.txt"] { put(name, "a") }

@@ -6,4 +6,5 @@ mkdir saves
 echo hem > saves/cape.autosave1
 echo hem > saves/cape.autosave2
 "$PROGRAM" saves --allowance 4B > out
-grep -q 'delete  cape.autosave1' out
+test ! -e saves/cape.autosave1
+test -e saves/cape.autosave2

@@ -1,0 +1,99 @@
+// Carries out a plan. This is the only module that deletes anything.
+import file_changes
+import io
+import system { FsError }
+import unix { Metadata }
+import ./history { Save }
+import ./ledger { Ledger }
+import ./lines
+import ./plan { Plan }
+import ./survey { Survey }
+
+// It isn't hidden, or copying saves/* would leave it behind.
+pub const ledger_name = "thinsaves.ledger"
+
+pub type Refusal = damaged_ledger | survivor_changed(name: Text)
+
+// Why a doomed save is still there.
+pub type Reprieve = changed | failed(FsError)
+
+pub fn load_ledger(folder: io.Folder) -> Ledger {
+  contents = folder.read(ledger_name) catch io.Error { reason: :missing, .. } { return Ledger {} }
+  ledger.decode(contents) else fail Refusal.damaged_ledger
+}
+
+fn save_ledger(folder: io.Folder, known: Ledger) {
+  claim if succeeds { io.Folder.save returned _ }
+
+  folder.save(ledger_name, known.encode())
+}
+
+// Returns the file's metadata, or none if it no longer holds what was judged or is being written.
+fn confirm(folder: io.Folder, save: Save) -> Metadata? {
+  reading = survey.read_save(folder, save.name) catch obstacle {
+    if obstacle is :failed(reason) and reason is not :missing {
+      fail folder.error(save.name, reason)
+    }
+
+    return none
+  }
+
+  if lines.digest_of(reading.text) == save.digest { reading.metadata } else { none }
+}
+
+// The drafting program may not have synced its latest saves. If the power failed after the older
+// ones were deleted, there might then be none at all.
+fn secure_survivors(folder: io.Folder, plan: Plan) {
+  claim if succeeds { io.Folder.sync_all returned _ }
+
+  survivors = plan.kept.filter(ranked => not ranked.is_empty()).map(ranked => ranked.save)
+  folder.sync_all(survivors.map(save => save.name))
+  for save in survivors {
+    if confirm(folder, save) is none { fail Refusal.survivor_changed(save.name) }
+  }
+}
+
+// Returns none once the save is deleted.
+fn delete(folder: io.Folder, save: Save) -> Reprieve? {
+  metadata = (confirm(folder, save) catch e { return :failed(e.reason) }) else return :changed
+  file_changes.remove_if_same_in(folder, save.name, metadata, durable: false) catch e {
+    return if e.reason is :busy { :changed } else { :failed(e.reason) }
+  }
+
+  none
+}
+
+// Returns the doomed saves that weren't deleted. It can be cut short at any point.
+pub fn carry_out(
+  folder: io.Folder,
+  surveys: [Survey],
+  plan: Plan,
+  take known: Ledger,
+) -> Map<Text, Reprieve> {
+  // Only a doomed save is deleted, and only once the ledger and the survivors are on the disk.
+  claim before file_changes.remove_if_same_in(_, name, _, _) {
+    plan.doomed.any(ranked => ranked.save.name == name)
+      and save_ledger returned _
+      and secure_survivors returned _
+  }
+
+  doomed: Set<Text> = Set.of(plan.doomed.map(ranked => ranked.save.name))
+  for found in surveys {
+    known.record(found.piece, found.history, found.trail, doomed)
+  }
+
+  save_ledger(folder, known)
+
+  var reprieves = Map<Text, Reprieve>()
+  if doomed.is_empty() { return reprieves }
+  secure_survivors(folder, plan)
+  for ranked in plan.doomed {
+    if delete(folder, ranked.save) is some(why) { reprieves[ranked.save.name] = why }
+  }
+
+  // A save that came back after a power cut would need its note.
+  folder.sync()
+  known.forget(doomed.filter(name => not reprieves.has(name)))
+  save_ledger(folder, known)
+  reprieves
+}
