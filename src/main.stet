@@ -46,6 +46,24 @@ Allowance is Shown, FromText {
 
 data AlreadyRunning {}
 
+// The program has no other way to change a file than those that the claims here and in sweep cover.
+claim never uses files except [
+  files.read,
+  io.Folder.open_to_edit,
+  io.Folder.lock,
+  io.Folder.sync,
+  io.Folder.sync_all,
+  io.Folder.save,
+  file_changes.remove_if_same_in,
+]
+
+claim never uses file_changes.remove_if_same_in except [sweep.carry_out]
+
+// It writes only its own two files.
+claim before io.Folder.save(_, name, _, _, _) {
+  name == "thinsaves.ledger" or name == "thinsaves-labels.txt"
+}
+
 fn thin(options: Options) -> Outcome {
   claim if options.dry_run {
     file_changes.remove_if_same_in never called and io.Folder.save never called
@@ -64,12 +82,11 @@ fn thin(options: Options) -> Outcome {
   allowance = options.allowance.bytes
   decided = plan.decide(surveys.map(found => found.history), rules, Clock.now(), allowance)
 
-  var reprieves = Map<Text, sweep.Reprieve>()
-  if not options.dry_run and not surveys.is_empty() {
-    reprieves = sweep.carry_out(folder, surveys, decided, known)
-  }
-
-  Outcome { surveys, plan: decided, reprieves, allowance, is_dry_run: options.dry_run }
+  is_writing = not options.dry_run and not surveys.is_empty()
+  reprieves = if is_writing { sweep.carry_out(folder, surveys, decided, known) } else { Map() }
+  outcome = Outcome { surveys, plan: decided, reprieves, allowance, is_dry_run: options.dry_run }
+  if is_writing { folder.save(report.labels_name, outcome.labels()) }
+  outcome
 }
 
 fn main() -> u8 {

@@ -79,6 +79,26 @@ test "a run deletes down to the allowance, and a second one finds nothing to do"
   })
 }
 
+test "each survivor is labeled with its reason" with scenarios {
+  with_tool(() => {
+    work_a_day()
+    _ = run_command("saves -a 4K")
+    expect read_file("saves/thinsaves-labels.txt") == """
+      Why each save was kept. thinsaves rewrites this file each time it runs.
+      If you move the saves, take thinsaves.ledger with them.
+
+      cape_*.txt
+        keep   cape_2027-01-05_14-10.txt  1.0 kB  end of a work session: a pause of 2 hours
+        keep   cape_2027-01-05_17-05.txt  1.1 kB  abandoned direction: 6 lines then given up
+        keep   cape_2027-01-05_17-10.txt  1.0 kB  before a large deletion: 50 of 104 lines then lost
+        keep   cape_2027-01-05_17-20.txt   540 B  newest readable save
+        leave  cape_2027-01-05_17-25.txt          not readable as text
+
+
+      """
+  })
+}
+
 test "the saves that always stay do so even beyond the allowance, which is reported"
     with scenarios {
   with_tool(() => {

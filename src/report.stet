@@ -94,6 +94,15 @@ pub fn Outcome.listing(self) -> Text {
   text
 }
 
+pub const labels_name = "thinsaves-labels.txt"
+
+// The contents of the file that stays beside the survivors.
+pub fn Outcome.labels(self) -> Text {
+  "Why each save was kept. thinsaves rewrites this file each time it runs.\n"
+    + "If you move the saves, take {sweep.ledger_name} with them.\n\n"
+    + @listing()
+}
+
 pub fn Outcome.summary(self) -> Text {
   if @surveys.is_empty() {
     return "No saves were found. --help says how they have to be named.\n"
