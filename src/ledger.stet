@@ -94,7 +94,7 @@ fn merge(one: Ending?, other: Ending?) -> Ending? {
   b = other else return one
   Ending {
     lost: max(a.lost, b.lost),
-    pause: max(a.pause, b.pause),
+    pause: min(a.pause, b.pause),  // a save that was missing can only have made it look longer
     is_abandoned: a.is_abandoned or b.is_abandoned,
   }
 }

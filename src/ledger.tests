@@ -61,6 +61,13 @@ test "a save that was away for one run is still protected when it's back" {
   expect shelf.thin(0)[5] == :abandoned(1)
 }
 
+test "a pause that was only a missing save is taken back when it turns up" {
+  var shelf = shelf_of([(0, "a"), (40, "a\nb\nc")])
+  expect shelf.thin(1_000_000)[0] == :session_end(40m)
+  shelf.saves[20] = "a\nb"
+  expect shelf.thin(1_000_000)[0] == :progress(1)
+}
+
 test "a save that turns up late, or is rewritten, is measured afresh" {
   var shelf = shelf_of([(0, draft(0, 100)), (10, draft(0, 101)), (20, draft(0, 102))])
   _ = shelf.thin(1_000_000)

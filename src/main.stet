@@ -1,6 +1,5 @@
 // thinsaves FOLDER --allowance SIZE
 import cli
-import file_changes
 import io
 import settings
 import ./plan
@@ -54,10 +53,10 @@ claim never uses files except [
   io.Folder.sync,
   io.Folder.sync_all,
   io.Folder.save,
-  file_changes.remove_if_same_in,
+  io.Folder.remove,
 ]
 
-claim never uses file_changes.remove_if_same_in except [sweep.carry_out]
+claim never uses io.Folder.remove except [sweep.carry_out]
 
 // It writes only its own two files.
 claim before io.Folder.save(_, name, _, _, _) {
@@ -66,7 +65,7 @@ claim before io.Folder.save(_, name, _, _, _) {
 
 fn thin(options: Options) -> Outcome {
   claim if options.dry_run {
-    file_changes.remove_if_same_in never called and io.Folder.save never called
+    io.Folder.remove never called and io.Folder.save never called
   }
 
   // Holding the folder open keeps every later call inside it, even if it's moved or replaced.
@@ -105,5 +104,5 @@ fn main() -> u8 {
     return io.report(2, "thinsaves: the report is incomplete: {e}")
   }
 
-  if outcome.is_within_allowance() { 0 } else { 1 }
+  if outcome.has_met_goal() { 0 } else { 1 }
 }

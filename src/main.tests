@@ -1,5 +1,8 @@
 // These tests run the real main on a simulated machine.
-import server/scenarios { CommandResult, main_host, read_file, run_command, write_file }
+import sim
+import server/scenarios {
+  CommandResult, check_concurrent, main_host, read_file, run_command, write_file,
+}
 import ./samples { draft }
 
 fn with_tool(scene: fn()) { scenarios.run(main, autostart: false, scene) }
@@ -48,6 +51,7 @@ test "a dry run gives each save's reason" with scenarios {
           leave   cape_2027-01-05_17-25.txt          not readable as text
 
         Would delete 4 saves (3.1 kB) and keep 4 (3.7 kB). The allowance is 4.0 kB.
+        That leaves out 1 save that couldn't be read.
 
         """,
     }
@@ -68,7 +72,7 @@ test "a run deletes down to the allowance, and a second one finds nothing to do"
     work_a_day()
     first = run_command("saves -a 4K")
     expect first.exit_code == 0
-    expect first.stdout.ends_with(
+    expect first.stdout.contains(
       "Deleted 4 saves (3.1 kB) and kept 4 (3.7 kB). The allowance is 4.0 kB.\n"
     )
     expect survivors() == ["14-10", "17-05", "17-10", "17-20", "17-25"]
@@ -107,6 +111,17 @@ test "the saves that always stay do so even beyond the allowance, which is repor
     expect result.exit_code == 1
     expect result.stdout.ends_with("The saves that always stay exceed the allowance by 680 B.\n")
     expect survivors() == ["17-05", "17-10", "17-20", "17-25"]
+  })
+}
+
+test "a save that can't be opened is left and reported, and the one before it stays"
+    with scenarios {
+  with_tool(() => {
+    for time in ["14-00", "14-05", "14-10"] { save(time, "as of {time}") }
+    main_host().edit_disk(disk => { disk.denied = ["saves/{cape("14-10")}"] })
+    result = run_command("saves -a 11B")
+    expect result.exit_code == 0 and result.stdout.contains("no permission to read it")
+    expect survivors() == ["14-05", "14-10"]
   })
 }
 
@@ -165,4 +180,95 @@ test "a mistaken command line is refused" with scenarios {
 test "an allowance can be written in several ways" {
   expect Allowance.read(each("2M", "2m", "2MB", "2000k", "2000000B"))?.bytes == 2_000_000
   expect Allowance.read("1.5KiB")?.bytes == 1536
+}
+
+test "two runs at once act as if one ran after the other" with scenarios {
+  with_tool(() => {
+    work_a_day()
+    second = each("saves -a 3K", "saves -a 3K --dry-run")
+    check_concurrent("saves -a 4K", second, reads: ["saves -n -a 1M"], busy: ["another run"])
+  })
+}
+
+// Returns the report's lines about the saves that are kept, without their padding.
+fn kept_in(result: CommandResult) -> List<Text> {
+  result.stdout.lines()
+    .filter(line => line.starts_with("  keep"))
+    .map(line => line.words().list().join(" "))
+}
+
+test "whatever fails, no survivor is lost, and the next run finishes the job" with scenarios {
+  with_tool(() => {
+    work_a_day()
+
+    // If a fault left a save of no bytes behind, the rest would fit, and it would rightly stay.
+    save("17-15", " ".repeat(400))
+    expected = kept_in(run_command("saves -n -a 4K"))
+
+    simulate(() => { _ = run_command("saves -a 4K") })
+    for time in ["14-10", "17-05", "17-10", "17-20"] { expect survivors().has(time) }
+
+    again = run_command("saves -a 4K")
+    expect again.exit_code == 0 and kept_in(again) == expected
+    expect survivors() == ["14-10", "17-05", "17-10", "17-20", "17-25"]
+  })
+}
+
+test "a power cut after a run can't lose a newest save that its writer never synced"
+    with scenarios {
+  with_tool(() => {
+    save("14-00", "a")
+    main_host().run_function(() => io.save("saves/{cape("14-05")}", "a\nb", durable: false))
+    expect run_command("saves -a 3B").exit_code == 0
+
+    seed = each(0..10)
+    main_host().edit_disk(disk => disk.restart(seed))
+    expect read_file("saves/{cape("14-05")}") == "a\nb"
+  })
+}
+
+const rewritten = "w\nx\ny\nz"
+
+// How a run ended, and what its first save then held.
+data Race { result: CommandResult, first: Text? }
+
+// Thins two saves down to the second, again and again. One of them is rewritten during each run,
+// just before each of the run's file operations in turn.
+fn race_to_rewrite(time: Str) -> List<Race> {
+  var races = List<Race>()
+  loop {
+    folder = "race{races.size}"
+    write_file("{folder}/{cape("14-00")}", "a")
+    write_file("{folder}/{cape("14-05")}", "a\nb")
+    (result, rewrite) = sim.pause_at_file_operation(
+      races.size + 1,
+      1m,
+      () => run_command("{folder} -a 3B"),
+      _ => write_file("{folder}/{cape(time)}", rewritten),
+    )
+
+    if rewrite is none { return races }
+    races.push(Race { result, first: read_file("{folder}/{cape("14-00")}") })
+  }
+}
+
+test "a doomed save that's rewritten stays, unless that's in the instant of its unlink"
+    with scenarios {
+  with_tool(() => {
+    races = race_to_rewrite("14-00")
+    expect races.count(race => race.first != rewritten) == 1
+    expect races.any(
+      race => race.result.exit_code == 1 and race.result.stdout.contains("changed while")
+    )
+  })
+}
+
+test "nothing is deleted if a survivor has changed since it was judged" with scenarios {
+  with_tool(() => {
+    refused = race_to_rewrite("14-05").filter(race => race.result.exit_code == 2)
+    expect not refused.is_empty()
+    for race in refused {
+      expect race.first == "a" and race.result.stderr.contains("14-05.txt changed during the run")
+    }
+  })
 }

@@ -41,7 +41,8 @@ fn obstacle_text(obstacle: Obstacle) -> Text {
   match obstacle {
     :not_text => "not readable as text"
     :being_written => "still being written"
-    :failed(reason) => "couldn't be read ({reason})"
+    :denied => "no permission to read it"
+    :gone => "removed while the cleaner was running"
   }
 }
 
@@ -114,6 +115,11 @@ pub fn Outcome.summary(self) -> Text {
   var text = "{delete} {saves_text(deleted.size)} ({freed}) and {keep} {@plan.kept.size} "
   text.add("({size_text(@plan.kept_size())}). The allowance is {size_text(@allowance)}.\n")
 
+  unreadable = @surveys.sum(found => found.unreadable.size)
+  if unreadable > 0 {
+    text.add("That leaves out {saves_text(unreadable)} that couldn't be read.\n")
+  }
+
   if @excess() > 0 {
     text.add("The saves that always stay exceed the allowance by {size_text(@excess())}.\n")
   }
@@ -124,4 +130,4 @@ pub fn Outcome.summary(self) -> Text {
 
 fn Outcome.excess(self) -> Int { @plan.kept_size() - @allowance }
 
-pub fn Outcome.is_within_allowance(self) -> Bool { @excess() <= 0 and @reprieves.is_empty() }
+pub fn Outcome.has_met_goal(self) -> Bool { @excess() <= 0 and @reprieves.is_empty() }

@@ -1,7 +1,7 @@
 // Reads the saves in a folder, and sorts them into a history for each piece. It changes nothing.
 import file_details
+import file_trees
 import io
-import system { FsError }
 import unix { Metadata }
 import ./history { History, Save, Tracer }
 import ./ledger { Ledger }
@@ -10,7 +10,7 @@ import ./names { Piece, Stamp }
 import ./returns { Trail }
 
 // Why a save can't be judged. Such a save is in no history, so no plan can delete it.
-pub type Obstacle = not_text | being_written | failed(FsError)
+pub type Obstacle = not_text | being_written | denied | gone
 
 pub data Survey {
   piece: Piece,
@@ -23,9 +23,17 @@ pub data Survey {
 pub data Reading { text: Text, metadata: Metadata }
 
 // Reads a save that's complete, or fails with an Obstacle. A half-written one would look like a
-// large deletion.
+// large deletion. Any other error isn't set aside, since the next run might not meet it, and a
+// history with a hole in it would by then have been misjudged for good.
 pub fn read_save(folder: io.Folder, name: Str) -> Reading {
-  read_whole(folder, name) catch io.Error(e) { fail Obstacle.failed(e.reason) }
+  read_whole(folder, name) catch io.Error(e) {
+    match e.reason {
+      :denied => fail Obstacle.denied
+      :missing => fail Obstacle.gone
+      :busy => fail Obstacle.being_written
+      else => fail e
+    }
+  }
 }
 
 fn read_whole(folder: io.Folder, name: Str) -> Reading {
@@ -51,7 +59,7 @@ fn read_whole(folder: io.Folder, name: Str) -> Reading {
 fn survey_piece(folder: io.Folder, known: Ledger, piece: Piece, files: [(Text, Stamp)]) -> Survey {
   var tracer = Tracer.new(known.trail_of(piece)), unreadable = Map<Text, Obstacle>()
   for (name, stamp) in files {
-    reading = read_save(folder, name) catch obstacle {
+    reading = read_save(folder, name) catch Obstacle(obstacle) {
       unreadable[name] = obstacle
       continue
     }
@@ -78,15 +86,16 @@ fn survey_piece(folder: io.Folder, known: Ledger, piece: Piece, files: [(Text, S
   }
 }
 
-// If the system won't say, the attempt to read it will report why.
+// If that may not be known, the attempt to read it will say so.
 fn may_be_file(folder: io.Folder, name: Str) -> Bool {
-  (folder.stat(name)?.kind == :file) catch _ { true }
+  (folder.stat(name)?.kind == :file) catch io.Error { reason: :denied, .. } { true }
 }
 
 // Only regular files that are directly in the folder can be saves.
 pub fn of(folder: io.Folder, known: Ledger, is_numbered: Bool) -> List<Survey> {
   var pieces = Map<Piece, List<(Text, Stamp)>>()
   for name in folder.list_names() {
+    if file_trees.is_unfinished(name) { continue }
     stamp = names.parse(name, is_numbered) else continue
     if may_be_file(folder, name) { pieces.get_or_insert(stamp.piece, []).push((name, stamp)) }
   }

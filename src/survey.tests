@@ -23,6 +23,11 @@ test "links and folders aren't saves" {
   expect look().map(found => found.names) == [["cape.autosave1"]]
 }
 
+test "what's left of an unfinished write isn't a save" {
+  Fs.files["saves/.cape_2027-01-05_17-15.txt.ac029e97ce304886.saving~"] = []
+  expect look().is_empty()
+}
+
 test "saves that can't be judged stay out of the history" {
   put("cape.autosave1", "a")
   put("cape.autosave2", ['a', 0, 0])
@@ -43,5 +48,5 @@ test "a save that may not be opened doesn't stop the others from being read" {
 
   [found] = look() else panic("there's one piece")
   expect found.history.states.map(state => state.save.name) == ["cape.autosave2"]
-  expect found.unreadable.values() == [:failed(:denied)]
+  expect found.unreadable.values() == [:denied]
 }

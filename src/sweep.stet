@@ -1,8 +1,6 @@
 // Carries out a plan. This is the only module that deletes anything.
-import file_changes
 import io
 import system { FsError }
-import unix { Metadata }
 import ./history { Save }
 import ./ledger { Ledger }
 import ./lines
@@ -28,17 +26,11 @@ fn save_ledger(folder: io.Folder, known: Ledger) {
   folder.save(ledger_name, known.encode())
 }
 
-// Returns the file's metadata, or none if it no longer holds what was judged or is being written.
-fn confirm(folder: io.Folder, save: Save) -> Metadata? {
-  reading = survey.read_save(folder, save.name) catch obstacle {
-    if obstacle is :failed(reason) and reason is not :missing {
-      fail folder.error(save.name, reason)
-    }
-
-    return none
-  }
-
-  if lines.digest_of(reading.text) == save.digest { reading.metadata } else { none }
+// Whether the file still holds what was judged, and nobody is writing to it.
+fn is_unchanged(folder: io.Folder, save: Save) -> Bool {
+  before = folder.stat(save.name)
+  reading = survey.read_save(folder, save.name) catch survey.Obstacle(_) { return false }
+  lines.digest_of(reading.text) == save.digest and folder.stat(save.name) == before
 }
 
 // The drafting program may not have synced its latest saves. If the power failed after the older
@@ -49,17 +41,20 @@ fn secure_survivors(folder: io.Folder, plan: Plan) {
   survivors = plan.kept.filter(ranked => not ranked.is_empty()).map(ranked => ranked.save)
   folder.sync_all(survivors.map(save => save.name))
   for save in survivors {
-    if confirm(folder, save) is none { fail Refusal.survivor_changed(save.name) }
+    if not is_unchanged(folder, save) { fail Refusal.survivor_changed(save.name) }
   }
 }
 
-// Returns none once the save is deleted.
+// Returns none once the save is deleted. Linux has no conditional unlink, so a change in the
+// instant after the check goes unnoticed.
 fn delete(folder: io.Folder, save: Save) -> Reprieve? {
-  metadata = (confirm(folder, save) catch e { return :failed(e.reason) }) else return :changed
-  file_changes.remove_if_same_in(folder, save.name, metadata, durable: false) catch e {
-    return if e.reason is :busy { :changed } else { :failed(e.reason) }
+  claim before io.Folder.remove(_, name, _) {
+    name == save.name and last is_unchanged returned true
   }
 
+  is_as_judged = is_unchanged(folder, save) catch e { return :failed(e.reason) }
+  if not is_as_judged { return :changed }
+  folder.remove(save.name, durable: false) catch e { return :failed(e.reason) }
   none
 }
 
@@ -71,7 +66,7 @@ pub fn carry_out(
   take known: Ledger,
 ) -> Map<Text, Reprieve> {
   // Only a doomed save is deleted, and only once the ledger and the survivors are on the disk.
-  claim before file_changes.remove_if_same_in(_, name, _, _) {
+  claim before io.Folder.remove(_, name, _) {
     plan.doomed.any(ranked => ranked.save.name == name)
       and save_ledger returned _
       and secure_survivors returned _
