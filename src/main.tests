@@ -272,3 +272,59 @@ test "nothing is deleted if a survivor has changed since it was judged" with sce
     }
   })
 }
+
+// A plain model of the saves that always stay, which compares every save with every earlier one.
+// A draft's lines are all different.
+fn must_survive(texts: [Text]) -> List<Int> {
+  var real = List<(Int, Set<Str>)>(), positions = List<Int>()
+  for at, text in texts {
+    if not text.is_blank() { real.push((at, Set.of(text.lines()))) }
+  }
+
+  for index, (at, this) in real {
+    (_, next) = real.get(index + 1) else {
+      positions.push(at)
+      break
+    }
+
+    lost = this.difference(next).size
+    is_large_deletion = lost >= 20 or (lost >= 3 and lost >= this.size.ceil_div(4))
+    step = distance(this, next)
+    is_abandoned = step > 0 and real[..index].any(((_, earlier)) => {
+      gap = distance(earlier, next)
+      gap == 0 or (2 * gap <= step and gap + 3 <= step)
+    })
+
+    if is_large_deletion or is_abandoned { positions.push(at) }
+  }
+
+  positions
+}
+
+fn distance(a: Set<Str>, b: Set<Str>) -> Int { a.difference(b).size + b.difference(a).size }
+
+test "however often it runs, no allowance at all leaves just the saves that the model keeps" (
+  events: List<(samples.Edit, u16?)>,
+) with scenarios {
+  set_time_limit(120s)
+  with_tool(() => {
+    var work = samples.Work {}, texts = List<Text>()
+    write_file("saves/cape.txt", "the pattern itself")
+    for (change, allowance) in events {
+      text = work.save_after(change)
+      write_file("saves/cape.autosave{texts.size}", text)
+      texts.push(text)
+      if allowance is some(size) { expect run_command("saves -a {size}B").exit_code is 0 | 1 }
+    }
+
+    var expected = must_survive(texts)
+    expect run_command("saves -a 0B").exit_code == if expected.is_empty() { 0 } else { 1 }
+
+    left = List
+      .filled_by(texts.size, at => Int(at))
+      .filter(at => read_file("saves/cape.autosave{at}") == texts[at])
+
+    expect left.filter(at => not texts[at].is_blank()) == expected
+    if not texts.is_empty() { expect left.has(texts.size - 1) }
+  })
+}
