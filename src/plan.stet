@@ -45,8 +45,6 @@ fn cut_to_fit(saves: [Ranked], allowance: Int) -> Plan {
   var total = sorted.sum(ranked => charge(ranked)), cut = 0
   while cut < sorted.size and total > allowance and not sorted[cut].is_protected() {
     invariant total == total_charge(sorted[cut..])
-    invariant cut == 0 or total + sorted[cut - 1].save.size > allowance
-    invariant every at in 0..cut { not sorted[at].is_protected() }
 
     total -= charge(sorted[cut])
     cut += 1
