@@ -48,14 +48,14 @@ The others go in this order, until the rest fit:
 ## The two files that it writes
 Both are in the folder, and neither counts against the allowance.
 - `thinsaves-labels.txt` gives each survivor's reason.
-- `thinsaves.ledger` remembers what the deleted saves showed. **Keep it with the saves.** Without it, a later run may no longer see that a direction was abandoned. It takes about 15 bytes for each different line that you ever wrote, and it's written before anything is deleted, so the disk needs that much room.
+- `thinsaves.ledger` remembers what the deleted saves showed. **Keep it with the saves.** Without it, a later run may no longer see that a direction was abandoned. It takes about 15 bytes for each different line that you ever wrote, and 100 for each save in the folder. It's written before anything is deleted, so the disk needs that much room.
 
 ## How sure this is
 Proved, for any measured history:
 - The plan keeps each piece's newest real save, and each save that was found to be abandoned or to precede a large deletion.
 - What stays fits the allowance unless only protected saves are left, and wouldn't have fitted without the last deletion. No save is doomed while one of lower rank stays.
 - A real save is doomed only if the real saves are too large by themselves, so never to make room for an empty one.
-- A file is deleted only if the plan dooms it, after the ledger has been saved, the survivors have been synced and checked, and the file itself has been checked again.
+- A file is deleted only if the plan dooms it, after the ledger has been saved, the real survivors have been synced and checked, and the file itself has been checked again.
 - Only those two files are ever written, and a dry run writes and deletes nothing.
 
 Only tested:

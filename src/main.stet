@@ -94,7 +94,8 @@ fn main() -> u8 {
     return io.report(2, match e {
       io.Error(error) => "thinsaves: {error}"
       AlreadyRunning(_) => "thinsaves: another run is using this folder"
-      sweep.Refusal(:damaged_ledger) => "thinsaves: nothing was deleted, because {sweep.ledger_name} is damaged. Restore it, or remove it and try --dry-run first"
+      sweep.Refusal(:damaged_ledger) =>
+        "thinsaves: {sweep.ledger_name} is damaged. Restore it, or remove it and try a --dry-run"
       sweep.Refusal(:survivor_changed(name)) =>
         "thinsaves: nothing was deleted, because {name} changed during the run. Try again"
     })

@@ -36,7 +36,14 @@ fn is_unchanged(folder: io.Folder, save: Save) -> Bool {
 // The drafting program may not have synced its latest saves. If the power failed after the older
 // ones were deleted, there might then be none at all.
 fn secure_survivors(folder: io.Folder, plan: Plan) {
-  claim if succeeds { io.Folder.sync_all returned _ }
+  claim if succeeds {
+    every kept in plan.kept {
+      if not kept.is_empty() {
+        is_unchanged(_, kept.save) returned true
+          and any io.Folder.sync_all(_, synced) returned _ { synced.has(kept.save.name) }
+      }
+    }
+  }
 
   survivors = plan.kept.filter(ranked => not ranked.is_empty()).map(ranked => ranked.save)
   folder.sync_all(survivors.map(save => save.name))
@@ -48,10 +55,6 @@ fn secure_survivors(folder: io.Folder, plan: Plan) {
 // Returns none once the save is deleted. Linux has no conditional unlink, so a change in the
 // instant after the check goes unnoticed.
 fn delete(folder: io.Folder, save: Save) -> Reprieve? {
-  claim before io.Folder.remove(_, name, _) {
-    name == save.name and last is_unchanged returned true
-  }
-
   is_as_judged = is_unchanged(folder, save) catch e { return :failed(e.reason) }
   if not is_as_judged { return :changed }
   folder.remove(save.name, durable: false) catch e { return :failed(e.reason) }
@@ -70,6 +73,11 @@ pub fn carry_out(
     plan.doomed.any(ranked => ranked.save.name == name)
       and save_ledger returned _
       and secure_survivors returned _
+  }
+
+  // It was checked again just before.
+  claim before io.Folder.remove(_, name, _) {
+    last is_unchanged(_, checked) returned true and checked.name == name
   }
 
   doomed: Set<Text> = Set.of(plan.doomed.map(ranked => ranked.save.name))
