@@ -59,7 +59,7 @@ Proved, for any measured history:
 - Only those two files are ever written, and a dry run writes and deletes nothing.
 
 Only tested:
-- Reading names, counting lines, finding pauses and returns, the order of the ranks, what those last checks compare, and the labels.
+- Reading names, counting lines, finding pauses and returns, the order of the ranks, that no other saves are protected, which bytes count against the allowance, what the checks before a deletion compare, and the labels.
 - That thinning many times keeps the same protected saves as thinning once, which is compared with a plain model.
 - Kills, power cuts, disk errors, two runs at once, and saves that change during a run.
 
