@@ -21,7 +21,7 @@ The first command prints something like this:
 
     Would delete 4 saves (3.1 kB) and keep 4 (3.7 kB). The allowance is 4.0 kB.
 
-It exits with 0 if the saves now fit, with 1 if those that always stay are too large or one couldn't be deleted, and with 2 if it had to stop. It's safe to run while you draft, and to interrupt.
+It exits with 0 if the saves now fit, with 1 if those that always stay are too large or one couldn't be deleted, and with 2 if it had to stop or couldn't write its own files. It's safe to run while you draft, and to interrupt.
 
 ## What counts as a save
 A file directly in the folder, with one of these stamps in its name. The rest of the name says which piece it is. Other files, links and subfolders are never touched.
@@ -47,8 +47,10 @@ The others go in this order, until the rest fit:
 
 ## The two files that it writes
 Both are in the folder, and neither counts against the allowance.
-- `thinsaves-labels.txt` gives each survivor's reason.
-- `thinsaves.ledger` remembers what the deleted saves showed. **Keep it with the saves.** Without it, a later run may no longer see that a direction was abandoned. It takes about 15 bytes for each different line that you ever wrote, and 100 for each save in the folder. It's written before anything is deleted, so the disk needs that much room.
+- `thinsaves-labels.txt` gives each survivor's reason, even if the run is cut short.
+- `thinsaves.ledger` remembers what the deleted saves showed. **Keep it with the saves.** Without it, a later run may no longer see that a direction was abandoned. It takes about 15 bytes for each different line that you ever wrote, and 100 for each save in the folder.
+
+Both are written before anything is deleted, so the disk needs room for them.
 
 ## How sure this is
 Proved, for any measured history:

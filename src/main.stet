@@ -68,6 +68,12 @@ fn thin(options: Options) -> Outcome {
     io.Folder.remove never called and io.Folder.save never called
   }
 
+  // A run that has deleted something goes on to report it.
+  claim if fails { io.Folder.remove never called }
+
+  // Nothing is deleted until the labels have been saved.
+  claim before io.Folder.remove(_, _, _) { io.Folder.save(_, report.labels_name) returned _ }
+
   // Holding the folder open keeps every later call inside it, even if it's moved or replaced.
   path = options.folder.path()
   folder = if options.dry_run { io.Folder.open_to_read(path) } else { io.Folder.open_to_edit(path) }
@@ -81,10 +87,18 @@ fn thin(options: Options) -> Outcome {
   allowance = options.allowance.bytes
   decided = plan.decide(surveys.map(found => found.history), rules, Clock.now(), allowance)
 
-  is_writing = not options.dry_run and not surveys.is_empty()
-  reprieves = if is_writing { sweep.carry_out(folder, surveys, decided, known) } else { Map() }
-  outcome = Outcome { surveys, plan: decided, reprieves, allowance, is_dry_run: options.dry_run }
-  if is_writing { folder.save(report.labels_name, outcome.labels()) }
+  var outcome = Outcome { surveys, plan: decided, allowance }
+  if options.dry_run or outcome.surveys.is_empty() { return outcome }
+
+  // The labels go first, so that whatever is left has one, however the run ends.
+  folder.save(report.labels_name, outcome.labels())
+  outcome.swept = sweep.carry_out(folder, outcome.surveys, outcome.plan, known)
+  if not outcome.plan.doomed.is_empty() {
+    folder.save(report.labels_name, outcome.labels()) catch error {
+      if edit outcome.swept is some(swept) { swept.error = swept.error else error }
+    }
+  }
+
   outcome
 }
 
@@ -103,6 +117,10 @@ fn main() -> u8 {
 
   io.with_stdout(add => add(outcome.listing() + outcome.summary())) catch e {
     return io.report(2, "thinsaves: the report is incomplete: {e}")
+  }
+
+  if outcome.swept?.error is some(error) {
+    return io.report(2, "thinsaves: after deleting, couldn't finish: {error}")
   }
 
   if outcome.has_met_goal() { 0 } else { 1 }

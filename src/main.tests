@@ -3,6 +3,7 @@ import sim
 import server/scenarios {
   CommandResult, check_concurrent, main_host, read_file, run_command, write_file,
 }
+import ./ledger
 import ./samples { draft }
 
 fn with_tool(scene: fn()) { scenarios.run(main, autostart: false, scene) }
@@ -136,6 +137,53 @@ test "nothing is deleted while the ledger is damaged" with scenarios {
   })
 }
 
+test "nothing is deleted if the labels can't be saved" with scenarios {
+  with_tool(() => {
+    work_a_day()
+    write_file("saves/thinsaves-labels.txt/in a folder", "")
+    before = disk_files()
+    result = run_command("saves -a 0B")
+    expect result.exit_code == 2 and result.stderr.contains("thinsaves-labels.txt")
+    expect disk_files() == before
+  })
+}
+
+// Whether the labels give a reason for each of the saves that are left.
+fn is_each_survivor_labeled() -> Bool {
+  labels = read_file("saves/thinsaves-labels.txt") else return false
+  survivors().all(time => labels.lines()
+    .any(line => { line.contains(cape(time)) and line.words().count() > 4 }))
+}
+
+fn has_finished_the_day() -> Bool {
+  labels = read_file("saves/thinsaves-labels.txt") else return false
+  known = ledger.decode(disk_files()["saves/thinsaves.ledger"]) else return false
+  survivors().size == 5 and known.notes.size == 4 and not labels.contains("  delete  ")
+}
+
+test "whichever change to the disk fails, a run that has deleted saves says so, and labels the rest"
+    with scenarios {
+  with_tool(() => {
+    work_a_day()
+    spared = each(0..=40)
+    main_host().edit_disk(disk => { disk.failing_changes = [spared] })
+    result = run_command("saves -a 4K")
+    has_failed = main_host().edit_disk(disk => disk.failing_changes.is_empty())
+    if spared == 40 { expect not has_failed }
+
+    // One failure is harmless: a file that's saved again needn't get its old permissions.
+    if not has_failed { expect result.exit_code == 0 }
+    if result.exit_code == 0 { expect has_finished_the_day() }
+
+    deleted = 9 - survivors().size
+    if deleted > 0 {
+      expect result.stdout.contains("Deleted {deleted} saves") and is_each_survivor_labeled()
+    } else {
+      expect result is CommandResult { exit_code: 2, stdout: "", .. }
+    }
+  })
+}
+
 test "a folder with no saves is left as it is" with scenarios {
   with_tool(() => {
     write_file("saves/panel-1.txt", "a")
@@ -207,6 +255,7 @@ test "whatever fails, no survivor is lost, and the next run finishes the job" wi
 
     simulate(() => { _ = run_command("saves -a 4K") })
     for time in ["14-10", "17-05", "17-10", "17-20"] { expect survivors().has(time) }
+    if survivors().size < 9 { expect is_each_survivor_labeled() }
 
     again = run_command("saves -a 4K")
     expect again.exit_code == 0 and kept_in(again) == expected

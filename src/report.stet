@@ -5,7 +5,7 @@ import ./history { Save }
 import ./plan { Plan }
 import ./ranking { Reason }
 import ./survey { Obstacle, Survey }
-import ./sweep { Reprieve }
+import ./sweep { Reprieve, Swept }
 
 fn size_text(bytes: Int) -> Text { printf.format_size(bytes, :decimal) }
 
@@ -53,20 +53,23 @@ fn reprieve_text(reprieve: Reprieve) -> Text {
   }
 }
 
-// What a run did, or would have done.
+// What a run did, or would do.
 pub data Outcome {
   surveys: List<Survey>,
   plan: Plan,
-  reprieves: Map<Text, Reprieve>,
   allowance: Int,
-  is_dry_run: Bool,
+  swept: Swept? = none,  // none until the plan has been carried out
 }
+
+fn Outcome.reprieve_for(self, save: Save) -> Reprieve? { (try @swept).reprieves.get(save.name) }
+
+fn Outcome.reprieve_count(self) -> Size { @swept?.reprieves.size else 0 }
 
 fn row(verb: Str, save: Save, reason: Str) -> List<Text> {
   ["", verb, save.name, size_text(save.size), reason]
 }
 
-// Lists each piece's survivors from first to last. A dry run lists the doomed saves too.
+// Lists each piece's survivors from first to last, and the doomed saves until they're deleted.
 pub fn Outcome.listing(self) -> Text {
   var rows = Map<Text, List<Text>>()
   for ranked in @plan.kept {
@@ -74,9 +77,9 @@ pub fn Outcome.listing(self) -> Text {
   }
 
   for ranked in @plan.doomed {
-    if @is_dry_run {
+    if @swept is none {
       rows[ranked.save.name] = row("delete", ranked.save, label(ranked.reason))
-    } else if @reprieves.get(ranked.save.name) is some(reprieve) {
+    } else if @reprieve_for(ranked.save) is some(reprieve) {
       rows[ranked.save.name] = row("leave", ranked.save, reprieve_text(reprieve))
     }
   }
@@ -99,8 +102,14 @@ pub const labels_name = "thinsaves-labels.txt"
 
 // The contents of the file that stays beside the survivors.
 pub fn Outcome.labels(self) -> Text {
+  warning = if @swept is none and not @plan.doomed.is_empty() {
+    "The last run hasn't finished, so the saves marked delete may or may not be here.\n"
+  } else {
+    ""
+  }
+
   "Why each save was kept. thinsaves rewrites this file each time it runs.\n"
-    + "If you move the saves, take {sweep.ledger_name} with them.\n\n"
+    + "If you move the saves, take {sweep.ledger_name} with them.\n{warning}\n"
     + @listing()
 }
 
@@ -109,9 +118,9 @@ pub fn Outcome.summary(self) -> Text {
     return "No saves were found. --help says how they have to be named.\n"
   }
 
-  deleted = @plan.doomed.filter(ranked => not @reprieves.has(ranked.save.name))
+  deleted = @plan.doomed.filter(ranked => @reprieve_for(ranked.save) is none)
   freed = size_text(deleted.sum(ranked => ranked.save.size))
-  (delete, keep) = if @is_dry_run { ("Would delete", "keep") } else { ("Deleted", "kept") }
+  (delete, keep) = if @swept is none { ("Would delete", "keep") } else { ("Deleted", "kept") }
   var text = "{delete} {saves_text(deleted.size)} ({freed}) and {keep} {@plan.kept.size} "
   text.add("({size_text(@plan.kept_size())}). The allowance is {size_text(@allowance)}.\n")
 
@@ -124,10 +133,13 @@ pub fn Outcome.summary(self) -> Text {
     text.add("The saves that always stay exceed the allowance by {size_text(@excess())}.\n")
   }
 
-  if not @reprieves.is_empty() { text.add("Couldn't delete {saves_text(@reprieves.size)}.\n") }
+  if @reprieve_count() > 0 {
+    text.add("Couldn't delete {saves_text(@reprieve_count())}.\n")
+  }
+
   text
 }
 
 fn Outcome.excess(self) -> Int { @plan.kept_size() - @allowance }
 
-pub fn Outcome.has_met_goal(self) -> Bool { @excess() <= 0 and @reprieves.is_empty() }
+pub fn Outcome.has_met_goal(self) -> Bool { @excess() <= 0 and @reprieve_count() == 0 }

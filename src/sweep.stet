@@ -15,6 +15,9 @@ pub type Refusal = damaged_ledger | survivor_changed(name: Text)
 // Why a doomed save is still there.
 pub type Reprieve = changed | failed(FsError)
 
+// `error` is from after the deleting began. It doesn't stop the run, which has to say what it did.
+pub data Swept { reprieves: Map<Text, Reprieve> = Map(), error: io.Error? = none }
+
 pub fn load_ledger(folder: io.Folder) -> Ledger {
   contents = folder.read(ledger_name) catch io.Error { reason: :missing, .. } { return Ledger {} }
   ledger.decode(contents) else fail Refusal.damaged_ledger
@@ -61,13 +64,10 @@ fn delete(folder: io.Folder, save: Save) -> Reprieve? {
   none
 }
 
-// Returns the doomed saves that weren't deleted. It can be cut short at any point.
-pub fn carry_out(
-  folder: io.Folder,
-  surveys: [Survey],
-  plan: Plan,
-  take known: Ledger,
-) -> Map<Text, Reprieve> {
+// It can be cut short at any point.
+pub fn carry_out(folder: io.Folder, surveys: [Survey], plan: Plan, take known: Ledger) -> Swept {
+  claim if fails { io.Folder.remove never called }
+
   // Only a doomed save is deleted, and only once the ledger and the survivors are on the disk.
   claim before io.Folder.remove(_, name, _) {
     plan.doomed.any(ranked => ranked.save.name == name)
@@ -87,16 +87,16 @@ pub fn carry_out(
 
   save_ledger(folder, known)
 
-  var reprieves = Map<Text, Reprieve>()
-  if doomed.is_empty() { return reprieves }
+  if doomed.is_empty() { return Swept {} }
   secure_survivors(folder, plan)
+  var reprieves = Map<Text, Reprieve>()
   for ranked in plan.doomed {
     if delete(folder, ranked.save) is some(why) { reprieves[ranked.save.name] = why }
   }
 
   // A save that came back after a power cut would need its note.
-  folder.sync()
+  folder.sync() catch error { return Swept { reprieves, error } }
   known.forget(doomed.filter(name => not reprieves.has(name)))
-  save_ledger(folder, known)
-  reprieves
+  save_ledger(folder, known) catch error { return Swept { reprieves, error } }
+  Swept { reprieves }
 }
