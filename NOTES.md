@@ -17,12 +17,13 @@
 ## Other rules
 - An edited line counts as one lost and one added, so rewriting 20 lines is a large deletion. Moving a line, or changing blank lines or the space around a line, counts as nothing.
 - A save with only white space is empty. Real saves are compared across empty ones, so an empty save isn't itself a large deletion or a return.
-- Of several saves in a row with the same contents, the last one gets their reason. A pause runs from the first of them to the next different save.
+- Of several saves in a row with the same contents, the last one gets their reason, though the one written last stays too. A pause runs from the first of them to the next different save.
 - A return is near enough if it leaves the work at most half as far from an earlier state as from the save before, and at least 3 lines nearer.
 - A save that's both abandoned and before a large deletion is labeled as abandoned.
 - Saves are ordered by their stamps, so numbers have to count up. A numbered save's time is when it was last modified.
 - Between saves of equal rank, the older goes first. All the pieces share one allowance.
 - The allowance needs a unit, so that a forgotten M can't delete nearly everything. K is 1,000 bytes and KiB is 1,024. Sizes are the files' lengths, not their blocks.
+- If the save written last is empty, it stays, and so does the last written that has work in it. If some saves' times are in the future, the last of those stays, and so does the last of the others. Between saves written at the same time, the stamps decide.
 - If someone else removes a survivor, the saves on either side are compared afresh, and the earlier one may become protected.
 - The labels are saved before anything is deleted, with the doomed saves marked, and again afterward. A disk error after the deleting has begun is reported along with what was deleted, and the run exits with 2.
 - A damaged ledger, a read error from the disk, labels or a ledger that can't be saved, or a survivor that changes before deleting starts stops the run with nothing deleted. So does another run on the same folder.

@@ -37,6 +37,12 @@ pub fn State.first_save(self) -> Save { @repeats.first() else @save }
 // Empty saves are kept apart, so that each real save is compared with the real one before it.
 pub data History { states: List<State> = [], empties: List<Save> = [] }
 
+pub spec fn History.real_saves(self) -> [Save] {
+  @states.map(state => state.save) + @states.flat_map(state => state.repeats)
+}
+
+pub spec fn History.saves(self) -> [Save] { @real_saves() + @empties }
+
 // Takes the saves one at a time, so that a heap of them never has to fit in memory.
 pub type Tracer { pub readonly history: History, pub readonly walk: Walk }
 

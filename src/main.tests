@@ -1,5 +1,6 @@
 // These tests run the real main on a simulated machine.
 import sim
+import tasks
 import server/scenarios {
   CommandResult, check_concurrent, main_host, read_file, run_command, write_file,
 }
@@ -112,6 +113,21 @@ test "the saves that always stay do so even beyond the allowance, which is repor
     expect result.exit_code == 1
     expect result.stdout.ends_with("The saves that always stay exceed the allowance by 680 B.\n")
     expect survivors() == ["17-05", "17-10", "17-20", "17-25"]
+  })
+}
+
+test "the save that was written last outlasts a second run, though a repeat follows it"
+    with scenarios {
+  with_tool(() => {
+    save("14-05", "a")
+    save("14-10", "a\nb")
+    _ = tasks.sleep(1m)
+    save("14-00", "a")
+    _ = tasks.sleep(1m)
+    for _ in 0..2 {
+      expect run_command("saves -a 0B").stdout.contains("most recently written")
+      expect survivors() == ["14-00", "14-10"]
+    }
   })
 }
 

@@ -58,13 +58,10 @@ fn cut_to_fit(saves: [Ranked], allowance: Int) -> Plan {
 }
 
 pub fn decide(histories: [History], rules: Rules, now: Moment, allowance: Int) -> Plan {
-  // However small the allowance, each piece keeps its newest real save, each that was abandoned,
-  // and each from before a large deletion.
+  // However small the allowance, each piece keeps the saves that must stay.
   claim every history in histories {
-    every at, state in history.states {
-      if ranking.must_stay(history.states, at, rules) {
-        result.kept.any(kept => kept.save == state.save)
-      }
+    every save in history.saves() {
+      if ranking.must_stay(save, history, rules, now) { ranking.is_protected_in(result.kept, save) }
     }
   }
 

@@ -63,22 +63,35 @@ fn reason_from(facts: Facts, rules: Rules) -> Reason {
   :progress(facts.change.total() + ending.lost)
 }
 
-// Names can mislead about which save is the newest: clocks go back in autumn, one that was wrong
-// leaves a save in the future, and counters start again. So the disk gets a say as well.
-fn find_last_written(states: [State], now: Moment) -> Size? {
-  var found: (Moment, Size)? = none
-  for at, state in states {
-    for written in state.saves().map(save => save.written) {
-      if written > now or (found is some((latest, _)) and written < latest) { continue }
-      found = (written, at)
-    }
-  }
+// When a save was written. Many can share one time, and then their names decide.
+fn writing(save: Save) -> (Moment, Int) { (save.written, save.order) }
 
-  found?.1
+// Names can mislead about which save is the newest: clocks go back in autumn, one that was wrong
+// leaves a save in the future, and counters start again. So the disk gets a say as well. If it has
+// times in the future, either they or `now` may be wrong, so each side has a last writing.
+data LastWritings { past: (Moment, Int)?, future: (Moment, Int)? }
+
+fn LastWritings.of(saves: [Save], now: Moment) -> LastWritings {
+  claim every save in saves { result.has(save) == is_written_last(save, saves, now) }
+
+  LastWritings {
+    past: saves.filter(save => save.written <= now).map(save => writing(save)).max(),
+    future: saves.filter(save => save.written > now).map(save => writing(save)).max(),
+  }
 }
 
-// Whether the work that's in this state must never be deleted. Only claims use this.
-pub spec fn must_stay(states: [State], at: Int, rules: Rules) -> Bool {
+fn LastWritings.has(self, save: Save) -> Bool { writing(save) == @past or writing(save) == @future }
+
+spec fn is_written_last(save: Save, saves: [Save], now: Moment) -> Bool {
+  every other in saves {
+    other.written < save.written
+      or (other.written == save.written and other.order <= save.order)
+      or save.written <= now < other.written
+  }
+}
+
+// Whether this state is the newest, was abandoned or precedes a large deletion.
+pub spec fn is_landmark(states: [State], at: Int, rules: Rules) -> Bool {
   facts = states[at].facts
   if at == states.size - 1 { return true }
   ending = facts.ending else return false
@@ -87,52 +100,90 @@ pub spec fn must_stay(states: [State], at: Int, rules: Rules) -> Bool {
     or (ending.lost >= 3 and 4 * ending.lost >= facts.line_count)
 }
 
-fn rank_states(states: [State], rules: Rules, now: Moment) -> List<Ranked> {
+spec fn real_must_stay(save: Save, history: History, rules: Rules, now: Moment) -> Bool {
+  is_written_last(save, history.real_saves(), now) or any at, state in history.states {
+    state.save == save and is_landmark(history.states, at, rules)
+  }
+}
+
+spec fn empty_must_stay(save: Save, history: History, now: Moment) -> Bool {
+  is_written_last(save, history.saves(), now)
+    or every other in history.saves() { other.order <= save.order }
+}
+
+// Whether this save must never be deleted. Only claims use this.
+pub spec fn must_stay(save: Save, history: History, rules: Rules, now: Moment) -> Bool {
+  (history.real_saves().has(save) and real_must_stay(save, history, rules, now))
+    or (history.empties.has(save) and empty_must_stay(save, history, now))
+}
+
+fn rank_states(states: [State], rules: Rules) -> List<Ranked> {
   claim result.size == states.size
   claim every at, ranked in result {
     ranked.save == states[at].save
       and not ranked.is_empty()
-      and if must_stay(states, at, rules) { ranked.is_protected() }
+      and ranked.is_protected() == is_landmark(states, at, rules)
   }
 
-  last_written = find_last_written(states, now)
-  List.filled_by(states.size, at => {
-    reason = reason_from(states[at].facts, rules)
-    Ranked {
-      save: states[at].save,
-      reason: if at == states.size - 1 {
-        :newest
-      } else if at == last_written and tier_of(reason) is not :protected {
-        :last_written
-      } else {
-        reason
-      },
-    }
+  List.filled_by(states.size, at => Ranked {
+    save: states[at].save,
+    reason: if at == states.size - 1 { :newest } else { reason_from(states[at].facts, rules) },
   })
 }
 
-fn rank_empties(history: History) -> List<Ranked> {
-  var ranked = history.empties.map(save => Ranked { save, reason: :empty })
-  if edit ranked.last() is some(last) {
-    is_followed = history.states.last() is some(state) and state.save.order > last.save.order
-    if not is_followed { last.reason = :newest_but_empty }
+// It's the very save that was written last that stays, and not a repeat of it with an earlier time,
+// which the next run would have no reason to keep.
+fn rank_real(history: History, rules: Rules, now: Moment) -> List<Ranked> {
+  claim result.map(ranked => ranked.save) == history.real_saves()
+  claim every ranked in result {
+    not ranked.is_empty()
+      and if ranked.is_protected() { real_must_stay(ranked.save, history, rules, now) }
   }
 
-  ranked
-}
-
-// Returns every save of the piece, once.
-pub fn rank(history: History, rules: Rules, now: Moment) -> List<Ranked> {
-  // The newest real save is protected, and so is each that was abandoned or precedes a large
-  // deletion.
-  claim result.size >= history.states.size
-  claim every at, state in history.states {
-    result[at].save == state.save
-      and if must_stay(history.states, at, rules) { result[at].is_protected() }
+  claim every save in history.real_saves() {
+    if real_must_stay(save, history, rules, now) { is_protected_in(result, save) }
   }
 
   repeats = history.states.flat_map(state => state.repeats)
-  rank_states(history.states, rules, now)
-    + repeats.map(save => Ranked { save, reason: :repeat })
-    + rank_empties(history)
+  by_lines =
+    rank_states(history.states, rules) + repeats.map(save => Ranked { save, reason: :repeat })
+
+  last = LastWritings.of(by_lines.map(ranked => ranked.save), now)
+  by_lines.map(ranked => {
+    is_raised = last.has(ranked.save) and not ranked.is_protected()
+    Ranked { save: ranked.save, reason: if is_raised { :last_written } else { ranked.reason } }
+  })
+}
+
+pub spec fn is_protected_in(saves: [Ranked], save: Save) -> Bool {
+  any ranked in saves { ranked.save == save and ranked.is_protected() }
+}
+
+fn rank_empties(empties: [Save], saves: [Save], now: Moment) -> List<Ranked> {
+  last = LastWritings.of(saves, now)
+  newest = saves.map(save => save.order).max()
+  empties.map(save => Ranked {
+    save,
+    reason: if save.order == newest or last.has(save) { :newest_but_empty } else { :empty },
+  })
+}
+
+pub fn rank(history: History, rules: Rules, now: Moment) -> List<Ranked> {
+  // Every save of the piece is there, once.
+  claim result.map(ranked => ranked.save) == history.saves()
+
+  // The saves that must stay are protected, and no others.
+  claim every save in history.saves() {
+    if must_stay(save, history, rules, now) { is_protected_in(result, save) }
+  }
+
+  claim every ranked in result {
+    if ranked.is_protected() { must_stay(ranked.save, history, rules, now) }
+  }
+
+  // Only the empty saves are ranked as empty.
+  claim every at, ranked in result { ranked.is_empty() == (at >= history.real_saves().size) }
+
+  real = rank_real(history, rules, now)
+  real + rank_empties(history.empties, real.map(ranked => ranked.save) + history.empties, now)
 }

@@ -65,7 +65,26 @@ test "a save from the future doesn't expose the one that was really written last
 test "the save that was written last stays, even if its name sorts earlier" {
   var history = history_of([(0, "a"), (5, "a"), (10, "a\nb")])
   history.states[0].repeats[0].written = at_minute(60)
-  expect reasons_in(history) == [:repeat, :last_written, :newest]
+  expect reasons_in(history) == [:last_written, :progress(1), :newest]
+}
+
+test "the save that was written last stays, even if this machine's clock is behind the disk's" {
+  var history = history_of([(0, "a"), (5, "a\nb"), (10, "a\nb\nc")])
+  history.states[0].save.written = at_minute(10_001)
+  expect reasons_in(history) == [:last_written, :progress(1), :newest]
+}
+
+test "an empty save that was written last stays, beside the real one that was" {
+  var history = history_of([(0, "a"), (5, ""), (10, ""), (15, "a\nb")])
+  history.states[0].save.written = at_minute(60)
+  history.empties[0].written = at_minute(65)
+  expect reasons_in(history) == [:last_written, :newest_but_empty, :empty, :newest]
+}
+
+test "of saves that were all written at once, only the newest stays" {
+  var history = history_of([(0, "a"), (5, "a\nb"), (10, "a\nb\nc")])
+  for edit state in history.states { state.save.written = at_minute(60) }
+  expect reasons_in(history) == [:progress(1), :progress(1), :newest]
 }
 
 test "reasons rank from empty saves up to those that always stay" {
