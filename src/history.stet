@@ -43,6 +43,15 @@ pub spec fn History.real_saves(self) -> [Save] {
 
 pub spec fn History.saves(self) -> [Save] { @real_saves() + @empties }
 
+pub spec fn History.count_named(self, name: Text) -> Int {
+  @saves().count(save => save.name == name)
+}
+
+// Saves are deleted by name, so a name that stood for two of them could be both kept and doomed.
+pub spec fn have_unique_names(histories: [History]) -> Bool {
+  every name: Text { histories.sum(history => history.count_named(name)) <= 1 }
+}
+
 // Takes the saves one at a time, so that a heap of them never has to fit in memory.
 pub type Tracer { pub readonly history: History, pub readonly walk: Walk }
 
@@ -51,6 +60,8 @@ pub fn Tracer.new(take trail: Trail = Trail {}) -> Tracer {
 }
 
 pub fn Tracer.add(edit self, take save: Save, text: Str) {
+  claim is_permutation(@history.saves(), (old @history).saves() + [save])
+
   if edit @history.states.last() is some(state) and state.save.digest == save.digest {
     state.repeats.push(replace(edit state.save, save))
     return

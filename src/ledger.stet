@@ -43,6 +43,9 @@ fn Ledger.note_on(self, save: Save) -> read Note? {
 
 // Corrects a history that was traced from the saves that are left.
 pub fn Ledger.recall(self, take traced: History) -> History {
+  // It has just the saves that were traced.
+  claim result.saves() == (old traced).saves() and result.empties == (old traced).empties
+
   var noted = Set<Text>()
   for state in traced.states {
     for save in state.saves() {

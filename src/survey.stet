@@ -12,13 +12,26 @@ import ./returns { Trail }
 // Why a save can't be judged. Such a save is in no history, so no plan can delete it.
 pub type Obstacle = not_text | being_written | denied | gone
 
-pub data Survey {
-  piece: Piece,
-  names: List<Text>,  // of all the piece's saves, from first to last
-  history: History,
-  trail: Trail,
-  unreadable: Map<Text, Obstacle>,
+pub type Survey {
+  pub readonly piece: Piece,
+  pub readonly names: List<Text>,  // of all the piece's saves, from first to last
+  pub readonly history: History,
+  pub readonly trail: Trail,
+  pub readonly unreadable: Map<Text, Obstacle>,
 }
+  claim accounts_for(@history, @unreadable, @names)
+
+// Whether each of these saves was either judged or set aside, and no others were.
+spec fn accounts_for(history: History, unreadable: Map<Text, Obstacle>, names: [Text]) -> Bool {
+  every name: Text {
+    found = history.count_named(name) + Int(unreadable.has(name))
+    found <= names.count_of(name) and if names.has(name) { found > 0 }
+  }
+}
+
+type SaveFile = (Text, Stamp)
+
+spec fn count_named(files: [SaveFile], name: Text) -> Int { files.count(file => file.0 == name) }
 
 pub data Reading { text: Text, metadata: Metadata }
 
@@ -56,9 +69,13 @@ fn read_whole(folder: io.Folder, name: Str) -> Reading {
   Reading { text: contents.into_text() else fail Obstacle.not_text, metadata }
 }
 
-fn survey_piece(folder: io.Folder, known: Ledger, piece: Piece, files: [(Text, Stamp)]) -> Survey {
+fn survey_piece(folder: io.Folder, known: Ledger, piece: Piece, files: [SaveFile]) -> Survey {
+  claim if succeeds { result.names == files.map(file => file.0) }
+
   var tracer = Tracer.new(known.trail_of(piece)), unreadable = Map<Text, Obstacle>()
-  for (name, stamp) in files {
+  for at, (name, stamp) in files {
+    invariant accounts_for(tracer.history, unreadable, files[..at].map(file => file.0))
+
     reading = read_save(folder, name) catch Obstacle(obstacle) {
       unreadable[name] = obstacle
       continue
@@ -92,15 +109,50 @@ fn may_be_file(folder: io.Folder, name: Str) -> Bool {
 }
 
 // Only regular files that are directly in the folder can be saves.
-pub fn of(folder: io.Folder, known: Ledger, is_numbered: Bool) -> List<Survey> {
-  var pieces = Map<Piece, List<(Text, Stamp)>>()
-  for name in folder.list_names() {
+fn list_pieces(folder: io.Folder, is_numbered: Bool) -> Map<Piece, List<SaveFile>> {
+  claim if succeeds {
+    every name: Text { result.values().sum(files => count_named(files, name)) <= 1 }
+  }
+
+  var pieces = Map<Piece, List<SaveFile>>()
+
+  // A listing can have a name twice, if its file is replaced meanwhile.
+  listed = Set.of(folder.list_names()).keys()
+  for at, name in listed {
+    invariant every other: Text {
+      pieces.values().sum(files => count_named(files, other)) <= Int(listed[..at].has(other))
+    }
+
     if file_trees.is_unfinished(name) { continue }
     stamp = names.parse(name, is_numbered) else continue
     if may_be_file(folder, name) { pieces.get_or_insert(stamp.piece, []).push((name, stamp)) }
   }
 
-  pieces.map(
-    (piece, files) => survey_piece(folder, known, piece, files.sorted_by(file => file.1.order))
-  )
+  pieces
+}
+
+pub fn of(folder: io.Folder, known: Ledger, is_numbered: Bool) -> List<Survey> {
+  // No save is there twice, in one piece or in two.
+  claim if succeeds {
+    every name: Text { result.sum(found => found.names.count_of(name)) <= 1 }
+  }
+
+  claim if succeeds {
+    history.have_unique_names(result.map(found => found.history))
+  }
+
+  pieces = list_pieces(folder, is_numbered).entry_list()
+  var surveys = List<Survey>()
+  for at, entry in pieces {
+    invariant every name: Text {
+      surveys.sum(found => found.names.count_of(name))
+        == pieces[..at].sum(done => count_named(done.value, name))
+    }
+
+    surveys.push(
+      survey_piece(folder, known, entry.key, entry.value.sorted_by(file => file.1.order))
+    )
+  }
+
+  surveys
 }

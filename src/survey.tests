@@ -50,3 +50,9 @@ test "a save that may not be opened doesn't stop the others from being read" {
   expect found.history.states.map(state => state.save.name) == ["cape.autosave2"]
   expect found.unreadable.values() == [:denied]
 }
+
+test "a name that's listed twice is one save" {
+  put("cape.autosave1", "a")
+  Fs.list.answer_next(:ok(["cape.autosave1", "cape.autosave1"]))
+  expect look().map(found => found.names) == [["cape.autosave1"]]
+}
