@@ -43,6 +43,8 @@ pub spec fn History.real_saves(self) -> [Save] {
 
 pub spec fn History.saves(self) -> [Save] { @real_saves() + @empties }
 
+pub spec fn bytes_in(saves: [Save]) -> Int { saves.sum(save => save.size) }
+
 pub spec fn History.count_named(self, name: Text) -> Int {
   @saves().count(save => save.name == name)
 }

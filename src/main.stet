@@ -87,7 +87,7 @@ fn thin(options: Options) -> Outcome {
   allowance = options.allowance.bytes
   decided = plan.decide(surveys.map(found => found.history), rules, Clock.now(), allowance)
 
-  var outcome = Outcome { surveys, plan: decided, allowance }
+  var outcome = Outcome { surveys, plan: decided }
   if options.dry_run or outcome.surveys.is_empty() { return outcome }
 
   // The labels go first, so that whatever is left has one, however the run ends.

@@ -1,5 +1,5 @@
 // Gives each save of a piece the reason that it's worth keeping, and ranks the reasons.
-import ./history { Facts, History, Save, State }
+import ./history { Facts, History, Save, State, bytes_in }
 
 pub data Rules {
   pause: Duration,      // a session has ended once the work stands still for this long
@@ -34,6 +34,10 @@ pub data Ranked { save: Save, reason: Reason }
 pub fn Ranked.is_protected(self) -> Bool { tier_of(@reason) is :protected }
 
 pub fn Ranked.is_empty(self) -> Bool { @reason is :empty | :newest_but_empty }
+
+pub spec fn real_bytes(saves: [Ranked]) -> Int {
+  saves.sum(ranked => if ranked.is_empty() { 0 } else { ranked.save.size })
+}
 
 // A save that's worth more has a higher value. Between equals, the later one is worth more.
 pub fn Ranked.worth(self) -> (Int, Int, Moment) {
@@ -183,6 +187,11 @@ pub fn rank(history: History, rules: Rules, now: Moment) -> List<Ranked> {
 
   // Only the empty saves are ranked as empty.
   claim every at, ranked in result { ranked.is_empty() == (at >= history.real_saves().size) }
+  claim every ranked in result {
+    if ranked.is_empty() { history.empties.has(ranked.save) }
+  }
+
+  claim real_bytes(result) == bytes_in(history.real_saves())
 
   real = rank_real(history, rules, now)
   real + rank_empties(history.empties, real.map(ranked => ranked.save) + history.empties, now)

@@ -57,7 +57,6 @@ fn reprieve_text(reprieve: Reprieve) -> Text {
 pub data Outcome {
   surveys: List<Survey>,
   plan: Plan,
-  allowance: Int,
   swept: Swept? = none,  // none until the plan has been carried out
 }
 
@@ -122,7 +121,7 @@ pub fn Outcome.summary(self) -> Text {
   freed = size_text(deleted.sum(ranked => ranked.save.size))
   (delete, keep) = if @swept is none { ("Would delete", "keep") } else { ("Deleted", "kept") }
   var text = "{delete} {saves_text(deleted.size)} ({freed}) and {keep} {@plan.kept.size} "
-  text.add("({size_text(@plan.kept_size())}). The allowance is {size_text(@allowance)}.\n")
+  text.add("({size_text(@plan.kept_size())}). The allowance is {size_text(@plan.allowance)}.\n")
 
   unreadable = @surveys.sum(found => found.unreadable.size)
   if unreadable > 0 {
@@ -140,6 +139,6 @@ pub fn Outcome.summary(self) -> Text {
   text
 }
 
-fn Outcome.excess(self) -> Int { @plan.kept_size() - @allowance }
+fn Outcome.excess(self) -> Int { @plan.kept_size() - @plan.allowance }
 
 pub fn Outcome.has_met_goal(self) -> Bool { @excess() <= 0 and @reprieve_count() == 0 }
