@@ -2,7 +2,7 @@
 import cli
 import io
 import settings
-import ./plan
+import ./plan { Plan }
 import ./ranking { Rules }
 import ./report { Outcome }
 import ./survey
@@ -58,12 +58,55 @@ claim never uses files except [
 
 claim never uses io.Folder.remove except [sweep.carry_out]
 
+claim never uses sweep.carry_out except [thin]
+
+claim before thin(options) {
+  last cli.read<Options>(_, _, _, _, _) returned given and identical(given, options)
+}
+
 // It writes only its own two files.
 claim before io.Folder.save(_, name, _, _, _) {
   name == "thinsaves.ledger" or name == "thinsaves-labels.txt"
 }
 
+spec fn rules_in(options: Options) -> Rules {
+  Rules { pause: options.pause, large_deletion: options.large_deletion }
+}
+
+// Whether the plan was made from the folder and its ledger, as the options say.
+spec fn is_plan_for(options: Options, decided: Plan) -> Bool {
+  last sweep.load_ledger returned loaded
+    and last survey.of(_, known, is_numbered) returned surveys
+    and identical(known, loaded)
+    and is_numbered == options.numbered
+    and last Clock.now returned now
+    and last plan.decide(histories, rules, at, allowance) returned made
+    and histories == surveys.map(found => found.history)
+    and rules == rules_in(options)
+    and at == now
+    and allowance == options.allowance.bytes
+    and made == decided
+}
+
 fn thin(options: Options) -> Outcome {
+  // It deletes only what that plan dooms, and reports each doomed save that it couldn't delete.
+  claim before io.Folder.remove(_, name, _) {
+    last plan.decide returned decided and is_plan_for(options, decided) and decided.dooms(name)
+  }
+
+  claim if succeeds { is_plan_for(options, result.plan) }
+  claim if succeeds and not options.dry_run and not result.surveys.is_empty() {
+    result.swept is some(swept) and sweep.is_carried_out(result.plan, swept)
+  }
+
+  // So it never deletes a save that must stay, or one that there was room for.
+  claim before io.Folder.remove(_, name, _) {
+    last survey.of returned surveys
+      and last Clock.now returned now
+      and plan.may_go(name, surveys.map(found => found.history), rules_in(options), now)
+      and plan.is_short_of_room(name, surveys.map(found => found.history), options.allowance.bytes)
+  }
+
   claim if options.dry_run {
     io.Folder.remove never called and io.Folder.save never called
   }

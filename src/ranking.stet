@@ -50,6 +50,23 @@ pub fn Ranked.worth(self) -> (Int, Int, Moment) {
   (Int(tier_of(@reason)), weight, @save.taken)
 }
 
+// Empty saves go first, then repeats, then work in progress from the fewest lines changed, and then
+// ends of sessions from the shortest pause. Between saves with one reason, the older goes first.
+pub proof fn order_of_deletion(a: Ranked, b: Ranked) {
+  claim if goes_before(a.reason, b.reason) { a.worth() < b.worth() }
+  claim if a.reason == b.reason and a.save.taken < b.save.taken { a.worth() < b.worth() }
+}
+
+spec fn goes_before(reason: Reason, other: Reason) -> Bool {
+  match reason {
+    :empty => other is not :empty
+    :repeat => other is not :empty | :repeat
+    :progress(lines) => other is :session_end(_) or (other is :progress(more) and lines < more)
+    :session_end(pause) => other is :session_end(longer) and pause.seconds() < longer.seconds()
+    else => false
+  }
+}
+
 // In a short save, a quarter of the lines is a large deletion too, but one or two lines never are.
 fn is_large_deletion(lost: Size, line_count: Size, rules: Rules) -> Bool {
   lost >= rules.large_deletion or (lost >= 3 and 4 * lost >= line_count)

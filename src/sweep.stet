@@ -31,6 +31,12 @@ fn save_ledger(folder: io.Folder, known: Ledger) {
 
 // Whether the file still holds what was judged, and nobody is writing to it.
 fn is_unchanged(folder: io.Folder, save: Save) -> Bool {
+  claim if succeeds and result {
+    last survey.read_save(_, name) returned reading
+      and name == save.name
+      and lines.digest_of(reading.text) == save.digest
+  }
+
   before = folder.stat(save.name)
   reading = survey.read_save(folder, save.name) catch survey.Obstacle(_) { return false }
   lines.digest_of(reading.text) == save.digest and folder.stat(save.name) == before
@@ -64,20 +70,27 @@ fn delete(folder: io.Folder, save: Save) -> Reprieve? {
   none
 }
 
+// Whether each doomed save has been deleted, or else has a reason for still being there.
+pub spec fn is_carried_out(plan: Plan, swept: Swept) -> Bool {
+  every ranked in plan.doomed {
+    swept.reprieves.has(ranked.save.name) or io.Folder.remove(_, ranked.save.name) returned _
+  }
+}
+
 // It can be cut short at any point.
 pub fn carry_out(folder: io.Folder, surveys: [Survey], plan: Plan, take known: Ledger) -> Swept {
-  claim if fails { io.Folder.remove never called }
+  claim if succeeds { is_carried_out(plan, result) } else { io.Folder.remove never called }
 
   // Only a doomed save is deleted, and only once the ledger and the survivors are on the disk.
   claim before io.Folder.remove(_, name, _) {
-    plan.doomed.any(ranked => ranked.save.name == name)
-      and save_ledger returned _
-      and secure_survivors returned _
+    plan.dooms(name) and save_ledger returned _ and secure_survivors returned _
   }
 
   // It was checked again just before.
   claim before io.Folder.remove(_, name, _) {
-    last is_unchanged(_, checked) returned true and checked.name == name
+    last is_unchanged(_, checked) returned true
+      and checked.name == name
+      and plan.doomed.any(ranked => ranked.save == checked)
   }
 
   doomed: Set<Text> = Set.of(plan.doomed.map(ranked => ranked.save.name))
