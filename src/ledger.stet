@@ -22,6 +22,8 @@ Ledger is Bytes { is_saved = true }
 
 // The checksum matters, because one flipped bit could take away a save's protection.
 pub fn Ledger.encode(self) -> List<u8> {
+  claim decode(result) == self
+
   body = bytes.encode(self)
   concat([xxh.xxh64(body).le_bytes(), body])
 }
@@ -41,19 +43,64 @@ fn Ledger.note_on(self, save: Save) -> read Note? {
   if note.digest == save.digest { note } else { none }
 }
 
+spec fn Ledger.is_noted(self, save: Save) -> Bool {
+  @notes.get(save.name) is some(note) and note.digest == save.digest
+}
+
+// Whether the step from `save` to `next` may be a gap that thinning left, and not one in the work.
+spec fn Ledger.explains_gap(self, save: Save, next: Save, states: [State]) -> Bool {
+  @is_noted(next)
+    and @notes.get(save.name) is some(note)
+    and note.digest == save.digest
+    and note.facts.ending is not none
+    and note.next_kept is some(name)
+    and @has_noted_name(states, name)
+}
+
+spec fn Ledger.has_noted_name(self, states: [State], name: Text) -> Bool {
+  any state in states {
+    any save in state.repeats + [state.save] { save.name == name and @is_noted(save) }
+  }
+}
+
+// Whether `ending` has every loss and return that was noted of the state's saves.
+spec fn Ledger.is_covered(self, state: State, ending: Ending?) -> Bool {
+  every save in state.repeats + [state.save] {
+    if @notes.get(save.name) is some(note) and note.digest == save.digest {
+      covers(ending, note.facts.ending)
+    }
+  }
+}
+
+// Whether `state` is `traced[at]`, with nothing forgotten. It has each loss and return that was
+// noted, and the one that was traced unless thinning explains that. With no notes, it's as traced.
+pub spec fn Ledger.is_recalled(self, state: State, traced: [State], at: Int) -> Bool {
+  0 <= at < traced.size
+    and state.save == traced[at].save
+    and state.repeats == traced[at].repeats
+    and state.facts.line_count == traced[at].facts.line_count
+    and @is_covered(state, state.facts.ending)
+    and (at + 1 == traced.size
+      or @explains_gap(state.save, traced[at + 1].first_save(), traced)
+      or covers(state.facts.ending, traced[at].facts.ending))
+    and (state == traced[at] or any save in state.repeats + [state.save] { @is_noted(save) })
+}
+
 // Corrects a history that was traced from the saves that are left.
 pub fn Ledger.recall(self, take traced: History) -> History {
   // It has just the saves that were traced.
   claim result.saves() == (old traced).saves() and result.empties == (old traced).empties
+  claim result.states.size == (old traced).states.size
+  claim every at, state in result.states { @is_recalled(state, (old traced).states, at) }
 
-  var noted = Set<Text>()
-  for state in traced.states {
-    for save in state.saves() {
-      if @note_on(save) is not none { noted.add(save.name) }
-    }
-  }
-
+  noted = @noted_names(traced.states)
+  spec before = traced.states
+  prove every name in noted { @has_noted_name(before, name) }
   for at in 0..traced.states.size {
+    invariant traced.states.size == before.size and traced.empties == (old traced).empties
+    invariant every done in 0..at { @is_recalled(traced.states[done], before, done) }
+    invariant every later in at..before.size { traced.states[later] == before[later] }
+
     facts = @recall_facts(traced.states[at], traced.states.get(at + 1)?.first_save(), noted)
     traced.states[at].facts = facts
   }
@@ -61,10 +108,35 @@ pub fn Ledger.recall(self, take traced: History) -> History {
   traced
 }
 
+fn Ledger.noted_names(self, states: [State]) -> Set<Text> {
+  claim every name in result { @has_noted_name(states, name) }
+
+  var noted = Set<Text>()
+  for state in states {
+    for save in state.saves() {
+      if @note_on(save) is not none { noted.add(save.name) }
+    }
+  }
+
+  noted
+}
+
 fn Ledger.recall_facts(self, state: State, next: Save?, noted: Set<Text>) -> Facts {
+  claim result.line_count == state.facts.line_count and @is_covered(state, result.ending)
+  claim if next is some(save) and not @is_measured(state.save, save, noted) {
+    covers(result.ending, state.facts.ending)
+  }
+
+  claim result == state.facts or any save in state.repeats + [state.save] { @is_noted(save) }
+
   earlier = state.saves().filter_map(save => @note_on(save)?.facts)
   first = earlier.first() else return state.facts
-  var facts = Facts { ..first, since: min(first.since, state.facts.since), ending: none }
+  var facts = Facts {
+    line_count: state.facts.line_count,
+    since: min(first.since, state.facts.since),
+    change: first.change,
+    ending: none,
+  }
 
   if next is some(save) and state.facts.ending is some(traced) {
     if not @is_measured(state.save, save, noted) {
@@ -81,7 +153,7 @@ fn Ledger.recall_facts(self, state: State, next: Save?, noted: Set<Text>) -> Fac
 fn Ledger.is_measured(self, save: Save, next: Save, noted: Set<Text>) -> Bool {
   note = @note_on(save) else return false
   next_kept = note.next_kept else return false
-  note.facts.ending is not none and noted.has(next_kept) and noted.has(next.name)
+  note.facts.ending is not none and noted.has(next_kept) and @note_on(next) is not none
 }
 
 spec fn covers(merged: Ending?, ending: Ending?) -> Bool {
