@@ -30,6 +30,10 @@ pub data Facts {
 // The last of them stands for the state.
 pub data State { save: Save, repeats: List<Save>, facts: Facts }
 
+pub spec fn State.run(self) -> [Save] { @repeats + [@save] }
+
+pub spec fn State.count_named(self, name: Text) -> Int { @run().count(save => save.name == name) }
+
 pub fn State.saves(self) -> List<Save> { @repeats + [@save] }
 
 pub fn State.first_save(self) -> Save { @repeats.first() else @save }
@@ -47,6 +51,33 @@ pub spec fn bytes_in(saves: [Save]) -> Int { saves.sum(save => save.size) }
 
 pub spec fn History.count_named(self, name: Text) -> Int {
   @saves().count(save => save.name == name)
+}
+
+pub proof fn count_by_states(history: History, name: Text) {
+  claim history.states.sum(state => state.count_named(name)) <= history.count_named(name)
+
+  count_in_runs(history.states, name)
+}
+
+proof fn count_in_runs(states: [State], name: Text) {
+  claim states.sum(state => state.count_named(name))
+    == states.map(state => state.save).count(save => save.name == name)
+      + states.flat_map(state => state.repeats).count(save => save.name == name)
+
+  if not states.is_empty() {
+    count_in_runs(states[..states.size - 1], name)
+    flat_map_join(states[..states.size - 1], [states[states.size - 1]], state => state.repeats)
+  }
+}
+
+pub proof fn each_is_counted(history: History) {
+  claim every state in history.states {
+    every save in state.run() { history.count_named(save.name) >= 1 }
+  }
+
+  prove every state in history.states {
+    every save in state.run() { history.saves().has(save) }
+  }
 }
 
 // Saves are deleted by name, so a name that stood for two of them could be both kept and doomed.

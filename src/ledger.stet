@@ -59,13 +59,13 @@ spec fn Ledger.explains_gap(self, save: Save, next: Save, states: [State]) -> Bo
 
 spec fn Ledger.has_noted_name(self, states: [State], name: Text) -> Bool {
   any state in states {
-    any save in state.repeats + [state.save] { save.name == name and @is_noted(save) }
+    any save in state.run() { save.name == name and @is_noted(save) }
   }
 }
 
 // Whether `ending` has every loss and return that was noted of the state's saves.
 spec fn Ledger.is_covered(self, state: State, ending: Ending?) -> Bool {
-  every save in state.repeats + [state.save] {
+  every save in state.run() {
     if @notes.get(save.name) is some(note) and note.digest == save.digest {
       covers(ending, note.facts.ending)
     }
@@ -83,7 +83,7 @@ pub spec fn Ledger.is_recalled(self, state: State, traced: [State], at: Int) -> 
     and (at + 1 == traced.size
       or @explains_gap(state.save, traced[at + 1].first_save(), traced)
       or covers(state.facts.ending, traced[at].facts.ending))
-    and (state == traced[at] or any save in state.repeats + [state.save] { @is_noted(save) })
+    and (state == traced[at] or any save in state.run() { @is_noted(save) })
 }
 
 // Corrects a history that was traced from the saves that are left.
@@ -127,7 +127,7 @@ fn Ledger.recall_facts(self, state: State, next: Save?, noted: Set<Text>) -> Fac
     covers(result.ending, state.facts.ending)
   }
 
-  claim result == state.facts or any save in state.repeats + [state.save] { @is_noted(save) }
+  claim result == state.facts or any save in state.run() { @is_noted(save) }
 
   earlier = state.saves().filter_map(save => @note_on(save)?.facts)
   first = earlier.first() else return state.facts
@@ -174,18 +174,87 @@ fn merge(one: Ending?, other: Ending?) -> Ending? {
   }
 }
 
+// Whether the ledger has these facts about this save.
+pub spec fn Ledger.remembers(self, save: Save, facts: Facts) -> Bool {
+  @notes.get(save.name) is some(note) and note.digest == save.digest and note.facts == facts
+}
+
+// Whether each real save has its state's facts noted.
+pub spec fn Ledger.has_recorded(self, states: [State]) -> Bool {
+  every state in states {
+    every save in state.run() { @remembers(save, state.facts) }
+  }
+}
+
+spec fn count_named(states: [State], name: Text) -> Int {
+  states.sum(state => state.count_named(name))
+}
+
 // Notes the doomed saves too, in case the run is cut short before they're deleted.
 pub fn Ledger.record(edit self, piece: Piece, recalled: History, trail: Trail, doomed: Set<Text>) {
+  proved require every name: Text { recalled.count_named(name) <= 1 }
+  claim @has_recorded(recalled.states) and identical(@trails.get(piece), some(trail))
+
+  // What's known of other saves and pieces is left alone.
+  claim every name: Text {
+    recalled.count_named(name) > 0 or @notes.get(name) == (old @notes).get(name)
+  }
+
+  claim every other: Piece {
+    other == piece or identical(@trails.get(other), (old @trails).get(other))
+  }
+
+  prove every name: Text {
+    count_named(recalled.states, name) <= recalled.count_named(name)
+  } by {
+    history.count_by_states(recalled, name)
+  }
+
   @trails[piece] = trail
   var next_kept: Text? = none
-  for state in reverse recalled.states {
-    for save in reverse state.saves() {
-      @notes[save.name] = Note { digest: save.digest, facts: state.facts, next_kept }
-      if not doomed.has(save.name) { next_kept = save.name }
+  for at, state in reverse recalled.states {
+    invariant @has_recorded(recalled.states[at..])
+    invariant every name: Text {
+      count_named(recalled.states[at..], name) > 0 or @notes.get(name) == (old @notes).get(name)
     }
+
+    prove every name: Text { count_named(recalled.states[at..], name) <= 1 }
+    prove every name: Text {
+      count_named(recalled.states[at..], name)
+        == count_named(recalled.states[at + 1..], name) + state.count_named(name)
+    }
+
+    prove every later in recalled.states[at + 1..] {
+      every save in later.run() { count_named(recalled.states[at + 1..], save.name) >= 1 }
+    }
+
+    note_state(edit @notes, state, doomed, edit next_kept)
+  }
+}
+
+fn note_state(edit notes: Map<Text, Note>, state: State, doomed: Set<Text>, edit next_kept: Text?) {
+  proved require every name: Text { state.count_named(name) <= 1 }
+
+  claim every save in state.run() {
+    notes.get(save.name) is some(note) and note.digest == save.digest and note.facts == state.facts
+  }
+
+  claim every name: Text {
+    state.count_named(name) > 0 or notes.get(name) == (old notes).get(name)
+  }
+
+  for save in reverse state.saves() {
+    notes[save.name] = Note { digest: save.digest, facts: state.facts, next_kept }
+    if not doomed.has(save.name) { next_kept = save.name }
   }
 }
 
 pub fn Ledger.forget(edit self, deleted: Set<Text>) {
+  claim every name: Text {
+    deleted.has(name) or @notes.get(name) == (old @notes).get(name)
+  }
+
+  claim identical(@trails, old @trails)
+
   @notes.retain((name, _) => not deleted.has(name))
 }

@@ -99,6 +99,13 @@ fn thin(options: Options) -> Outcome {
     result.swept is some(swept) and sweep.is_carried_out(result.plan, swept)
   }
 
+  claim before sweep.carry_out(_, surveys, _, known) {
+    last survey.of returned found
+      and identical(found, surveys)
+      and last sweep.load_ledger returned loaded
+      and identical(loaded, known)
+  }
+
   // So it never deletes a save that must stay, or one that there was room for.
   claim before io.Folder.remove(_, name, _) {
     last survey.of returned surveys

@@ -70,7 +70,9 @@ fn read_whole(folder: io.Folder, name: Str) -> Reading {
 }
 
 fn survey_piece(folder: io.Folder, known: Ledger, piece: Piece, files: [SaveFile]) -> Survey {
-  claim if succeeds { result.names == files.map(file => file.0) }
+  claim if succeeds {
+    result.names == files.map(file => file.0) and result.piece == piece
+  }
 
   var tracer = Tracer.new(known.trail_of(piece)), unreadable = Map<Text, Obstacle>()
   for at, (name, stamp) in files {
@@ -141,9 +143,12 @@ pub fn of(folder: io.Folder, known: Ledger, is_numbered: Bool) -> List<Survey> {
     history.have_unique_names(result.map(found => found.history))
   }
 
+  claim if succeeds { result.all_distinct(found => found.piece) }
+
   pieces = list_pieces(folder, is_numbered).entry_list()
   var surveys = List<Survey>()
   for at, entry in pieces {
+    invariant surveys.size == at and every done in 0..at { surveys[done].piece == pieces[done].key }
     invariant every name: Text {
       surveys.sum(found => found.names.count_of(name))
         == pieces[..at].sum(done => count_named(done.value, name))

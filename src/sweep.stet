@@ -19,12 +19,25 @@ pub type Reprieve = changed | failed(FsError)
 pub data Swept { reprieves: Map<Text, Reprieve> = Map(), error: io.Error? = none }
 
 pub fn load_ledger(folder: io.Folder) -> Ledger {
+  // Only a ledger that's missing counts as an empty one.
+  claim if succeeds {
+    (last io.Folder.read(_, name, _) returned contents
+        and name == ledger_name
+        and ledger.decode(contents) == result)
+      or io.Folder.read(_, ledger_name) failed io.Error { reason: :missing, .. }
+  }
+
   contents = folder.read(ledger_name) catch io.Error { reason: :missing, .. } { return Ledger {} }
   ledger.decode(contents) else fail Refusal.damaged_ledger
 }
 
 fn save_ledger(folder: io.Folder, known: Ledger) {
-  claim if succeeds { io.Folder.save returned _ }
+  claim if succeeds {
+    last io.Folder.save(_, name, contents, _, is_durable) returned _
+      and name == ledger_name
+      and is_durable
+      and ledger.decode(contents) == known
+  }
 
   folder.save(ledger_name, known.encode())
 }
@@ -77,8 +90,62 @@ pub spec fn is_carried_out(plan: Plan, swept: Swept) -> Bool {
   }
 }
 
+fn record_all(edit known: Ledger, surveys: [Survey], doomed: Set<Text>) {
+  proved require history.have_unique_names(surveys.map(found => found.history))
+  proved require surveys.all_distinct(found => found.piece)
+  claim every found in surveys { identical(known.trails.get(found.piece), some(found.trail)) }
+  claim every found in surveys { known.has_recorded(found.history.states) }
+  claim every name: Text {
+    surveys.sum(found => found.history.count_named(name)) > 0
+      or known.notes.get(name) == (old known).notes.get(name)
+  }
+
+  for at, found in surveys {
+    invariant every done in surveys[..at] {
+      identical(known.trails.get(done.piece), some(done.trail))
+    }
+
+    invariant every done in surveys[..at] { known.has_recorded(done.history.states) }
+    invariant every name: Text {
+      surveys[..at].sum(done => done.history.count_named(name)) > 0
+        or known.notes.get(name) == (old known).notes.get(name)
+    }
+
+    proof earlier_names_differ(surveys, at)
+    known.record(found.piece, found.history, found.trail, doomed)
+  }
+}
+
 // It can be cut short at any point.
 pub fn carry_out(folder: io.Folder, surveys: [Survey], plan: Plan, take known: Ledger) -> Swept {
+  proved require history.have_unique_names(surveys.map(found => found.history))
+  proved require surveys.all_distinct(found => found.piece)
+
+  // Whenever the ledger is saved, it has each piece's trail, and the facts of each real save that
+  // hasn't been deleted.
+  claim before save_ledger(_, saved) {
+    every found in surveys { identical(saved.trails.get(found.piece), some(found.trail)) }
+  }
+
+  claim before save_ledger(_, saved) {
+    every found in surveys {
+      every state in found.history.states {
+        every save in state.run() {
+          saved.remembers(save, state.facts) or io.Folder.remove(_, save.name) returned _
+        }
+      }
+    }
+  }
+
+  // It still has its notes on the saves that are missing or unreadable.
+  claim before save_ledger(_, saved) {
+    every name: Text {
+      saved.notes.get(name) == (old known).notes.get(name)
+        or surveys.sum(found => found.history.count_named(name)) > 0
+        or plan.dooms(name)
+    }
+  }
+
   claim if succeeds { is_carried_out(plan, result) } else { io.Folder.remove never called }
 
   // Only a doomed save is deleted, and only once the ledger and the survivors are on the disk.
@@ -94,10 +161,7 @@ pub fn carry_out(folder: io.Folder, surveys: [Survey], plan: Plan, take known: L
   }
 
   doomed: Set<Text> = Set.of(plan.doomed.map(ranked => ranked.save.name))
-  for found in surveys {
-    known.record(found.piece, found.history, found.trail, doomed)
-  }
-
+  record_all(edit known, surveys, doomed)
   save_ledger(folder, known)
 
   if doomed.is_empty() { return Swept {} }
@@ -112,4 +176,32 @@ pub fn carry_out(folder: io.Folder, surveys: [Survey], plan: Plan, take known: L
   known.forget(doomed.filter(name => not reprieves.has(name)))
   save_ledger(folder, known) catch error { return Swept { reprieves, error } }
   Swept { reprieves }
+}
+
+proof fn earlier_names_differ(surveys: [Survey], at: Int) {
+  require history.have_unique_names(surveys.map(found => found.history)), 0 <= at < surveys.size
+  claim every name: Text { surveys[at].history.count_named(name) <= 1 }
+  claim every done in surveys[..at] {
+    every state in done.history.states {
+      every save in state.run() { surveys[at].history.count_named(save.name) == 0 }
+    }
+  }
+
+  prove every name: Text {
+    surveys[..at].sum(done => done.history.count_named(name))
+        + surveys[at].history.count_named(name)
+      <= 1
+  } by {
+    prove surveys.map(found => found.history).sum(history => history.count_named(name)) <= 1
+    prove surveys.sum(found => found.history.count_named(name)) <= 1
+    prove surveys[at + 1..].sum(found => found.history.count_named(name)) >= 0
+  }
+
+  prove every done in surveys[..at] {
+    every state in done.history.states {
+      every save in state.run() { done.history.count_named(save.name) >= 1 }
+    }
+  } by {
+    history.each_is_counted(done.history)
+  }
 }
