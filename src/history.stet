@@ -1,6 +1,9 @@
 // Traces what happened to one piece, from its saves in order.
-import ./lines { Change, Digest }
+import ./lines { Change, Digest, Lines }
 import ./returns { Trail, Walk }
+
+// Only proofs keep what a save holds, so that claims can compare the facts with it.
+pub data Contents { text: Text }
 
 // A save that could be read.
 pub data Save {
@@ -10,6 +13,7 @@ pub data Save {
   order: Int,
   taken: Moment,    // the time in its name, or else `written`
   written: Moment,  // when the file was last modified
+  contents: ProofOnly<Contents>,
 }
 
 // What happened when the work moved on from a state.
@@ -87,12 +91,53 @@ pub spec fn have_unique_names(histories: [History]) -> Bool {
 
 // Takes the saves one at a time, so that a heap of them never has to fit in memory.
 pub type Tracer { pub readonly history: History, pub readonly walk: Walk }
+  claim is_traced(@history)
+  claim if @history.states.last() is some(state) { identical(@walk.current, state.lines()) }
+  claim every state in @history.states {
+    any footprint in @walk.trail.footprints {
+      footprint.digest == state.save.digest and footprint.order <= state.save.order
+    }
+  }
+
+pub spec fn State.lines(self) -> Lines { lines.of(@first_save().contents.text) }
+
+// Whether the history's facts are true of the text in its saves.
+pub spec fn is_traced(history: History) -> Bool {
+  states = history.states
+  (every save in history.empties { lines.of(save.contents.text).is_empty() })
+    and (every state in states {
+      state.facts.line_count == state.lines().size > 0 and every save in state.repeats {
+        save.digest == state.save.digest and save.order <= state.save.order
+      }
+    })
+    and (every at in 1..states.size { is_step(states, at) })
+    and (every at in 0..states.size {
+      every earlier in 0..at { states[earlier].save.order <= states[at].first_save().order }
+    })
+}
+
+// Whether the state before `states[at]` ends with just the lines that were then lost, and is
+// abandoned if the work went back to the contents of an earlier one.
+spec fn is_step(states: [State], at: Int) -> Bool {
+  0 < at < states.size
+    and states[at - 1].save.digest != states[at].save.digest
+    and states[at - 1].facts.ending is some(ending)
+    and ending.lost == lines.count_missing(states[at - 1].lines(), states[at].lines())
+    and every earlier in 0..at {
+      if states[earlier].save.digest == states[at].save.digest { ending.is_abandoned }
+    }
+}
 
 pub fn Tracer.new(take trail: Trail = Trail {}) -> Tracer {
+  claim result.history == History {}
+
   Tracer { history: History {}, walk: Walk.new(trail) }
 }
 
 pub fn Tracer.add(edit self, take save: Save, text: Str) {
+  proved require save.contents.text == text
+  proved require every state in @history.states { state.save.order <= save.order }
+  claim every state in @history.states { state.save.order <= (old save).order }
   claim is_permutation(@history.saves(), (old @history).saves() + [save])
 
   if edit @history.states.last() is some(state) and state.save.digest == save.digest {

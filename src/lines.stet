@@ -16,6 +16,10 @@ const byte_order_mark = "\u{feff}"
 
 // Leaves out blank lines, and the space around the others.
 pub fn of(text: Str) -> Lines {
+  // A save only counts as empty if each of its lines is blank.
+  claim result.is_empty()
+    == every line in text.trim_prefix(byte_order_mark).split('\n') { line.trim().is_empty() }
+
   var lines = Set<Line>(), seen = Map<u64, Int>()
   for line in text.trim_prefix(byte_order_mark).split('\n') {
     trimmed = line.trim()
@@ -38,6 +42,22 @@ pub data Difference { added: Lines, lost: Lines }
 
 pub fn Difference.change(self) -> Change { Change { added: @added.size, lost: @lost.size } }
 
+// How many of the lines in `lines` aren't in `others`.
+pub spec fn count_missing(lines: Lines, others: Lines) -> Int {
+  lines.items().count(item => not others.has(item.key))
+}
+
 pub fn compare(before: Lines, after: Lines) -> Difference {
+  claim every line: Line {
+    result.lost.has(line) == (before.has(line) and not after.has(line))
+  }
+
+  claim every line: Line {
+    result.added.has(line) == (after.has(line) and not before.has(line))
+  }
+
+  claim result.lost.size == count_missing(before, after)
+  claim result.added.size == count_missing(after, before)
+
   Difference { added: after.difference(before), lost: before.difference(after) }
 }

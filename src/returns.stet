@@ -24,11 +24,13 @@ pub data Trail {
 pub type Walk {
   pub readonly trail: Trail,
   last_added: Lines,  // the lines of the trail's last footprint
-  current: Lines,
+  pub readonly current: Lines,
   gaps: List<Int>,  // for each footprint, the lines that it and `current` don't share
 }
 
 pub fn Walk.new(take trail: Trail) -> Walk {
+  claim identical(result.trail, old trail) and result.current.is_empty()
+
   last_added = Set.of(trail.turns.filter_map((line, turns) => {
     if turns.size % 2 == 1 { line } else { none }
   }))
@@ -41,6 +43,22 @@ pub data Step { change: Change, is_return: Bool }
 
 // Moves on to the next state. `left_at` is the order of the save that the work moved on from.
 pub fn Walk.step(edit self, left_at: Int, order: Int, digest: Digest, take next: Lines) -> Step {
+  claim identical(@current, old next)
+  claim result.change.lost == lines.count_missing(old @current, @current)
+  claim result.change.added == lines.count_missing(@current, old @current)
+
+  // Going back to the very contents of an earlier state is a return.
+  claim every footprint in old @trail.footprints {
+    if footprint.order <= left_at and footprint.digest == digest { result.is_return }
+  }
+
+  // The trail has this state too, and forgets none.
+  claim any footprint in @trail.footprints {
+    footprint.digest == digest and footprint.order <= order
+  }
+
+  claim (old @trail.footprints).is_prefix_of(@trail.footprints)
+
   difference = lines.compare(@current, next)
   change = difference.change()
   @move_gaps(difference)

@@ -1,5 +1,5 @@
 // Makes saves and histories for the other tests.
-import ./history { History, Save, Tracer }
+import ./history { Contents, History, Save, Tracer }
 import ./lines
 
 // Returns a draft with the lines numbered from `first` up to, but not including, `end`.
@@ -20,6 +20,7 @@ pub fn save_at(minute: Int, text: Str) -> Save {
     order: minute,
     taken: at_minute(minute),
     written: at_minute(minute),
+    contents: proof_only(Contents { text }),
   }
 }
 

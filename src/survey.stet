@@ -3,7 +3,7 @@ import file_details
 import file_trees
 import io
 import unix { Metadata }
-import ./history { History, Save, Tracer }
+import ./history { Contents, History, Save, Tracer }
 import ./ledger { Ledger }
 import ./lines
 import ./names { Piece, Stamp }
@@ -70,6 +70,10 @@ fn read_whole(folder: io.Folder, name: Str) -> Reading {
 }
 
 fn survey_piece(folder: io.Folder, known: Ledger, piece: Piece, files: [SaveFile]) -> Survey {
+  proved require every at in 0..files.size {
+    every earlier in 0..at { files[earlier].1.order <= files[at].1.order }
+  }
+
   claim if succeeds {
     result.names == files.map(file => file.0) and result.piece == piece
   }
@@ -77,6 +81,9 @@ fn survey_piece(folder: io.Folder, known: Ledger, piece: Piece, files: [SaveFile
   var tracer = Tracer.new(known.trail_of(piece)), unreadable = Map<Text, Obstacle>()
   for at, (name, stamp) in files {
     invariant accounts_for(tracer.history, unreadable, files[..at].map(file => file.0))
+    invariant every state in tracer.history.states {
+      every later in at..files.size { state.save.order <= files[later].1.order }
+    }
 
     reading = read_save(folder, name) catch Obstacle(obstacle) {
       unreadable[name] = obstacle
@@ -91,6 +98,7 @@ fn survey_piece(folder: io.Folder, known: Ledger, piece: Piece, files: [SaveFile
       order: stamp.order,
       taken: stamp.dated else written,
       written,
+      contents: proof_only(Contents { text: reading.text }),
     }
 
     tracer.add(save, reading.text)
