@@ -116,16 +116,25 @@ pub spec fn is_traced(history: History) -> Bool {
     })
 }
 
-// Whether the state before `states[at]` ends with just the lines that were then lost, and is
-// abandoned if the work went back to the contents of an earlier one.
+// The lines that were lost in the step to `states[at]`.
+pub spec fn lines_lost_at(states: [State], at: Int) -> Int {
+  require 0 < at < states.size
+
+  lines.count_missing(states[at - 1].lines(), states[at].lines())
+}
+
+pub spec fn is_exact_return(states: [State], at: Int) -> Bool {
+  require 0 <= at < states.size
+
+  any earlier in 0..at { states[earlier].save.digest == states[at].save.digest }
+}
+
 spec fn is_step(states: [State], at: Int) -> Bool {
   0 < at < states.size
     and states[at - 1].save.digest != states[at].save.digest
     and states[at - 1].facts.ending is some(ending)
-    and ending.lost == lines.count_missing(states[at - 1].lines(), states[at].lines())
-    and every earlier in 0..at {
-      if states[earlier].save.digest == states[at].save.digest { ending.is_abandoned }
-    }
+    and ending.lost == lines_lost_at(states, at)
+    and if is_exact_return(states, at) { ending.is_abandoned }
 }
 
 pub fn Tracer.new(take trail: Trail = Trail {}) -> Tracer {

@@ -48,7 +48,7 @@ spec fn Ledger.is_noted(self, save: Save) -> Bool {
 }
 
 // Whether the step from `save` to `next` may be a gap that thinning left, and not one in the work.
-spec fn Ledger.explains_gap(self, save: Save, next: Save, states: [State]) -> Bool {
+pub spec fn Ledger.explains_gap(self, save: Save, next: Save, states: [State]) -> Bool {
   @is_noted(next)
     and @notes.get(save.name) is some(note)
     and note.digest == save.digest
@@ -64,7 +64,7 @@ spec fn Ledger.has_noted_name(self, states: [State], name: Text) -> Bool {
 }
 
 // Whether `ending` has every loss and return that was noted of the state's saves.
-spec fn Ledger.is_covered(self, state: State, ending: Ending?) -> Bool {
+pub spec fn Ledger.is_covered(self, state: State, ending: Ending?) -> Bool {
   every save in state.run() {
     if @notes.get(save.name) is some(note) and note.digest == save.digest {
       covers(ending, note.facts.ending)
@@ -84,6 +84,32 @@ pub spec fn Ledger.is_recalled(self, state: State, traced: [State], at: Int) -> 
       or @explains_gap(state.save, traced[at + 1].first_save(), traced)
       or covers(state.facts.ending, traced[at].facts.ending))
     and (state == traced[at] or any save in state.run() { @is_noted(save) })
+}
+
+// Whether the history has each loss and return that the ledger noted, and each loss and exact
+// return that's in the saves' text, unless thinning explains it.
+pub spec fn Ledger.is_faithful(self, states: [State]) -> Bool {
+  (every state in states {
+    state.facts.line_count == state.lines().size and @is_covered(state, state.facts.ending)
+  })
+    and every at in 1..states.size {
+      @explains_gap(states[at - 1].save, states[at].first_save(), states)
+        or (states[at - 1].facts.ending is some(ending)
+          and ending.lost >= history.lines_lost_at(states, at)
+          and if history.is_exact_return(states, at) { ending.is_abandoned })
+    }
+}
+
+pub proof fn Ledger.recall_is_faithful(self, recalled: [State], traced: History) {
+  require history.is_traced(traced), recalled.size == traced.states.size
+  require every at, state in recalled { @is_recalled(state, traced.states, at) }
+  claim @is_faithful(recalled)
+
+  prove every name: Text {
+    if @has_noted_name(traced.states, name) { @has_noted_name(recalled, name) }
+  }
+
+  prove every at, state in recalled { identical(state.lines(), traced.states[at].lines()) }
 }
 
 // Corrects a history that was traced from the saves that are left.

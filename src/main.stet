@@ -2,6 +2,7 @@
 import cli
 import io
 import settings
+import ./harm
 import ./plan { Plan }
 import ./ranking { Rules }
 import ./report { Outcome }
@@ -114,6 +115,14 @@ fn thin(options: Options) -> Outcome {
       and plan.is_short_of_room(name, surveys.map(found => found.history), options.allowance.bytes)
   }
 
+  // Nor does it delete the newest work, or the last save before a large deletion or an exact
+  // return.
+  claim before io.Folder.remove(_, name, _) {
+    last sweep.load_ledger returned known
+      and last survey.of returned surveys
+      and harm.loses_no_work(name, surveys, known, options.large_deletion)
+  }
+
   claim if options.dry_run {
     io.Folder.remove never called and io.Folder.save never called
   }
@@ -135,7 +144,9 @@ fn thin(options: Options) -> Outcome {
   surveys = survey.of(folder, known, options.numbered)
   rules = Rules { pause: options.pause, large_deletion: options.large_deletion }
   allowance = options.allowance.bytes
-  decided = plan.decide(surveys.map(found => found.history), rules, Clock.now(), allowance)
+  now = Clock.now()
+  decided = plan.decide(surveys.map(found => found.history), rules, now, allowance)
+  proof harm.what_may_go_is_uneventful(surveys, known, rules, now)
 
   var outcome = Outcome { surveys, plan: decided }
   if options.dry_run or outcome.surveys.is_empty() { return outcome }

@@ -21,6 +21,15 @@ pub type Survey {
 }
   claim accounts_for(@history, @unreadable, @names)
 
+  // The last state is that of the newest real save, and a save with work in it is never an empty.
+  claim if @history.states.last() is some(newest) {
+    every state in @history.states {
+      every save in state.run() { save.order <= newest.save.order }
+    }
+  }
+
+  claim every save in @history.empties { lines.of(save.contents.text).is_empty() }
+
 // Whether each of these saves was either judged or set aside, and no others were.
 spec fn accounts_for(history: History, unreadable: Map<Text, Obstacle>, names: [Text]) -> Bool {
   every name: Text {
@@ -78,6 +87,8 @@ fn survey_piece(folder: io.Folder, known: Ledger, piece: Piece, files: [SaveFile
     result.names == files.map(file => file.0) and result.piece == piece
   }
 
+  claim if succeeds { known.is_faithful(result.history.states) }
+
   var tracer = Tracer.new(known.trail_of(piece)), unreadable = Map<Text, Obstacle>()
   for at, (name, stamp) in files {
     invariant accounts_for(tracer.history, unreadable, files[..at].map(file => file.0))
@@ -104,10 +115,13 @@ fn survey_piece(folder: io.Folder, known: Ledger, piece: Piece, files: [SaveFile
     tracer.add(save, reading.text)
   }
 
+  spec traced = tracer.history
+  recalled = known.recall(tracer.history)
+  proof known.recall_is_faithful(recalled.states, traced)
   Survey {
     piece,
     names: files.map(file => file.0),
-    history: known.recall(tracer.history),
+    history: recalled,
     trail: tracer.walk.trail,
     unreadable,
   }
@@ -152,6 +166,9 @@ pub fn of(folder: io.Folder, known: Ledger, is_numbered: Bool) -> List<Survey> {
   }
 
   claim if succeeds { result.all_distinct(found => found.piece) }
+  claim if succeeds {
+    every found in result { known.is_faithful(found.history.states) }
+  }
 
   pieces = list_pieces(folder, is_numbered).entry_list()
   var surveys = List<Survey>()

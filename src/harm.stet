@@ -1,0 +1,55 @@
+// Says what a deletion must never cost, for the claims in main. Nothing here runs.
+import ./history { State }
+import ./ledger { Ledger }
+import ./plan
+import ./ranking { Rules }
+import ./survey { Survey }
+
+// Whether the work moved on from `states[at]` with no large deletion and no return, going by the
+// saves' own text and by the ledger's notes, and not by the facts that were worked out from them.
+spec fn is_uneventful(states: [State], at: Int, known: Ledger, least_lost: Int) -> Bool {
+  0 <= at < states.size - 1
+    and (known.explains_gap(states[at].save, states[at + 1].first_save(), states)
+      or (is_small_loss(history.lines_lost_at(states, at + 1), states[at], least_lost)
+        and not history.is_exact_return(states, at + 1)))
+    and every save in states[at].run() {
+      if known.notes.get(save.name) is some(note)
+          and note.digest == save.digest
+          and note.facts.ending is some(ending) {
+        is_small_loss(ending.lost, states[at], least_lost) and not ending.is_abandoned
+      }
+    }
+}
+
+spec fn is_small_loss(lost: Int, state: State, least_lost: Int) -> Bool {
+  lost < least_lost and (lost < 3 or 4 * lost < state.lines().size)
+}
+
+pub spec fn loses_no_work(name: Str, surveys: [Survey], known: Ledger, least_lost: Int) -> Bool {
+  every found in surveys {
+    every at, state in found.history.states {
+      if state.save.name == name { is_uneventful(found.history.states, at, known, least_lost) }
+    }
+  }
+}
+
+pub proof fn what_may_go_is_uneventful(
+  surveys: [Survey],
+  known: Ledger,
+  rules: Rules,
+  now: Moment,
+) {
+  require every found in surveys { known.is_faithful(found.history.states) }
+  claim every name: Text {
+    if plan.may_go(name, surveys.map(found => found.history), rules, now) {
+      loses_no_work(name, surveys, known, rules.large_deletion)
+    }
+  }
+
+  prove every found in surveys {
+    every at, state in found.history.states {
+      ranking.must_stay(state.save, found.history, rules, now)
+        or is_uneventful(found.history.states, at, known, rules.large_deletion)
+    }
+  }
+}
