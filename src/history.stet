@@ -104,7 +104,7 @@ pub spec fn State.lines(self) -> Lines { lines.of(@first_save().contents.text) }
 // Whether the history's facts are true of the text in its saves.
 pub spec fn is_traced(history: History) -> Bool {
   states = history.states
-  (every save in history.empties { lines.of(save.contents.text).is_empty() })
+  (every save in history.empties { lines.is_blank(save.contents.text) })
     and (every state in states {
       state.facts.line_count == state.lines().size > 0 and every save in state.repeats {
         save.digest == state.save.digest and save.order <= state.save.order

@@ -14,11 +14,13 @@ pub type Lines = Set<Line>
 
 const byte_order_mark = "\u{feff}"
 
+pub spec fn is_blank(text: Str) -> Bool {
+  every line in text.trim_prefix(byte_order_mark).split('\n') { line.trim().is_empty() }
+}
+
 // Leaves out blank lines, and the space around the others.
 pub fn of(text: Str) -> Lines {
-  // A save only counts as empty if each of its lines is blank.
-  claim result.is_empty()
-    == every line in text.trim_prefix(byte_order_mark).split('\n') { line.trim().is_empty() }
+  claim result.is_empty() == is_blank(text)
 
   var lines = Set<Line>(), seen = Map<u64, Int>()
   for line in text.trim_prefix(byte_order_mark).split('\n') {

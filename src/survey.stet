@@ -28,7 +28,7 @@ pub type Survey {
     }
   }
 
-  claim every save in @history.empties { lines.of(save.contents.text).is_empty() }
+  claim every save in @history.empties { lines.is_blank(save.contents.text) }
 
 // Whether each of these saves was either judged or set aside, and no others were.
 spec fn accounts_for(history: History, unreadable: Map<Text, Obstacle>, names: [Text]) -> Bool {
@@ -39,6 +39,10 @@ spec fn accounts_for(history: History, unreadable: Map<Text, Obstacle>, names: [
 }
 
 type SaveFile = (Text, Stamp)
+
+spec fn is_listed(save: Save, files: [SaveFile]) -> Bool {
+  any file in files { file.0 == save.name and file.1.order == save.order }
+}
 
 spec fn count_named(files: [SaveFile], name: Text) -> Int { files.count(file => file.0 == name) }
 
@@ -78,6 +82,34 @@ fn read_whole(folder: io.Folder, name: Str) -> Reading {
   Reading { text: contents.into_text() else fail Obstacle.not_text, metadata }
 }
 
+// Whether the save is just as a call of `read_save` found it.
+spec fn was_read(save: Save) -> Bool {
+  any read_save(_, name) returned reading { name == save.name and is_as_read(save, reading) }
+}
+
+spec fn is_as_read(save: Save, reading: Reading) -> Bool {
+  save.contents.text == reading.text
+    and save.size == reading.text.size
+    and save.digest == lines.digest_of(reading.text)
+    and save.written == reading.metadata.modified.moment()
+}
+
+fn save_from(name: Text, stamp: Stamp, reading: Reading) -> Save {
+  claim result.name == name and result.order == stamp.order and is_as_read(result, reading)
+  claim result.taken == (stamp.dated else result.written)
+
+  written = reading.metadata.modified.moment()
+  Save {
+    name,
+    size: reading.text.size,
+    digest: lines.digest_of(reading.text),
+    order: stamp.order,
+    taken: stamp.dated else written,
+    written,
+    contents: proof_only(Contents { text: reading.text }),
+  }
+}
+
 fn survey_piece(folder: io.Folder, known: Ledger, piece: Piece, files: [SaveFile]) -> Survey {
   proved require every at in 0..files.size {
     every earlier in 0..at { files[earlier].1.order <= files[at].1.order }
@@ -88,6 +120,9 @@ fn survey_piece(folder: io.Folder, known: Ledger, piece: Piece, files: [SaveFile
   }
 
   claim if succeeds { known.is_faithful(result.history.states) }
+  claim if succeeds {
+    every save in result.history.saves() { was_read(save) and is_listed(save, files) }
+  }
 
   var tracer = Tracer.new(known.trail_of(piece)), unreadable = Map<Text, Obstacle>()
   for at, (name, stamp) in files {
@@ -96,23 +131,14 @@ fn survey_piece(folder: io.Folder, known: Ledger, piece: Piece, files: [SaveFile
       every later in at..files.size { state.save.order <= files[later].1.order }
     }
 
+    invariant every save in tracer.history.saves() { was_read(save) and is_listed(save, files) }
+
     reading = read_save(folder, name) catch Obstacle(obstacle) {
       unreadable[name] = obstacle
       continue
     }
 
-    written = reading.metadata.modified.moment()
-    save = Save {
-      name,
-      size: reading.text.size,
-      digest: lines.digest_of(reading.text),
-      order: stamp.order,
-      taken: stamp.dated else written,
-      written,
-      contents: proof_only(Contents { text: reading.text }),
-    }
-
-    tracer.add(save, reading.text)
+    tracer.add(save_from(name, stamp, reading), reading.text)
   }
 
   spec traced = tracer.history
@@ -138,6 +164,14 @@ fn list_pieces(folder: io.Folder, is_numbered: Bool) -> Map<Piece, List<SaveFile
     every name: Text { result.values().sum(files => count_named(files, name)) <= 1 }
   }
 
+  claim if succeeds {
+    every piece, files in result {
+      every file in files {
+        names.parse(file.0, is_numbered) == file.1 and file.1.piece == piece
+      }
+    }
+  }
+
   var pieces = Map<Piece, List<SaveFile>>()
 
   // A listing can have a name twice, if its file is replaced meanwhile.
@@ -155,6 +189,12 @@ fn list_pieces(folder: io.Folder, is_numbered: Bool) -> Map<Piece, List<SaveFile
   pieces
 }
 
+spec fn is_stamped(save: Save, piece: Piece, is_numbered: Bool) -> Bool {
+  names.parse(save.name, is_numbered) is some(stamp)
+    and stamp.piece == piece
+    and stamp.order == save.order
+}
+
 pub fn of(folder: io.Folder, known: Ledger, is_numbered: Bool) -> List<Survey> {
   // No save is there twice, in one piece or in two.
   claim if succeeds {
@@ -168,6 +208,15 @@ pub fn of(folder: io.Folder, known: Ledger, is_numbered: Bool) -> List<Survey> {
   claim if succeeds { result.all_distinct(found => found.piece) }
   claim if succeeds {
     every found in result { known.is_faithful(found.history.states) }
+  }
+
+  // Each save was read, and its name says that it's a save of its piece, and where it comes.
+  claim if succeeds {
+    every found in result {
+      every save in found.history.saves() {
+        was_read(save) and is_stamped(save, found.piece, is_numbered)
+      }
+    }
   }
 
   pieces = list_pieces(folder, is_numbered).entry_list()
