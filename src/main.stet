@@ -89,13 +89,24 @@ spec fn is_plan_for(options: Options, decided: Plan) -> Bool {
     and made == decided
 }
 
+spec fn is_saved_as_labels(text: Str) -> Bool {
+  any io.Folder.save(_, name, contents, _, _) returned _ {
+    name == report.labels_name and contents == text.bytes
+  }
+}
+
 fn thin(options: Options) -> Outcome {
   // It deletes only what that plan dooms, and reports each doomed save that it couldn't delete.
   claim before io.Folder.remove(_, name, _) {
     last plan.decide returned decided and is_plan_for(options, decided) and decided.dooms(name)
   }
 
-  claim if succeeds { is_plan_for(options, result.plan) }
+  claim if succeeds {
+    is_plan_for(options, result.plan)
+      and last survey.of returned surveys
+      and identical(surveys, result.surveys)
+  }
+
   claim if succeeds and not options.dry_run and not result.surveys.is_empty() {
     result.swept is some(swept) and sweep.is_carried_out(result.plan, swept)
   }
@@ -130,8 +141,25 @@ fn thin(options: Options) -> Outcome {
   // A run that has deleted something goes on to report it.
   claim if fails { io.Folder.remove never called }
 
-  // Nothing is deleted until the labels have been saved.
-  claim before io.Folder.remove(_, _, _) { io.Folder.save(_, report.labels_name) returned _ }
+  // Nothing is deleted until each save has its label, and a run that finishes leaves them up to
+  // date.
+  claim before io.Folder.remove(_, _, _) {
+    last survey.of returned surveys
+      and last plan.decide returned decided
+      and last Outcome.labels(planned) returned text
+      and identical(planned.surveys, surveys)
+      and planned.plan == decided
+      and planned.swept is none
+      and is_saved_as_labels(text)
+  }
+
+  claim if succeeds and result.swept is some(swept) and swept.error is none {
+    last Outcome.labels(labeled) returned text
+      and is_saved_as_labels(text)
+      and identical(labeled.surveys, result.surveys)
+      and labeled.plan == result.plan
+      and (result.plan.doomed.is_empty() or identical(labeled.swept, result.swept))
+  }
 
   // Holding the folder open keeps every later call inside it, even if it's moved or replaced.
   path = options.folder.path()
@@ -148,7 +176,7 @@ fn thin(options: Options) -> Outcome {
   decided = plan.decide(surveys.map(found => found.history), rules, now, allowance)
   proof harm.what_may_go_is_uneventful(surveys, known, rules, now)
 
-  var outcome = Outcome { surveys, plan: decided }
+  var outcome = Outcome.new(surveys, decided)
   if options.dry_run or outcome.surveys.is_empty() { return outcome }
 
   // The labels go first, so that whatever is left has one, however the run ends.

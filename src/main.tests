@@ -105,6 +105,32 @@ test "each survivor is labeled with its reason" with scenarios {
   })
 }
 
+test "each piece's saves are labeled under its own title" with scenarios {
+  with_tool(() => {
+    save("14-00", "a")
+    save("14-45", "a\nb")
+    write_file("saves/cape_2027-01-09_09-00.txt", "a\nb\nc")
+    write_file("saves/hood.autosave1", "a")
+    write_file("saves/hood.autosave2", "")
+    expect run_command("saves -a 1M").exit_code == 0
+    expect read_file("saves/thinsaves-labels.txt") == """
+      Why each save was kept. thinsaves rewrites this file each time it runs.
+      If you move the saves, take thinsaves.ledger with them.
+
+      cape_*.txt
+        keep  cape_2027-01-05_14-00.txt  1 B  end of a work session: a pause of 45 minutes
+        keep  cape_2027-01-05_14-45.txt  3 B  end of a work session: a pause of 3 days
+        keep  cape_2027-01-09_09-00.txt  5 B  newest readable save
+
+      hood.autosave#
+        keep  hood.autosave1  1 B  newest readable save
+        keep  hood.autosave2  0 B  newest save, but empty
+
+
+      """
+  })
+}
+
 test "the saves that always stay do so even beyond the allowance, which is reported"
     with scenarios {
   with_tool(() => {

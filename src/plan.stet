@@ -1,5 +1,5 @@
 // Decides which saves to delete, across all the pieces.
-import ./history { History, bytes_in }
+import ./history { History, Save, bytes_in }
 import ./ranking { Ranked, Rules, real_bytes }
 
 pub type Plan {
@@ -38,6 +38,19 @@ spec fn count_named(saves: [Ranked], name: Text) -> Int {
 
 pub spec fn Plan.dooms(self, name: Str) -> Bool {
   any ranked in @doomed { ranked.save.name == name }
+}
+
+pub spec fn Plan.has(self, save: Save) -> Bool {
+  (any ranked in @doomed { ranked.save == save }) or any ranked in @kept { ranked.save == save }
+}
+
+pub proof fn Plan.kept_names_differ(self) {
+  claim @kept.all_distinct(ranked => ranked.save.name)
+
+  prove every at in 0..@kept.size { count_named(@kept[..at], @kept[at].save.name) == 0 } by {
+    prove count_named(@kept, @kept[at].save.name) <= 1
+    prove count_named(@kept[at..], @kept[at].save.name) >= 1
+  }
 }
 
 // The bytes that a save takes from the allowance. An empty one that can't be deleted takes none,
@@ -90,6 +103,15 @@ pub spec fn is_short_of_room(name: Str, histories: [History], allowance: Int) ->
 
 fn rank_all(histories: [History], rules: Rules, now: Moment) -> List<Ranked> {
   claim result == histories.flat_map(history => ranking.rank(history, rules, now))
+  claim every history in histories {
+    every save in history.saves() {
+      (any ranked in result { ranked.save == save })
+        and if ranking.must_stay(save, history, rules, now) {
+          ranking.is_protected_in(result, save)
+        }
+    }
+  }
+
   claim every name: Text {
     count_named(result, name) == histories.sum(history => history.count_named(name))
   }
@@ -111,6 +133,10 @@ pub fn decide(histories: [History], rules: Rules, now: Moment, allowance: Int) -
     histories.flat_map(history => ranking.rank(history, rules, now)),
   )
 
+  claim every history in histories {
+    every save in history.saves() { result.has(save) }
+  }
+
   // However small the allowance, a save that must stay is kept, and its name isn't doomed.
   claim every history in histories {
     every save in history.saves() {
@@ -130,6 +156,10 @@ pub fn decide(histories: [History], rules: Rules, now: Moment, allowance: Int) -
 
   saves = rank_all(histories, rules, now)
   plan = cut_to_fit(saves, allowance)
+  prove every ranked in saves {
+    plan.has(ranked.save) and if ranked.is_protected() { plan.kept.has(ranked) }
+  }
+
   proof no_name_is_shared(plan)
   proof doomed_lacked_room(plan, saves)
   prove every ranked in saves {

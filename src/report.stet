@@ -2,8 +2,9 @@
 import printf
 import unicode
 import ./history { Save }
+import ./names { Piece }
 import ./plan { Plan }
-import ./ranking { Reason }
+import ./ranking { Ranked, Reason }
 import ./survey { Obstacle, Survey }
 import ./sweep { Reprieve, Swept }
 
@@ -54,53 +55,201 @@ fn reprieve_text(reprieve: Reprieve) -> Text {
 }
 
 // What a run did, or would do.
-pub data Outcome {
-  surveys: List<Survey>,
-  plan: Plan,
-  swept: Swept? = none,  // none until the plan has been carried out
+pub type Outcome {
+  pub readonly surveys: List<Survey>,
+  pub readonly plan: Plan,
+  pub swept: Swept?,  // none until the plan has been carried out
+}
+  claim is_planned(@surveys, @plan)
+
+// Whether the plan has each save that was judged.
+spec fn is_planned(surveys: [Survey], plan: Plan) -> Bool {
+  every found in surveys {
+    every save in found.history.saves() { plan.has(save) }
+  }
+}
+
+pub fn Outcome.new(take surveys: List<Survey>, take plan: Plan) -> Outcome {
+  proved require is_planned(surveys, plan)
+
+  Outcome { surveys, plan, swept: none }
 }
 
 fn Outcome.reprieve_for(self, save: Save) -> Reprieve? { (try @swept).reprieves.get(save.name) }
 
 fn Outcome.reprieve_count(self) -> Size { @swept?.reprieves.size else 0 }
 
+// What becomes of a save that's still there, and why.
+type Fate =
+  | keep(Ranked)
+  | delete(Ranked)
+  | reprieved(Save, Reprieve)
+  | set_aside(name: Text, Obstacle)
+
+spec fn Fate.name(self) -> Text {
+  match self {
+    :keep(ranked) | :delete(ranked) => ranked.save.name
+    :reprieved(save, _) => save.name
+    :set_aside(name, _) => name
+  }
+}
+
+// Whether the row has this save's name, and beside it a reason.
+spec fn is_row_for(name: Text, row: [Text]) -> Bool {
+  row.size == 5 and row[2] == name and not row[4].is_empty()
+}
+
+fn Fate.row(self) -> List<Text> {
+  claim is_row_for(@name(), result)
+  claim if self is :keep(ranked) { result[1] == "keep" and result[4] == label(ranked.reason) }
+
+  match self {
+    :keep(ranked) => row("keep", ranked.save, label(ranked.reason))
+    :delete(ranked) => row("delete", ranked.save, label(ranked.reason))
+    :reprieved(save, reprieve) => row("leave", save, reprieve_text(reprieve))
+    :set_aside(name, obstacle) => ["", "leave", name, "", obstacle_text(obstacle)]
+  }
+}
+
 fn row(verb: Str, save: Save, reason: Str) -> List<Text> {
   ["", verb, save.name, size_text(save.size), reason]
 }
 
-// Lists each piece's survivors from first to last, and the doomed saves until they're deleted.
-pub fn Outcome.listing(self) -> Text {
-  var rows = Map<Text, List<Text>>()
-  for ranked in @plan.kept {
-    rows[ranked.save.name] = row("keep", ranked.save, label(ranked.reason))
+spec fn Outcome.has_deleted(self, name: Text) -> Bool {
+  @plan.dooms(name) and @swept is some(swept) and not swept.reprieves.has(name)
+}
+
+// Returns the fates of the saves that were judged, by name.
+fn Outcome.judged_fates(self) -> Map<Text, Fate> {
+  claim every kept in @plan.kept { result.get(kept.save.name) == :keep(kept) }
+  claim every doomed in @plan.doomed {
+    result.has(doomed.save.name) or @has_deleted(doomed.save.name)
   }
 
+  claim every name, fate in result { fate.name() == name }
+
+  var fates = Map<Text, Fate>()
   for ranked in @plan.doomed {
     if @swept is none {
-      rows[ranked.save.name] = row("delete", ranked.save, label(ranked.reason))
+      fates[ranked.save.name] = :delete(ranked)
     } else if @reprieve_for(ranked.save) is some(reprieve) {
-      rows[ranked.save.name] = row("leave", ranked.save, reprieve_text(reprieve))
+      fates[ranked.save.name] = :reprieved(ranked.save, reprieve)
     }
   }
 
+  proof @plan.kept_names_differ()
+  for ranked in @plan.kept { fates[ranked.save.name] = :keep(ranked) }
+  fates
+}
+
+// Returns each piece's fates, from its first save to its last.
+fn Outcome.fates(self) -> List<List<Fate>> {
+  claim result.size == @surveys.size
+
+  // Each save that hasn't been deleted has one, and a kept save's is the reason that it was ranked
+  // by.
+  claim every at, found in @surveys {
+    every name in found.names {
+      @has_deleted(name) or any fate in result[at] { fate.name() == name }
+    }
+  }
+
+  claim every at, found in @surveys {
+    every kept in @plan.kept {
+      if found.names.has(kept.save.name) and not found.unreadable.has(kept.save.name) {
+        result[at].has(:keep(kept))
+      }
+    }
+  }
+
+  judged = @judged_fates()
+  prove every found in @surveys {
+    every name in found.names {
+      found.unreadable.has(name) or any save in found.history.saves() { save.name == name }
+    }
+  }
+
+  @surveys.map(found => fates_in(found, judged))
+}
+
+fn fates_in(found: Survey, judged: Map<Text, Fate>) -> List<Fate> {
+  claim every name in found.names {
+    if found.unreadable.get(name) is some(obstacle) {
+      result.has(:set_aside(name, obstacle))
+    } else if judged.get(name) is some(fate) {
+      result.has(fate)
+    }
+  }
+
+  found.names.filter_map(name => {
+    if found.unreadable.get(name) is some(obstacle) {
+      Fate.set_aside(name, obstacle)
+    } else {
+      judged.get(name)
+    }
+  })
+}
+
+// Whether the text has a table with a row for this save.
+spec fn is_listed(name: Text, text: Str) -> Bool {
+  any unicode.format_table(rows, _) returned lines {
+    text.contains(lines) and any row in rows { is_row_for(name, row) }
+  }
+}
+
+// Whether the text gives a reason for each save that hasn't been deleted.
+pub spec fn Outcome.is_explained_in(self, text: Str) -> Bool {
+  every found in @surveys {
+    every name in found.names { @has_deleted(name) or is_listed(name, text) }
+  }
+}
+
+// Lists each piece's survivors from first to last, and the doomed saves until they're deleted.
+pub fn Outcome.listing(self) -> Text {
+  claim @is_explained_in(result)
+
   var text = ""
-  for found in @surveys {
-    for name, obstacle in found.unreadable {
-      rows[name] = ["", "leave", name, "", obstacle_text(obstacle)]
+  for at, fates in @fates() {
+    invariant every found in @surveys[..at] {
+      every name in found.names { @has_deleted(name) or is_listed(name, text) }
     }
 
-    listed = found.names.filter_map(name => rows.swap_remove(name))
-    text.add("{printf.replace_control_chars(found.piece.title())}\n")
-    text.add("{unicode.format_table(listed, [:left, :left, :left, :right])}\n")
+    spec before = text
+    added = section(@surveys[at].piece, fates)
+    text.add(added)
+    proof parts_stay(before, added)
+    prove every name in @surveys[at].names { @has_deleted(name) or is_listed(name, added) }
+    prove every name: Text {
+      if is_listed(name, before) or is_listed(name, added) { is_listed(name, text) }
+    }
   }
 
   text
+}
+
+fn section(piece: Piece, fates: [Fate]) -> Text {
+  claim every fate in fates { is_listed(fate.name(), result) }
+
+  rows = fates.map(fate => fate.row())
+  prove every at, fate in fates { is_row_for(fate.name(), rows[at]) }
+  formatted = unicode.format_table(rows, [:left, :left, :left, :right])
+  text = "{printf.replace_control_chars(piece.title())}\n{formatted}\n"
+  prove text.contains(formatted)
+  text
+}
+
+proof fn parts_stay(first: [u8], second: [u8]) {
+  claim every part: Text {
+    if first.contains(part) or second.contains(part) { (first + second).contains(part) }
+  }
 }
 
 pub const labels_name = "thinsaves-labels.txt"
 
 // The contents of the file that stays beside the survivors.
 pub fn Outcome.labels(self) -> Text {
+  claim @is_explained_in(result)
+
   warning = if @swept is none and not @plan.doomed.is_empty() {
     "The last run hasn't finished, so the saves marked delete may or may not be here.\n"
   } else {
