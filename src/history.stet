@@ -137,7 +137,7 @@ spec fn is_step(states: [State], at: Int) -> Bool {
     and if is_exact_return(states, at) { ending.is_abandoned }
 }
 
-pub fn Tracer.new(take trail: Trail = Trail {}) -> Tracer {
+pub fn Tracer.new(take trail: Trail = Trail()) -> Tracer {
   claim result.history == History {}
 
   Tracer { history: History {}, walk: Walk.new(trail) }

@@ -35,7 +35,7 @@ pub fn decode(contents: [u8]) -> Ledger? {
   bytes.try_decode<Ledger>(contents[8..])
 }
 
-pub fn Ledger.trail_of(self, piece: Piece) -> Trail { @trails.get(piece) else Trail {} }
+pub fn Ledger.trail_of(self, piece: Piece) -> Trail { @trails.get(piece) else Trail() }
 
 // A note doesn't apply to a file that has been rewritten.
 fn Ledger.note_on(self, save: Save) -> read Note? {

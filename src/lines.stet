@@ -49,6 +49,70 @@ pub spec fn count_missing(lines: Lines, others: Lines) -> Int {
   lines.items().count(item => not others.has(item.key))
 }
 
+// How many lines are in just one of the two.
+pub spec fn distance(a: Lines, b: Lines) -> Int { count_missing(a, b) + count_missing(b, a) }
+
+pub spec fn list_of(lines: Lines) -> [Line] {
+  claim result.size == lines.size and result.all_distinct(line => line)
+  claim every line: Line { result.has(line) == lines.has(line) }
+
+  lines.items().map(item => item.key)
+}
+
+pub proof fn same_members_same_sum(a: [Line], b: [Line], weight: fn(Line) -> Int) {
+  require a.all_distinct(line => line), b.all_distinct(line => line)
+  require every line: Line { a.has(line) == b.has(line) }
+  claim a.sum(weight) == b.sum(weight)
+
+  prove is_permutation(a, b)
+
+  permutation_sum(a, b, weight)
+}
+
+// A total over some lines is that of the ones that `others` has too, plus that of the rest.
+proof fn split_sum(lines: Lines, others: Lines, rest: Lines, weight: fn(Line) -> Int) {
+  require every line: Line { rest.has(line) == (lines.has(line) and not others.has(line)) }
+  claim list_of(lines).sum(weight)
+    == list_of(lines).filter(line => others.has(line)).sum(weight) + list_of(rest).sum(weight)
+
+  same_members_same_sum(list_of(lines).filter(line => not others.has(line)), list_of(rest), weight)
+}
+
+pub proof fn shared_sum(a: Lines, b: Lines, weight: fn(Line) -> Int) {
+  claim list_of(a).filter(line => b.has(line)).sum(weight)
+    == list_of(b).filter(line => a.has(line)).sum(weight)
+
+  same_members_same_sum(
+    list_of(a).filter(line => b.has(line)),
+    list_of(b).filter(line => a.has(line)),
+    weight,
+  )
+}
+
+pub proof fn sum_after_change(
+  before: Lines,
+  after: Lines,
+  difference: Difference,
+  weight: fn(Line) -> Int,
+) {
+  require every line: Line {
+    difference.lost.has(line) == (before.has(line) and not after.has(line))
+  }
+
+  require every line: Line {
+    difference.added.has(line) == (after.has(line) and not before.has(line))
+  }
+
+  claim list_of(after).sum(weight)
+    == list_of(before).sum(weight)
+      + list_of(difference.added).sum(weight)
+      - list_of(difference.lost).sum(weight)
+
+  split_sum(before, after, difference.lost, weight)
+  split_sum(after, before, difference.added, weight)
+  shared_sum(before, after, weight)
+}
+
 pub fn compare(before: Lines, after: Lines) -> Difference {
   claim every line: Line {
     result.lost.has(line) == (before.has(line) and not after.has(line))

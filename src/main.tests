@@ -168,6 +168,23 @@ test "a save that can't be opened is left and reported, and the one before it st
   })
 }
 
+// The first version wrote this as it thinned "a", "a\nb", "a" and "a\nc" down to two saves.
+const first_ledger: [u8] = embed "golden/first.ledger"
+
+test "a ledger from the first version still protects saves, and shows up returns" with scenarios {
+  with_tool(() => {
+    write_file("saves/thinsaves.ledger", first_ledger)
+    write_file("saves/c.autosave2", "a\nb")
+    write_file("saves/c.autosave4", "a\nc")
+    write_file("saves/c.autosave5", "a")
+    expect kept_in(run_command("saves -a 0B")) == [
+      "keep c.autosave2 3 B abandoned direction: 1 line then given up",
+      "keep c.autosave4 3 B abandoned direction: 1 line then given up",
+      "keep c.autosave5 1 B newest readable save",
+    ]
+  })
+}
+
 test "nothing is deleted while the ledger is damaged" with scenarios {
   with_tool(() => {
     work_a_day()
