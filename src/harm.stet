@@ -5,13 +5,15 @@ import ./plan
 import ./ranking { Rules }
 import ./survey { Survey }
 
-// Whether the work moved on from `states[at]` with no large deletion and no return, going by the
+// Whether the work moved on from a state with no large deletion and no return, going by the
 // saves' own text and by the ledger's notes, and not by the facts that were worked out from them.
-spec fn is_uneventful(states: [State], at: Int, known: Ledger, least_lost: Int) -> Bool {
+spec fn is_uneventful(found: Survey, at: Int, known: Ledger, least_lost: Int) -> Bool {
+  states = found.history.states
   0 <= at < states.size - 1
     and (known.explains_gap(states[at].save, states[at + 1].first_save(), states)
       or (is_small_loss(history.lines_lost_at(states, at + 1), states[at], least_lost)
-        and not history.is_exact_return(states, at + 1)))
+        and not history.is_exact_return(states, at + 1)
+        and not history.is_return_on(found.trail, states, at + 1)))
     and every save in states[at].run() {
       if known.notes.get(save.name) is some(note)
           and note.digest == save.digest
@@ -28,7 +30,7 @@ spec fn is_small_loss(lost: Int, state: State, least_lost: Int) -> Bool {
 pub spec fn loses_no_work(name: Str, surveys: [Survey], known: Ledger, least_lost: Int) -> Bool {
   every found in surveys {
     every at, state in found.history.states {
-      if state.save.name == name { is_uneventful(found.history.states, at, known, least_lost) }
+      if state.save.name == name { is_uneventful(found, at, known, least_lost) }
     }
   }
 }
@@ -39,7 +41,7 @@ pub proof fn what_may_go_is_uneventful(
   rules: Rules,
   now: Moment,
 ) {
-  require every found in surveys { known.is_faithful(found.history.states) }
+  require every found in surveys { found.follows(known) }
   claim every name: Text {
     if plan.may_go(name, surveys.map(found => found.history), rules, now) {
       loses_no_work(name, surveys, known, rules.large_deletion)
@@ -49,7 +51,7 @@ pub proof fn what_may_go_is_uneventful(
   prove every found in surveys {
     every at, state in found.history.states {
       ranking.must_stay(state.save, found.history, rules, now)
-        or is_uneventful(found.history.states, at, known, rules.large_deletion)
+        or is_uneventful(found, at, known, rules.large_deletion)
     }
   }
 }

@@ -90,14 +90,47 @@ pub spec fn have_unique_names(histories: [History]) -> Bool {
 }
 
 // Takes the saves one at a time, so that a heap of them never has to fit in memory.
-pub type Tracer { pub readonly history: History, pub readonly walk: Walk }
+pub type Tracer {
+  pub readonly history: History,
+  pub readonly walk: Walk,
+  pub readonly inherited: ProofOnly<Trail>,  // the trail from earlier runs
+}
   claim is_traced(@history)
   claim if @history.states.last() is some(state) { identical(@walk.current, state.lines()) }
-  claim every state in @history.states {
-    any footprint in @walk.trail.footprints {
-      footprint.digest == state.save.digest and footprint.order <= state.save.order
+  claim is_trail_of(@history.states, @walk.trail, @inherited)
+  claim every at in 1..@history.states.size {
+    if is_return_on(@walk.trail, @history.states, at) {
+      @history.states[at - 1].facts.ending?.is_abandoned == true
     }
   }
+
+// Whether the trail has each footprint that it inherited, and one for the contents of each state.
+// One that it didn't inherit has the very lines of a state.
+pub spec fn is_trail_of(states: [State], trail: Trail, inherited: Trail) -> Bool {
+  trail.extends(inherited)
+    and (every state in states {
+      any footprint in trail.footprints {
+        footprint.digest == state.save.digest and footprint.order <= state.save.order
+      }
+    })
+    and every at in inherited.footprints.size..trail.footprints.size {
+      any state in states {
+        state.save.digest == trail.footprints[at].digest and trail.has_lines(at, state.lines())
+      }
+    }
+}
+
+// Whether the step to `states[at]` went back, exactly or nearly, to an earlier state on the trail.
+pub spec fn is_return_on(trail: Trail, states: [State], at: Int) -> Bool {
+  require 0 < at < states.size
+
+  trail.is_return(
+    states[at - 1].save.order - 1,
+    states[at - 1].lines(),
+    states[at].lines(),
+    states[at].save.digest,
+  )
+}
 
 pub spec fn State.lines(self) -> Lines { lines.of(@first_save().contents.text) }
 
@@ -138,25 +171,28 @@ spec fn is_step(states: [State], at: Int) -> Bool {
 }
 
 pub fn Tracer.new(take trail: Trail = Trail()) -> Tracer {
-  claim result.history == History {}
+  claim result.history == History {} and identical(result.inherited, old trail)
 
-  Tracer { history: History {}, walk: Walk.new(trail) }
+  Tracer { history: History {}, inherited: proof_only(trail), walk: Walk.new(trail) }
 }
 
 pub fn Tracer.add(edit self, take save: Save, text: Str) {
   proved require save.contents.text == text
   proved require every state in @history.states { state.save.order <= save.order }
   claim every state in @history.states { state.save.order <= (old save).order }
-  claim is_permutation(@history.saves(), (old @history).saves() + [save])
+  claim identical(@inherited, old @inherited)
+  claim is_permutation(@history.saves(), (old @history).saves() + [old save])
 
   if edit @history.states.last() is some(state) and state.save.digest == save.digest {
     state.repeats.push(replace(edit state.save, save))
+    proof repeat_adds_one(old @history, @history, old save)
     return
   }
 
   current = lines.of(text)
   if current.is_empty() {
     @history.empties.push(save)
+    prove @history.saves() == (old @history).saves() + [old save]
     return
   }
 
@@ -170,7 +206,76 @@ pub fn Tracer.add(edit self, take save: Save, text: Str) {
 
   facts = Facts { line_count, since: save.taken, change: step.change, ending: none }
   @history.states.push(State { save, repeats: [], facts })
+
+  proof state_adds_one(old @history, @history, old save)
+  spec states = @history.states
+  prove every at, state in old @history.states {
+    states[at].save == state.save and identical(states[at].lines(), state.lines())
+  }
+
+  prove identical(states[states.size - 1].lines(), @walk.current)
+  prove every at in 0..(old @walk.trail).footprints.size {
+    every held: Lines {
+      if (old @walk.trail).has_lines(at, held) { @walk.trail.has_lines(at, held) }
+    }
+  }
+
+  prove every at in @inherited.footprints.size..(old @walk.trail).footprints.size {
+    any state in states {
+      state.save.digest == @walk.trail.footprints[at].digest
+        and @walk.trail.has_lines(at, state.lines())
+    }
+  }
+
+  prove every at in 1..states.size {
+    is_return_on(@walk.trail, states, at) == is_return_on(old @walk.trail, states, at)
+  } by {
+    @walk.trail.returns_stay(
+      old @walk.trail,
+      states[at - 1].save.order - 1,
+      states[at - 1].lines(),
+      states[at].lines(),
+      states[at].save.digest,
+    )
+  }
 }
 
 // A clock that was set back shows no pause.
 pub fn pause_between(since: Moment, next: Save) -> Duration { max(next.taken - since, 0s) }
+
+proof fn repeat_adds_one(before: History, after: History, save: Save) {
+  spec last = before.states.size - 1
+
+  require last >= 0, after.states.size == last + 1, after.empties == before.empties
+  require after.states[..last] == before.states[..last]
+  require after.states[last].save == save, after.states[last].repeats == before.states[last].run()
+
+  claim is_permutation(after.saves(), before.saves() + [save])
+
+  flat_map_join(before.states[..last], [before.states[last]], state => state.repeats)
+  flat_map_join(after.states[..last], [after.states[last]], state => state.repeats)
+}
+
+proof fn state_adds_one(before: History, after: History, save: Save) {
+  spec count = before.states.size
+
+  require after.states.size == count + 1, after.empties == before.empties
+  require every at, state in before.states {
+    after.states[at].save == state.save and after.states[at].repeats == state.repeats
+  }
+
+  require after.states[count].save == save, after.states[count].repeats.is_empty()
+
+  claim is_permutation(after.saves(), before.saves() + [save])
+
+  prove after.states.map(state => state.save) == before.states.map(state => state.save) + [save]
+  flat_map_same(
+    after.states[..count],
+    state => state.repeats,
+    before.states,
+    state => state.repeats,
+  )
+  flat_map_join(after.states[..count], [after.states[count]], state => state.repeats)
+  prove after.states.flat_map(state => state.repeats)
+    == before.states.flat_map(state => state.repeats)
+}

@@ -3,7 +3,7 @@
 // the saves around it are gone. So a step is measured while both its saves exist, and noted here.
 import bytes { Bytes }
 import xxh
-import ./history { Ending, Facts, History, Save, State }
+import ./history { Ending, Facts, History, Save, State, Tracer }
 import ./lines { Digest }
 import ./names { Piece }
 import ./returns { Trail }
@@ -86,9 +86,9 @@ pub spec fn Ledger.is_recalled(self, state: State, traced: [State], at: Int) -> 
     and (state == traced[at] or any save in state.run() { @is_noted(save) })
 }
 
-// Whether the history has each loss and return that the ledger noted, and each loss and exact
+// Whether the history has each loss and return that the ledger noted, and each loss and
 // return that's in the saves' text, unless thinning explains it.
-pub spec fn Ledger.is_faithful(self, states: [State]) -> Bool {
+pub spec fn Ledger.is_faithful(self, states: [State], trail: Trail) -> Bool {
   (every state in states {
     state.facts.line_count == state.lines().size and @is_covered(state, state.facts.ending)
   })
@@ -96,14 +96,20 @@ pub spec fn Ledger.is_faithful(self, states: [State]) -> Bool {
       @explains_gap(states[at - 1].save, states[at].first_save(), states)
         or (states[at - 1].facts.ending is some(ending)
           and ending.lost >= history.lines_lost_at(states, at)
-          and if history.is_exact_return(states, at) { ending.is_abandoned })
+          and if history.is_exact_return(states, at) or history.is_return_on(trail, states, at) {
+            ending.is_abandoned
+          })
     }
 }
 
-pub proof fn Ledger.recall_is_faithful(self, recalled: [State], traced: History) {
-  require history.is_traced(traced), recalled.size == traced.states.size
+pub proof fn Ledger.recall_is_faithful(self, recalled: [State], tracer: Tracer) {
+  spec traced = tracer.history
+
+  require recalled.size == traced.states.size
   require every at, state in recalled { @is_recalled(state, traced.states, at) }
-  claim @is_faithful(recalled)
+
+  claim @is_faithful(recalled, tracer.walk.trail)
+    and history.is_trail_of(recalled, tracer.walk.trail, tracer.inherited)
 
   prove every name: Text {
     if @has_noted_name(traced.states, name) { @has_noted_name(recalled, name) }

@@ -126,8 +126,7 @@ fn thin(options: Options) -> Outcome {
       and plan.is_short_of_room(name, surveys.map(found => found.history), options.allowance.bytes)
   }
 
-  // Nor does it delete the newest work, or the last save before a large deletion or an exact
-  // return.
+  // Nor does it delete the newest work, or the last save before a large deletion or a return.
   claim before io.Folder.remove(_, name, _) {
     last sweep.load_ledger returned known
       and last survey.of returned surveys

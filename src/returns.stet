@@ -109,6 +109,23 @@ pub spec fn Trail.is_return(
   }
 }
 
+// Footprints that come after a step don't change whether it was a return.
+pub proof fn Trail.returns_stay(
+  self,
+  earlier: Trail,
+  left_at: Int,
+  before: Lines,
+  next: Lines,
+  digest: Digest,
+) {
+  require @extends(earlier)
+  require every at in earlier.footprints.size..@footprints.size { @footprints[at].order > left_at }
+  claim @is_return(left_at, before, next, digest)
+    == earlier.is_return(left_at, before, next, digest)
+
+  @gaps_stay(earlier)
+}
+
 // Goes through the states that still have saves, and adds the new ones to the trail.
 pub type Walk {
   pub readonly trail: Trail,

@@ -38,6 +38,12 @@ spec fn accounts_for(history: History, unreadable: Map<Text, Obstacle>, names: [
   }
 }
 
+// Whether the survey is true to the saves' text, and to what earlier runs measured.
+pub spec fn Survey.follows(self, known: Ledger) -> Bool {
+  known.is_faithful(@history.states, @trail)
+    and history.is_trail_of(@history.states, @trail, known.trail_of(@piece))
+}
+
 type SaveFile = (Text, Stamp)
 
 spec fn is_listed(save: Save, files: [SaveFile]) -> Bool {
@@ -119,13 +125,14 @@ fn survey_piece(folder: io.Folder, known: Ledger, piece: Piece, files: [SaveFile
     result.names == files.map(file => file.0) and result.piece == piece
   }
 
-  claim if succeeds { known.is_faithful(result.history.states) }
+  claim if succeeds { result.follows(known) }
   claim if succeeds {
     every save in result.history.saves() { was_read(save) and is_listed(save, files) }
   }
 
   var tracer = Tracer.new(known.trail_of(piece)), unreadable = Map<Text, Obstacle>()
   for at, (name, stamp) in files {
+    invariant identical(tracer.inherited, known.trail_of(piece))
     invariant accounts_for(tracer.history, unreadable, files[..at].map(file => file.0))
     invariant every state in tracer.history.states {
       every later in at..files.size { state.save.order <= files[later].1.order }
@@ -141,7 +148,7 @@ fn survey_piece(folder: io.Folder, known: Ledger, piece: Piece, files: [SaveFile
     tracer.add(save_from(name, stamp, reading), reading.text)
   }
 
-  spec traced = tracer.history
+  spec traced = tracer
   recalled = known.recall(tracer.history)
   proof known.recall_is_faithful(recalled.states, traced)
   Survey {
@@ -207,7 +214,7 @@ pub fn of(folder: io.Folder, known: Ledger, is_numbered: Bool) -> List<Survey> {
 
   claim if succeeds { result.all_distinct(found => found.piece) }
   claim if succeeds {
-    every found in result { known.is_faithful(found.history.states) }
+    every found in result { found.follows(known) }
   }
 
   // Each save was read, and its name says that it's a save of its piece, and where it comes.
