@@ -381,6 +381,52 @@ test "nothing is deleted if a survivor has changed since it was judged" with sce
   })
 }
 
+const unfinished_labels = """
+  Why each save was kept. thinsaves rewrites this file each time it runs.
+  If you move the saves, take thinsaves.ledger with them.
+  The last run hasn't finished, so the saves marked delete may or may not be here.
+
+  cape_*.txt
+    delete  cape_2027-01-05_14-00.txt  1 B  work in progress: 1 line changed
+    keep    cape_2027-01-05_14-05.txt  3 B  newest readable save
+
+
+  """
+
+type Removal = unnoticed | reported | refused | too_late
+
+test "if the newest save is removed before the survivors are checked, the one before it stays"
+    with scenarios {
+  with_tool(() => {
+    var removals = List<Removal>()
+    loop {
+      folder = "race{removals.size}"
+      write_file("{folder}/{cape("14-00")}", "a")
+      write_file("{folder}/{cape("14-05")}", "a\nb")
+      (result, removed) = sim.pause_at_file_operation(
+        removals.size + 1,
+        1m,
+        () => run_command("{folder} -a 3B"),
+        _ => main_host().run_function(() => io.remove("./{folder}/{cape("14-05")}")),
+      )
+
+      if removed is none { break }
+      if read_file("{folder}/{cape("14-00")}") is none {
+        removals.push(:too_late)
+      } else if result.exit_code == 0 {
+        removals.push(if result.stdout.contains("removed while") { :reported } else { :unnoticed })
+      } else {
+        expect result.exit_code == 2 and result.stderr.contains("nothing was deleted")
+        expect read_file("{folder}/thinsaves-labels.txt") == unfinished_labels
+        removals.push(:refused)
+      }
+    }
+
+    removals.dedup()
+    expect removals == [:unnoticed, :reported, :refused, :too_late]
+  })
+}
+
 // A plain model of the saves that always stay, which compares every save with every earlier one.
 // A draft's lines are all different.
 fn must_survive(texts: [Text]) -> List<Int> {
