@@ -161,19 +161,35 @@ pub fn carry_out(folder: io.Folder, surveys: [Survey], plan: Plan, take known: L
   }
 
   doomed: Set<Text> = Set.of(plan.doomed.map(ranked => ranked.save.name))
+  prove every name: Text { doomed.has(name) == plan.dooms(name) }
   record_all(edit known, surveys, doomed)
   save_ledger(folder, known)
 
   if doomed.is_empty() { return Swept {} }
   secure_survivors(folder, plan)
   var reprieves = Map<Text, Reprieve>()
-  for ranked in plan.doomed {
+  for at, ranked in plan.doomed {
+    invariant every done in plan.doomed[..at] {
+      reprieves.has(done.save.name) or io.Folder.remove(_, done.save.name) returned _
+    }
+
     if delete(folder, ranked.save) is some(why) { reprieves[ranked.save.name] = why }
   }
 
   // A save that came back after a power cut would need its note.
   folder.sync() catch error { return Swept { reprieves, error } }
-  known.forget(doomed.filter(name => not reprieves.has(name)))
+  prove every name: Text {
+    if plan.dooms(name) { reprieves.has(name) or io.Folder.remove(_, name) returned _ }
+  }
+
+  deleted = doomed.filter(name => not reprieves.has(name))
+
+  // Only the notes of saves that were really deleted are dropped.
+  prove every name: Text {
+    if deleted.has(name) { plan.dooms(name) and io.Folder.remove(_, name) returned _ }
+  }
+
+  known.forget(deleted)
   save_ledger(folder, known) catch error { return Swept { reprieves, error } }
   Swept { reprieves }
 }
