@@ -68,19 +68,12 @@ proof fn count_in_runs(states: [State], name: Text) {
     == states.map(state => state.save).count(save => save.name == name)
       + states.flat_map(state => state.repeats).count(save => save.name == name)
 
-  if not states.is_empty() {
-    count_in_runs(states[..states.size - 1], name)
-    flat_map_join(states[..states.size - 1], [states[states.size - 1]], state => state.repeats)
-  }
+  if not states.is_empty() { count_in_runs(states[..states.size - 1], name) }
 }
 
 pub proof fn each_is_counted(history: History) {
   claim every state in history.states {
     every save in state.run() { history.count_named(save.name) >= 1 }
-  }
-
-  prove every state in history.states {
-    every save in state.run() { history.saves().has(save) }
   }
 }
 
@@ -192,7 +185,6 @@ pub fn Tracer.add(edit self, take save: Save, text: Str) {
   current = lines.of(text)
   if current.is_empty() {
     @history.empties.push(save)
-    prove @history.saves() == (old @history).saves() + [old save]
     return
   }
 
@@ -229,14 +221,6 @@ pub fn Tracer.add(edit self, take save: Save, text: Str) {
 
   prove every at in 1..states.size {
     is_return_on(@walk.trail, states, at) == is_return_on(old @walk.trail, states, at)
-  } by {
-    @walk.trail.returns_stay(
-      old @walk.trail,
-      states[at - 1].save.order - 1,
-      states[at - 1].lines(),
-      states[at].lines(),
-      states[at].save.digest,
-    )
   }
 }
 
@@ -275,7 +259,4 @@ proof fn state_adds_one(before: History, after: History, save: Save) {
     before.states,
     state => state.repeats,
   )
-  flat_map_join(after.states[..count], [after.states[count]], state => state.repeats)
-  prove after.states.flat_map(state => state.repeats)
-    == before.states.flat_map(state => state.repeats)
 }

@@ -127,9 +127,7 @@ pub fn Ledger.recall(self, take traced: History) -> History {
 
   noted = @noted_names(traced.states)
   spec before = traced.states
-  prove every name in noted { @has_noted_name(before, name) }
   for at in 0..traced.states.size {
-    invariant traced.states.size == before.size and traced.empties == (old traced).empties
     invariant every done in 0..at { @is_recalled(traced.states[done], before, done) }
     invariant every later in at..before.size { traced.states[later] == before[later] }
 
@@ -246,9 +244,6 @@ pub fn Ledger.record(edit self, piece: Piece, recalled: History, trail: Trail, d
   var next_kept: Text? = none
   for at, state in reverse recalled.states {
     invariant @has_recorded(recalled.states[at..])
-    invariant every name: Text {
-      count_named(recalled.states[at..], name) > 0 or @notes.get(name) == (old @notes).get(name)
-    }
 
     prove every name: Text { count_named(recalled.states[at..], name) <= 1 }
     prove every name: Text {

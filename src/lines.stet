@@ -65,8 +65,6 @@ pub proof fn same_members_same_sum(a: [Line], b: [Line], weight: fn(Line) -> Int
   claim a.sum(weight) == b.sum(weight)
 
   prove is_permutation(a, b)
-
-  permutation_sum(a, b, weight)
 }
 
 // A total over some lines is that of the ones that `others` has too, plus that of the rest.

@@ -47,10 +47,7 @@ pub spec fn Plan.has(self, save: Save) -> Bool {
 pub proof fn Plan.kept_names_differ(self) {
   claim @kept.all_distinct(ranked => ranked.save.name)
 
-  prove every at in 0..@kept.size { count_named(@kept[..at], @kept[at].save.name) == 0 } by {
-    prove count_named(@kept, @kept[at].save.name) <= 1
-    prove count_named(@kept[at..], @kept[at].save.name) >= 1
-  }
+  prove every at in 0..@kept.size { count_named(@kept[..at], @kept[at].save.name) == 0 }
 }
 
 // The bytes that a save takes from the allowance. An empty one that can't be deleted takes none,
@@ -178,7 +175,6 @@ proof fn no_name_is_shared(plan: Plan) {
   }
 
   prove every doomed in plan.doomed { count_named(plan.doomed, doomed.save.name) >= 1 }
-  prove every kept in plan.kept { count_named(plan.kept, kept.save.name) >= 1 }
 }
 
 proof fn doomed_lacked_room(plan: Plan, saves: [Ranked]) {
@@ -186,12 +182,8 @@ proof fn doomed_lacked_room(plan: Plan, saves: [Ranked]) {
   claim plan.doomed.is_empty() or saves.sum(ranked => ranked.save.size) > plan.allowance
   claim every doomed in plan.doomed { doomed.is_empty() or real_bytes(saves) > plan.allowance }
 
-  prove real_bytes(saves) == real_bytes(plan.doomed) + real_bytes(plan.kept)
-  prove total_charge(plan.kept) <= plan.kept.sum(ranked => ranked.save.size)
-
   if plan.doomed.last() is some(last) {
     prove plan.doomed.sum(ranked => ranked.save.size) >= last.save.size
     prove last.is_empty() or real_bytes(plan.doomed) >= last.save.size
-    prove every doomed in plan.doomed { doomed.is_empty() or not last.is_empty() }
   }
 }

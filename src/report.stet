@@ -214,14 +214,7 @@ pub fn Outcome.listing(self) -> Text {
       every name in found.names { @has_deleted(name) or is_listed(name, text) }
     }
 
-    spec before = text
-    added = section(@surveys[at].piece, fates)
-    text.add(added)
-    proof parts_stay(before, added)
-    prove every name in @surveys[at].names { @has_deleted(name) or is_listed(name, added) }
-    prove every name: Text {
-      if is_listed(name, before) or is_listed(name, added) { is_listed(name, text) }
-    }
+    text.add(section(@surveys[at].piece, fates))
   }
 
   text
@@ -231,17 +224,10 @@ fn section(piece: Piece, fates: [Fate]) -> Text {
   claim every fate in fates { is_listed(fate.name(), result) }
 
   rows = fates.map(fate => fate.row())
-  prove every at, fate in fates { is_row_for(fate.name(), rows[at]) }
   formatted = unicode.format_table(rows, [:left, :left, :left, :right])
   text = "{printf.replace_control_chars(piece.title())}\n{formatted}\n"
   prove text.contains(formatted)
   text
-}
-
-proof fn parts_stay(first: [u8], second: [u8]) {
-  claim every part: Text {
-    if first.contains(part) or second.contains(part) { (first + second).contains(part) }
-  }
 }
 
 pub const labels_name = "thinsaves-labels.txt"

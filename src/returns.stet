@@ -56,16 +56,13 @@ pub spec fn Trail.gap(self, at: Int, other: Lines) -> Int {
   @footprints[at].line_count + lines.list_of(other).sum(line => @widening(line, at))
 }
 
+// The gap is what comparing the two saves would give.
 pub proof fn Trail.gap_is_distance(self, at: Int, held: Lines, other: Lines) {
   require @has_lines(at, held)
   claim @gap(at, other) == lines.distance(held, other)
 
   lines.shared_sum(held, other, _ => 1)
   sum_same(lines.list_of(other), line => @widening(line, at), line => 1 - 2 * Int(held.has(line)))
-  prove lines.list_of(other).sum(line => 1 - 2 * Int(held.has(line)))
-    == other.size - 2 * lines.list_of(other).count(line => held.has(line))
-  prove lines.count_missing(other, held)
-    == other.size - lines.list_of(other).count(line => held.has(line))
   prove lines.count_missing(held, other)
     == held.size - lines.list_of(held).count(line => other.has(line))
 }
@@ -84,12 +81,6 @@ pub proof fn Trail.gaps_stay(self, earlier: Trail) {
   claim every at in 0..earlier.footprints.size {
     every other: Lines { @gap(at, other) == earlier.gap(at, other) }
   }
-
-  prove every at in 0..earlier.footprints.size {
-    every other: Lines { @gap(at, other) == earlier.gap(at, other) }
-  } by {
-    sum_same(lines.list_of(other), line => @widening(line, at), line => earlier.widening(line, at))
-  }
 }
 
 // Whether a step to `next` went back to a state whose order is at most `left_at`. It did if it has
@@ -107,23 +98,6 @@ pub spec fn Trail.is_return(
       and (footprint.digest == digest
         or (2 * @gap(at, next) <= step and @gap(at, next) + 3 <= step))
   }
-}
-
-// Footprints that come after a step don't change whether it was a return.
-pub proof fn Trail.returns_stay(
-  self,
-  earlier: Trail,
-  left_at: Int,
-  before: Lines,
-  next: Lines,
-  digest: Digest,
-) {
-  require @extends(earlier)
-  require every at in earlier.footprints.size..@footprints.size { @footprints[at].order > left_at }
-  claim @is_return(left_at, before, next, digest)
-    == earlier.is_return(left_at, before, next, digest)
-
-  @gaps_stay(earlier)
 }
 
 // Goes through the states that still have saves, and adds the new ones to the trail.
@@ -209,15 +183,12 @@ fn Trail.move_gaps(self, difference: Difference, edit gaps: [Int]) {
   }
 
   var shifts = List.filled(gaps.size + 1, 0)
-  prove every at in 0..gaps.size { shifts[..at + 1].sum() == 0 }
   @note_lines(difference.added, 1, edit shifts)
   @note_lines(difference.lost, -1, edit shifts)
 
   var shift = 0
   for at, edit gap in gaps {
     invariant shift == shifts[..at].sum()
-    invariant every done in 0..at { gaps[done] == (old gaps)[done] + shifts[..done + 1].sum() }
-    invariant every later in at..gaps.size { gaps[later] == (old gaps)[later] }
 
     shift += shifts[at]
     gap += shift
@@ -275,7 +246,6 @@ fn Walk.add_footprint(edit self, order: Int, digest: Digest) {
     difference.added.union(difference.lost),
   )
   proof @trail.gaps_stay(old @trail)
-  proof @trail.gap_is_distance(@gaps.size, @current, @current)
   @last_added = @current
   @gaps.push(0)
 }
