@@ -23,7 +23,7 @@
 - Saves are ordered by their stamps, so numbers have to count up. A numbered save's time is when it was last modified.
 - Between saves of equal rank, the older goes first. All the pieces share one allowance.
 - The allowance needs a unit, so that a forgotten M can't delete nearly everything. K is 1,000 bytes and KiB is 1,024. Sizes are the files' lengths, not their blocks.
-- If the save written last is empty, it stays, and so does the last written that has work in it. If some saves' times are in the future, the last of those stays, and so does the last of the others. Between saves written at the same time, the stamps decide.
+- If some saves' times are in the future, the last of those stays, and so does the last of the others. Between saves written at the same time, the stamps decide.
 - If someone else removes a survivor, the saves on either side are compared afresh, and the earlier one may become protected.
 - The labels are saved before anything is deleted, with the doomed saves marked, and again afterward. A disk error after the deleting has begun is reported along with what was deleted, and the run exits with 2.
 - A damaged ledger, a read error from the disk, labels or a ledger that can't be saved, or a survivor that changes before deleting starts stops the run with nothing deleted. So does another run on the same folder.

@@ -34,7 +34,7 @@ A file directly in the folder, with one of these stamps in its name. The rest of
 
 ## What stays
 These always stay, whatever the allowance:
-- each piece's newest readable save, and the one written last if that's another
+- each piece's newest readable save, and the one written last if that's another. If either is empty, it doesn't count against the allowance, and the last with work in it stays too
 - the save before a large deletion: 20 lines (`--large-deletion`), or a quarter of its lines if that's at least 3
 - the last save before the work went back to an earlier state, exactly or nearly
 - a save that isn't UTF-8 text, may not be read, or is still open for writing. It doesn't count against the allowance
@@ -53,16 +53,26 @@ Both are in the folder, and neither counts against the allowance.
 Both are written before anything is deleted, so the disk needs room for them.
 
 ## How sure this is
-Proved, for any measured history:
-- The plan keeps each piece's newest real save, and each save that was found to be abandoned or to precede a large deletion.
-- What stays fits the allowance unless only protected saves are left, and wouldn't have fitted without the last deletion. No save is doomed while one of lower rank stays.
-- A real save is doomed only if the real saves are too large by themselves, so never to make room for an empty one.
-- A file is deleted only if the plan dooms it, after the ledger has been saved, the real survivors have been synced and checked, and the file itself has been checked again.
-- Only those two files are ever written, and a dry run writes and deletes nothing.
+A *real* save is one that isn't empty. The numbers are those of the rules in NOTES.md.
 
-Only tested:
-- Reading names, counting lines, finding pauses and returns, the order of the ranks, that no other saves are protected, which bytes count against the allowance, what the checks before a deletion compare, and the labels.
-- That thinning many times keeps the same protected saves as thinning once, which is compared with a plain model.
+**Proved,** of the files that a run deletes, for the options that it was given and the saves that it read:
+- (1) It never deletes a piece's newest real save, the save written last, or a newest save that's empty.
+- (2, 3) It never deletes the last save before a large deletion or a return, exact or near, even a return to a state whose saves are gone. That goes by the saves' own lines and by the ledger's notes. It leaves out one case: where the ledger says that two neighbors have been measured already, only the notes count, since the gap between them may be one that thinning left.
+- (2, 3) Each ledger that it writes has the measurements of every real save that it read and hasn't deleted, and the earlier states of their pieces. A ledger reads back as it was written, and the next run forgets none of the losses and returns that it has for a save that's unchanged.
+- (4) It deletes no real save unless the real saves are too large by themselves. Only a blank save counts as empty.
+- (5) It dooms saves in the order that's given above, and none while one of lower rank is kept. What's kept wouldn't have fitted without the last of them. It does fit, unless it's only saves that always stay. Each doomed save is deleted, or else has a reason for being left.
+- (6) It deletes only a save that it has read and its plan dooms, and no name is both doomed and kept. By then the ledger has been saved, the real survivors have been synced and read again, and the file itself has been read again, all with their contents unchanged.
+- (6) It writes only those two files, and a dry run writes and deletes nothing.
+- (7) Before it deletes anything, it has saved labels with a row and a reason for each save that it found. A run that ends with no error leaves labels for all that are left. Once it has deleted a save, no disk error keeps it from going on to its report.
+
+**Only tested:**
+- Finding the saves in the folder, reading their names, and telling which can't be judged.
+- Turning a save's text into lines. The proofs start from those lines, and assume that this step returns.
+- Finding pauses, which of the lower ranks a real save gets, and that no save is taken for abandoned or for preceding a large deletion when it isn't.
+- That a gap which the ledger explains hides nothing, so that thinning many times keeps the same protected saves as thinning once. That's compared with a plain model.
+- The wording and layout of the labels, printing the report, and the exit codes.
 - Kills, power cuts, disk errors, two runs at once, and saves that change during a run.
 
-Saves and lines are compared by 64-bit hashes. Linux can't delete a file on condition that it's unchanged, so a save that's rewritten in the instant between its last check and its deletion is lost.
+**Checked at run time:** the ledger's checksum, and that each save is unchanged, as above.
+
+Saves and lines are compared by 64-bit hashes, and the proofs take equal hashes for equal contents. They also believe a ledger whose checksum is right. Linux can't delete a file on condition that it's unchanged, so a save that's rewritten in the instant between its last check and its deletion is lost. The survivors are checked once, so one that someone else removes after that doesn't stop the deleting.

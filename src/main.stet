@@ -111,6 +111,7 @@ fn thin(options: Options) -> Outcome {
     result.swept is some(swept) and sweep.is_carried_out(result.plan, swept)
   }
 
+  // What it records in the ledger is that survey, on top of what was there.
   claim before sweep.carry_out(_, surveys, _, known) {
     last survey.of returned found
       and identical(found, surveys)
@@ -118,7 +119,7 @@ fn thin(options: Options) -> Outcome {
       and identical(loaded, known)
   }
 
-  // So it never deletes a save that must stay, or one that there was room for.
+  // It never deletes a save that must stay, or one that there was room for.
   claim before io.Folder.remove(_, name, _) {
     last survey.of returned surveys
       and last Clock.now returned now
