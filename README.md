@@ -55,10 +55,10 @@ Both are written before anything is deleted, so the disk needs room for them.
 ## How sure this is
 A *real* save is one that isn't empty. The numbers are those of the rules in NOTES.md.
 
-**Proved,** of the files that a run deletes, for the options that it was given and the saves that it read:
+**Proved,** of the files that a run deletes, for the options that it was given and the saves that it judged:
 - (1) It never deletes a piece's newest real save, the save written last, or a newest save that's empty.
 - (2, 3) It never deletes the last save before a large deletion or a return, exact or near, even a return to a state whose saves are gone. That goes by the saves' own lines and by the ledger's notes. It leaves out one case: where the ledger says that two neighbors have been measured already, only the notes count, since the gap between them may be one that thinning left.
-- (2, 3) Each ledger that it writes has the measurements of every real save that it read and hasn't deleted, and the earlier states of their pieces. A ledger reads back as it was written, and the next run forgets none of the losses and returns that it has for a save that's unchanged.
+- (2, 3) Each ledger that it writes has the measurements of every real save that it judged and hasn't deleted, and the earlier states of their pieces. A ledger reads back as it was written, and the next run forgets none of the losses and returns that it has for a save that's unchanged.
 - (4) It deletes no real save unless the real saves are too large by themselves. Only a blank save counts as empty.
 - (5) It dooms saves in the order that's given above, and none while one of lower rank is kept. What's kept wouldn't have fitted without the last of them. It does fit, unless it's only saves that always stay. Each doomed save is deleted, or else has a reason for being left.
 - (6) It deletes only a save that it has read and its plan dooms, and no name is both doomed and kept. By then the ledger has been saved, the real survivors have been synced and read again, and the file itself has been read again, all with their contents unchanged.

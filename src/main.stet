@@ -59,6 +59,8 @@ claim never uses files except [
 
 claim never uses io.Folder.remove except [sweep.carry_out]
 
+claim never uses io.Folder.save except [sweep.save_ledger, save_labels]
+claim never uses sweep.save_ledger except [sweep.carry_out]
 claim never uses sweep.carry_out except [thin]
 
 claim before thin(options) {
@@ -111,9 +113,10 @@ fn thin(options: Options) -> Outcome {
     result.swept is some(swept) and sweep.is_carried_out(result.plan, swept)
   }
 
-  // What it records in the ledger is that survey, on top of what was there.
-  claim before sweep.carry_out(_, surveys, _, known) {
-    last survey.of returned found
+  // What it carries out is that plan, and what it adds to the loaded ledger is that survey.
+  claim before sweep.carry_out(_, surveys, decided, known) {
+    is_plan_for(options, decided)
+      and last survey.of returned found
       and identical(found, surveys)
       and last sweep.load_ledger returned loaded
       and identical(loaded, known)
@@ -180,15 +183,21 @@ fn thin(options: Options) -> Outcome {
   if options.dry_run or outcome.surveys.is_empty() { return outcome }
 
   // The labels go first, so that whatever is left has one, however the run ends.
-  folder.save(report.labels_name, outcome.labels())
+  save_labels(folder, outcome)
   outcome.swept = sweep.carry_out(folder, outcome.surveys, outcome.plan, known)
   if not outcome.plan.doomed.is_empty() {
-    folder.save(report.labels_name, outcome.labels()) catch error {
+    save_labels(folder, outcome) catch error {
       if edit outcome.swept is some(swept) { swept.error = swept.error else error }
     }
   }
 
   outcome
+}
+
+fn save_labels(folder: io.Folder, outcome: Outcome) {
+  claim before io.Folder.save(_, name, _, _, _) { name == report.labels_name }
+
+  folder.save(report.labels_name, outcome.labels())
 }
 
 fn main() -> u8 {

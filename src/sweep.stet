@@ -150,7 +150,7 @@ pub fn carry_out(folder: io.Folder, surveys: [Survey], plan: Plan, take known: L
 
   // Only a doomed save is deleted, and only once the ledger and the survivors are on the disk.
   claim before io.Folder.remove(_, name, _) {
-    plan.dooms(name) and save_ledger returned _ and secure_survivors returned _
+    plan.dooms(name) and save_ledger returned _ and secure_survivors(_, plan) returned _
   }
 
   // It was checked again just before.
