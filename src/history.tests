@@ -48,3 +48,8 @@ test "the same contents after an empty save aren't a return" {
   expect endings([(0, "a"), (5, "a\nb"), (10, ""), (15, "a\nb")]).map(end => end?.is_abandoned)
     == [false, none]
 }
+
+test "going back to the same lines is a return, though their order or spacing differs" {
+  again = each("b\na", "a\nb\n", "a\r\n  b")
+  expect endings([(0, "a\nb"), (5, "a\nb\nc\nd"), (10, again)])[1]?.is_abandoned == true
+}
