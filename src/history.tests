@@ -53,3 +53,33 @@ test "going back to the same lines is a return, though their order or spacing di
   again = each("b\na", "a\nb\n", "a\r\n  b")
   expect endings([(0, "a\nb"), (5, "a\nb\nc\nd"), (10, again)])[1]?.is_abandoned == true
 }
+
+// One of the ways to write down a draft's first few lines.
+data Layout { line_count: FewLines, is_reversed: Bool, space: Space }
+
+type FewLines = Int where 0 <= it <= 4
+
+table Space | text: Str {
+  nothing   | ""
+  spaces    | "  "
+  tab       | "\t"
+}
+
+fn Layout.text(self) -> Text {
+  var rows = List.filled_by(@line_count, at => "{@space.text}point {at}{@space.text}")
+  if @is_reversed { rows.reverse() }
+  (rows + [Text(@space.text)]).join("\n")
+}
+
+test "however its saves are laid out, a history shows each loss and each return to the same lines" (
+  layouts: List<Layout>,
+) {
+  states = history_of(List.filled_by(layouts.size, at => (Int(at), layouts[at].text()))).states
+  counts = states.map(state => layouts[state.save.order].line_count)
+  expect states.sum(state => state.saves().size) == layouts.count(layout => layout.line_count > 0)
+  for at in 1..states.size {
+    ending = states[at - 1].facts.ending else panic("another state follows")
+    expect ending.lost == max(counts[at - 1] - counts[at], 0)
+    if counts[at] != counts[at - 1] and counts[..at].has(counts[at]) { expect ending.is_abandoned }
+  }
+}
