@@ -8,7 +8,7 @@ const least_lines_undone = 3
 
 // Whether a step that changed `step` lines went back to a state that it's now `gap` lines from.
 fn is_near_return(step: Int, gap: Int) -> Bool {
-  gap <= step / 2 and step - gap >= least_lines_undone
+  (gap <= 0 and step > 0) or (gap <= step / 2 and step - gap >= least_lines_undone)
 }
 
 pub data Footprint { order: Int, digest: Digest, line_count: Size }
@@ -84,7 +84,8 @@ pub proof fn Trail.gaps_stay(self, earlier: Trail) {
 }
 
 // Whether a step to `next` went back to a state whose order is at most `left_at`. It did if it has
-// the same contents, or if it's at most half as far from that as from `before`, and 3 lines nearer.
+// the same contents, if it changed some lines and now has the same ones, or if it's at most half as
+// far from that as from `before`, and 3 lines nearer.
 pub spec fn Trail.is_return(
   self,
   left_at: Int,
@@ -96,6 +97,7 @@ pub spec fn Trail.is_return(
   any at, footprint in @footprints {
     footprint.order <= left_at
       and (footprint.digest == digest
+        or (@gap(at, next) <= 0 and step > 0)
         or (2 * @gap(at, next) <= step and @gap(at, next) + 3 <= step))
   }
 }
