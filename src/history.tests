@@ -63,6 +63,8 @@ table Space | text: Str {
   nothing   | ""
   spaces    | "  "
   tab       | "\t"
+  no_break  | "\u{a0}"
+  wide      | "\u{3000}"
 }
 
 fn Layout.text(self) -> Text {

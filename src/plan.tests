@@ -43,3 +43,8 @@ test "empty saves, however large, don't change which real ones stay" (allowance:
 }
 
 test "no saves make an empty plan" { expect survivors([[]], 0) == [] }
+
+test "a save of nothing but white space doesn't displace a real one, whatever the space" {
+  space = each("\u{a0}\n", "\u{3000}", "\u{b}", "\u{200b}")
+  expect survivors([[(0, "a"), (5, space)]], 1) == [0, 5]
+}
