@@ -1,4 +1,5 @@
 // Measures the lines added and lost between two saves.
+import unicode
 import xxh
 
 // Stands for a save's exact contents.
@@ -15,7 +16,7 @@ pub type Lines = Set<Line>
 const byte_order_mark = "\u{feff}"
 
 pub spec fn is_blank(text: Str) -> Bool {
-  every line in text.trim_prefix(byte_order_mark).split('\n') { line.trim().is_empty() }
+  every line in text.trim_prefix(byte_order_mark).lines() { line.is_blank() }
 }
 
 // Leaves out blank lines, and the space around the others.
@@ -23,10 +24,9 @@ pub fn of(text: Str) -> Lines {
   claim result.is_empty() == is_blank(text)
 
   var lines = Set<Line>(), seen = Map<u64, Int>()
-  for line in text.trim_prefix(byte_order_mark).split('\n') {
-    trimmed = line.trim()
-    if trimmed.is_empty() { continue }
-    hash = xxh.xxh64(trimmed)
+  for line in text.trim_prefix(byte_order_mark).lines() {
+    if line.is_blank() { continue }
+    hash = xxh.xxh64(unicode.trim(line))
     edit occurrence = seen.get_or_insert(hash, 0)
     lines.add(hash +% u64(occurrence))
     occurrence += 1
