@@ -55,7 +55,7 @@ test "going back to the same lines is a return, though their order or spacing di
 }
 
 // One of the ways to write down a draft's first few lines.
-data Layout { line_count: FewLines, is_reversed: Bool, space: Space }
+data Layout { line_count: FewLines, is_reversed: Bool, space: Space, line_end: LineEnd }
 
 type FewLines = Int where 0 <= it <= 4
 
@@ -67,10 +67,16 @@ table Space | text: Str {
   wide      | "\u{3000}"
 }
 
+table LineEnd | text: Str {
+  lf          | "\n"
+  cr_lf       | "\r\n"
+  cr          | "\r"
+}
+
 fn Layout.text(self) -> Text {
   var rows = List.filled_by(@line_count, at => "{@space.text}point {at}{@space.text}")
   if @is_reversed { rows.reverse() }
-  (rows + [Text(@space.text)]).join("\n")
+  (rows + [Text(@space.text)]).join(@line_end.text)
 }
 
 test "however its saves are laid out, a history shows each loss and each return to the same lines" (

@@ -101,3 +101,8 @@ test "reasons rank from empty saves up to those that always stay" {
   worths = ascending.map(reason => Ranked { save: samples.save_at(0, ""), reason }.worth())
   for at in 1..worths.size { expect worths[at - 1] < worths[at] }
 }
+
+test "a large deletion is seen in saves whose lines end with a carriage return alone" {
+  found = reasons([(0, draft(0, 100).replace("\n", "\r")), (5, draft(0, 1).replace("\n", "\r"))])
+  expect found == [:before_large_deletion(99, 100), :newest]
+}
