@@ -15,8 +15,8 @@
 7. Every save that stays says why.
 
 ## Other rules
-- An edited line counts as one lost and one added, so rewriting 20 lines is a large deletion. Moving a line, or changing blank lines or the space around a line, counts as nothing.
-- A save with only white space is empty. Real saves are compared across empty ones, so an empty save isn't itself a large deletion or a return.
+- An edited line counts as one lost and one added, so rewriting 20 lines is a large deletion. Moving a line, or changing blank lines or the space around a line, counts as nothing. A line ends with LF, CR or both.
+- A save with only white space, of any script, is empty. Real saves are compared across empty ones, so an empty save isn't itself a large deletion or a return.
 - Of several saves in a row with the same contents, the last one gets their reason, though the one written last stays too. A pause runs from the first of them to the next different save.
 - Going back to an earlier state's very lines is a return, however few were undone. Otherwise a return is near enough if it leaves the work at most half as far from an earlier state as from the save before, and at least 3 lines nearer.
 - A save that's both abandoned and before a large deletion is labeled as abandoned.

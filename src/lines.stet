@@ -14,9 +14,10 @@ pub type Line = u64
 pub type Lines = Set<Line>
 
 const byte_order_mark = "\u{feff}"
+const line_ends = ascii_set("\r\n")
 
 pub spec fn is_blank(text: Str) -> Bool {
-  every line in text.trim_prefix(byte_order_mark).lines() { line.is_blank() }
+  every line in text.trim_prefix(byte_order_mark).split_in(line_ends) { line.is_blank() }
 }
 
 // Leaves out blank lines, and the space around the others.
@@ -24,7 +25,7 @@ pub fn of(text: Str) -> Lines {
   claim result.is_empty() == is_blank(text)
 
   var lines = Set<Line>(), seen = Map<u64, Int>()
-  for line in text.trim_prefix(byte_order_mark).lines() {
+  for line in text.trim_prefix(byte_order_mark).split_in(line_ends) {
     if line.is_blank() { continue }
     hash = xxh.xxh64(unicode.trim(line))
     edit occurrence = seen.get_or_insert(hash, 0)
