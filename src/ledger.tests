@@ -78,6 +78,23 @@ test "a save that turns up late, or is rewritten, is measured afresh" {
   expect reasons[minute] == :abandoned(100)
 }
 
+test "a return is seen once the save that it went back to turns up" {
+  var shelf = shelf_of([(0, "a"), (10, "a\nb\nc"), (15, "a\nb"), (20, "a\nb\nd")])
+  _ = shelf.thin(1_000_000)
+  shelf.saves[5] = "a\nb"
+  expect shelf.thin(0).get(10) == :abandoned(1)
+}
+
+test "neighbors that no run has seen together are measured, though each has a note" {
+  var shelf = shelf_of([(5, draft(50, 100)), (10, draft(0, 200))])
+  _ = shelf.thin(1_000_000)
+  _ = shelf.saves.swap_remove(5)
+  shelf.saves[0] = draft(0, 100)
+  _ = shelf.thin(1_000_000)
+  shelf.saves[5] = draft(50, 100)
+  expect shelf.thin(0).get(0) == :before_large_deletion(50, 100)
+}
+
 test "a ledger that's damaged or cut short is refused" (position: u16, flipped: u8) {
   var shelf = shelf_of([(0, "a"), (5, "a\nb")])
   _ = shelf.thin(0)
