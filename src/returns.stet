@@ -102,6 +102,13 @@ pub spec fn Trail.is_return(
   }
 }
 
+// Whether the work was ever in another state on its way from `left_at` to the one at `order`.
+pub spec fn Trail.passed_through(self, left_at: Int, order: Int, digest: Digest) -> Bool {
+  any footprint in @footprints {
+    left_at < footprint.order < order and footprint.digest != digest
+  }
+}
+
 // Goes through the states that still have saves, and adds the new ones to the trail.
 pub type Walk {
   pub readonly trail: Trail,
