@@ -10,12 +10,7 @@ import ./survey { Survey }
 spec fn is_uneventful(found: Survey, at: Int, known: Ledger, least_lost: Int) -> Bool {
   states = found.history.states
   0 <= at < states.size - 1
-    and ((known.explains_gap(states[at].save, states[at + 1].first_save(), states)
-        and found.trail.passed_through(
-          states[at].save.order,
-          states[at + 1].first_save().order,
-          states[at + 1].first_save().digest,
-        ))
+    and (known.explains_gap(states[at].save, states[at + 1].first_save(), states, found.trail)
       or (is_small_loss(history.lines_lost_at(states, at + 1), states[at], least_lost)
         and not history.is_exact_return(states, at + 1)
         and not history.is_return_on(found.trail, states, at + 1)))

@@ -48,8 +48,15 @@ spec fn Ledger.is_noted(self, save: Save) -> Bool {
 }
 
 // Whether the step from `save` to `next` may be a gap that thinning left, and not one in the work.
-pub spec fn Ledger.explains_gap(self, save: Save, next: Save, states: [State]) -> Bool {
-  @is_noted(next)
+pub spec fn Ledger.explains_gap(
+  self,
+  save: Save,
+  next: Save,
+  states: [State],
+  trail: Trail,
+) -> Bool {
+  trail.passed_through(save.order, next.order, next.digest)
+    and @is_noted(next)
     and @notes.get(save.name) is some(note)
     and note.digest == save.digest
     and note.facts.ending is not none
@@ -74,14 +81,14 @@ pub spec fn Ledger.is_covered(self, state: State, ending: Ending?) -> Bool {
 
 // Whether `state` is `traced[at]`, with nothing forgotten. It has each loss and return that was
 // noted, and the one that was traced unless thinning explains that. With no notes, it's as traced.
-pub spec fn Ledger.is_recalled(self, state: State, traced: [State], at: Int) -> Bool {
+pub spec fn Ledger.is_recalled(self, state: State, traced: [State], at: Int, trail: Trail) -> Bool {
   0 <= at < traced.size
     and state.save == traced[at].save
     and state.repeats == traced[at].repeats
     and state.facts.line_count == traced[at].facts.line_count
     and @is_covered(state, state.facts.ending)
     and (at + 1 == traced.size
-      or @explains_gap(state.save, traced[at + 1].first_save(), traced)
+      or @explains_gap(state.save, traced[at + 1].first_save(), traced, trail)
       or covers(state.facts.ending, traced[at].facts.ending))
     and (state == traced[at] or any save in state.run() { @is_noted(save) })
 }
@@ -93,7 +100,7 @@ pub spec fn Ledger.is_faithful(self, states: [State], trail: Trail) -> Bool {
     state.facts.line_count == state.lines().size and @is_covered(state, state.facts.ending)
   })
     and every at in 1..states.size {
-      @explains_gap(states[at - 1].save, states[at].first_save(), states)
+      @explains_gap(states[at - 1].save, states[at].first_save(), states, trail)
         or (states[at - 1].facts.ending is some(ending)
           and ending.lost >= history.lines_lost_at(states, at)
           and if history.is_exact_return(states, at) or history.is_return_on(trail, states, at) {
@@ -106,7 +113,7 @@ pub proof fn Ledger.recall_is_faithful(self, recalled: [State], tracer: Tracer) 
   spec traced = tracer.history
 
   require recalled.size == traced.states.size
-  require every at, state in recalled { @is_recalled(state, traced.states, at) }
+  require every at, state in recalled { @is_recalled(state, traced.states, at, tracer.walk.trail) }
 
   claim @is_faithful(recalled, tracer.walk.trail)
     and history.is_trail_of(recalled, tracer.walk.trail, tracer.inherited)
@@ -119,19 +126,19 @@ pub proof fn Ledger.recall_is_faithful(self, recalled: [State], tracer: Tracer) 
 }
 
 // Corrects a history that was traced from the saves that are left.
-pub fn Ledger.recall(self, take traced: History) -> History {
+pub fn Ledger.recall(self, take traced: History, trail: Trail) -> History {
   // It has just the saves that were traced.
   claim result.saves() == (old traced).saves() and result.empties == (old traced).empties
   claim result.states.size == (old traced).states.size
-  claim every at, state in result.states { @is_recalled(state, (old traced).states, at) }
+  claim every at, state in result.states { @is_recalled(state, (old traced).states, at, trail) }
 
   noted = @noted_names(traced.states)
   spec before = traced.states
   for at in 0..traced.states.size {
-    invariant every done in 0..at { @is_recalled(traced.states[done], before, done) }
+    invariant every done in 0..at { @is_recalled(traced.states[done], before, done, trail) }
     invariant every later in at..before.size { traced.states[later] == before[later] }
 
-    facts = @recall_facts(traced.states[at], traced.states.get(at + 1)?.first_save(), noted)
+    facts = @recall_facts(traced.states[at], traced.states.get(at + 1)?.first_save(), noted, trail)
     traced.states[at].facts = facts
   }
 
@@ -151,9 +158,9 @@ fn Ledger.noted_names(self, states: [State]) -> Set<Text> {
   noted
 }
 
-fn Ledger.recall_facts(self, state: State, next: Save?, noted: Set<Text>) -> Facts {
+fn Ledger.recall_facts(self, state: State, next: Save?, noted: Set<Text>, trail: Trail) -> Facts {
   claim result.line_count == state.facts.line_count and @is_covered(state, result.ending)
-  claim if next is some(save) and not @is_measured(state.save, save, noted) {
+  claim if next is some(save) and not @is_measured(state.save, save, noted, trail) {
     covers(result.ending, state.facts.ending)
   }
 
@@ -169,7 +176,7 @@ fn Ledger.recall_facts(self, state: State, next: Save?, noted: Set<Text>) -> Fac
   }
 
   if next is some(save) and state.facts.ending is some(traced) {
-    if not @is_measured(state.save, save, noted) {
+    if not @is_measured(state.save, save, noted, trail) {
       facts.ending = Ending { ..traced, pause: history.pause_between(facts.since, save) }
     }
   }
@@ -178,12 +185,18 @@ fn Ledger.recall_facts(self, state: State, next: Save?, noted: Set<Text>) -> Fac
   facts
 }
 
-// Whether any gap between these neighbors is one that the cleaner made. If someone else has removed
-// or changed the save that was meant to follow, `save` may now be the last to hold some work.
-fn Ledger.is_measured(self, save: Save, next: Save, noted: Set<Text>) -> Bool {
+// Whether there's a gap between these neighbors, and it's one that the cleaner made. If someone
+// else has removed or changed the save that was meant to follow, `save` may now be the last to hold
+// some work. With no gap, a save that has turned up since may show the step in a new light.
+fn Ledger.is_measured(self, save: Save, next: Save, noted: Set<Text>, trail: Trail) -> Bool {
   note = @note_on(save) else return false
   next_kept = note.next_kept else return false
-  note.facts.ending is not none and noted.has(next_kept) and @note_on(next) is not none
+  note.facts.ending is not none
+    and noted.has(next_kept)
+    and @note_on(next) is not none
+    and trail.footprints.any(
+      between => save.order < between.order < next.order and between.digest != next.digest
+    )
 }
 
 spec fn covers(merged: Ending?, ending: Ending?) -> Bool {

@@ -16,7 +16,7 @@ fn Shelf.thin(edit self, allowance: Int) -> Map<Int, Reason> {
     tracer.add(save_at(minute, @saves[minute]), @saves[minute])
   }
 
-  recalled = @ledger.recall(tracer.history)
+  recalled = @ledger.recall(tracer.history, tracer.walk.trail)
   decided = plan.decide([recalled], usual, at_minute(1_000_000), allowance)
   doomed = Set.of(decided.doomed.map(ranked => ranked.save.name))
   @ledger.record(piece, recalled, tracer.walk.trail, doomed)

@@ -149,7 +149,7 @@ fn survey_piece(folder: io.Folder, known: Ledger, piece: Piece, files: [SaveFile
   }
 
   spec traced = tracer
-  recalled = known.recall(tracer.history)
+  recalled = known.recall(tracer.history, tracer.walk.trail)
   proof known.recall_is_faithful(recalled.states, traced)
   Survey {
     piece,
