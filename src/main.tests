@@ -168,6 +168,27 @@ test "a save that can't be opened is left and reported, and the one before it st
   })
 }
 
+test "an abandoned save stays, though the save that shows it up can't be read for one run"
+    with scenarios {
+  with_tool(() => {
+    save("14-00", draft(0, 100))
+    save("14-05", draft(0, 110))
+    save("14-10", draft(0, 112))
+    save("14-15", draft(0, 110))
+    save("14-20", draft(0, 110) + draft(200, 210))
+
+    // Either the state that the work went back to, or the return itself.
+    locked = each("14-05", "14-15")
+    main_host().edit_disk(disk => { disk.denied = ["saves/{cape(locked)}"] })
+    expect run_command("saves -a 0B").exit_code == 1
+    expect survivors().has("14-10")
+
+    main_host().edit_disk(disk => { disk.denied = [] })
+    expect run_command("saves -a 0B").stdout.contains("abandoned direction: 2 lines")
+    expect survivors() == ["14-10", "14-20"]
+  })
+}
+
 // The first version wrote this as it thinned "a", "a\nb", "a" and "a\nc" down to two saves.
 const first_ledger: [u8] = embed "golden/first.ledger"
 

@@ -48,6 +48,19 @@ expect_text out 'still being written'
 expect_left busy '2 3'
 exec 3>&-
 
+# Nor does one that's open cost the save that it shows to be abandoned.
+mkdir undone
+seq 100 > undone/cape.autosave1
+seq 106 > undone/cape.autosave2
+seq 100 > undone/cape.autosave3
+(seq 100; seq 200 210) > undone/cape.autosave4
+exec 3>> undone/cape.autosave3
+expect_exit 1 "$PROGRAM" undone --allowance 0B 3>&-
+expect_left undone '2 3 4'
+exec 3>&-
+expect_exit 1 "$PROGRAM" undone --allowance 0B
+expect_left undone '2 4'
+
 # A run gives way to one that holds the folder's lock.
 expect_exit 2 flock busy "$PROGRAM" busy --allowance 4B
 expect_text err 'another run'
