@@ -503,3 +503,29 @@ test "however often it runs, no allowance at all leaves just the saves that the 
     if not texts.is_empty() { expect left.has(texts.size - 1) }
   })
 }
+
+// A run during which some saves can't be opened. They're counted back from the newest.
+data HamperedRun { allowance: u8, locked: List<samples.Amount> }
+
+test "whichever saves can't be read for a while, none that the model keeps is deleted" (
+  events: List<(samples.Edit, HamperedRun?)>,
+) with scenarios {
+  set_time_limit(120s)
+  with_tool(() => {
+    var work = samples.Work {}, texts = List<Text>()
+    for (change, hampered) in events {
+      text = work.save_after(change)
+      write_file("saves/cape.autosave{texts.size}", text)
+      texts.push(text)
+
+      run = hampered else continue
+      locked = run.locked.map(back => "saves/cape.autosave{texts.size - 1 - back % texts.size}")
+      main_host().edit_disk(disk => { disk.denied = locked })
+      expect run_command("saves -a {run.allowance}B").exit_code is 0 | 1
+      main_host().edit_disk(disk => { disk.denied = [] })
+    }
+
+    if not texts.is_empty() { expect run_command("saves -a 0B").exit_code is 0 | 1 }
+    for at in must_survive(texts) { expect read_file("saves/cape.autosave{at}") == texts[at] }
+  })
+}
