@@ -38,6 +38,7 @@ These always stay, whatever the allowance:
 - the save before a large deletion: 20 lines (`--large-deletion`), or a quarter of its lines if that's at least 3
 - the last save before the work went back to an earlier state, exactly or nearly
 - a save that isn't UTF-8 text, may not be read, or is still open for writing. It doesn't count against the allowance
+- while a save may not be read or is open for writing, the real save before it and all those after it, since it may show that one of them was abandoned or came before a large deletion
 
 The others go in this order, until the rest fit:
 1. empty saves

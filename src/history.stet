@@ -43,7 +43,12 @@ pub fn State.saves(self) -> List<Save> { @repeats + [@save] }
 pub fn State.first_save(self) -> Save { @repeats.first() else @save }
 
 // Empty saves are kept apart, so that each real save is compared with the real one before it.
-pub data History { states: List<State> = [], empties: List<Save> = [] }
+pub data History {
+  states: List<State> = [],
+  empties: List<Save> = [],
+  // the order of the first save that only a later run may be able to read
+  first_unread: Int? = none,
+}
 
 pub spec fn History.real_saves(self) -> [Save] {
   @states.map(state => state.save) + @states.flat_map(state => state.repeats)

@@ -10,6 +10,7 @@ pub type Reason =
   | newest
   | newest_but_empty
   | last_written
+  | undecided
   | abandoned(lost: Size)
   | before_large_deletion(lost: Size, line_count: Size)
   | session_end(pause: Duration)
@@ -27,6 +28,7 @@ pub table tier_of(reason: Reason) -> Tier {
   :session_end(_)                               => :session_end
   :newest or :newest_but_empty or :last_written => :protected
   :abandoned(_) or :before_large_deletion(_, _) => :protected
+  :undecided                                    => :protected
 }
 
 pub data Ranked { save: Save, reason: Reason }
@@ -111,6 +113,21 @@ spec fn is_written_last(save: Save, saves: [Save], now: Moment) -> Bool {
   }
 }
 
+// A save that can't be read yet may show that the one before it was abandoned or preceded a large
+// deletion, and any later step may be a return to it. Returns the order from which that's in doubt.
+fn first_undecided(saves: [Save], first_unread: Int?) -> Int? {
+  claim every save in saves {
+    (result is some(order) and order <= save.order) == is_undecided(save, saves, first_unread)
+  }
+
+  unread = try first_unread
+  saves.filter(save => save.order < unread).map(save => save.order).max() else unread
+}
+
+spec fn is_undecided(save: Save, saves: [Save], first_unread: Int?) -> Bool {
+  first_unread is some(unread) and not any next in saves { save.order < next.order < unread }
+}
+
 // Whether this state is the newest, was abandoned or precedes a large deletion.
 pub spec fn is_landmark(states: [State], at: Int, rules: Rules) -> Bool {
   facts = states[at].facts
@@ -122,9 +139,11 @@ pub spec fn is_landmark(states: [State], at: Int, rules: Rules) -> Bool {
 }
 
 spec fn real_must_stay(save: Save, history: History, rules: Rules, now: Moment) -> Bool {
-  is_written_last(save, history.real_saves(), now) or any at, state in history.states {
-    state.save == save and is_landmark(history.states, at, rules)
-  }
+  is_written_last(save, history.real_saves(), now)
+    or is_undecided(save, history.real_saves(), history.first_unread)
+    or any at, state in history.states {
+      state.save == save and is_landmark(history.states, at, rules)
+    }
 }
 
 spec fn empty_must_stay(save: Save, history: History, now: Moment) -> Bool {
@@ -169,10 +188,20 @@ fn rank_real(history: History, rules: Rules, now: Moment) -> List<Ranked> {
   by_lines =
     rank_states(history.states, rules) + repeats.map(save => Ranked { save, reason: :repeat })
 
-  last = LastWritings.of(by_lines.map(ranked => ranked.save), now)
-  by_lines.map(ranked => {
-    is_raised = last.has(ranked.save) and not ranked.is_protected()
-    Ranked { save: ranked.save, reason: if is_raised { :last_written } else { ranked.reason } }
+  saves = by_lines.map(ranked => ranked.save)
+  last = LastWritings.of(saves, now)
+  undecided = first_undecided(saves, history.first_unread)
+  by_lines.map(ranked => Ranked {
+    save: ranked.save,
+    reason: if ranked.is_protected() {
+      ranked.reason
+    } else if last.has(ranked.save) {
+      :last_written
+    } else if undecided is some(order) and order <= ranked.save.order {
+      :undecided
+    } else {
+      ranked.reason
+    },
   })
 }
 

@@ -27,6 +27,7 @@ fn label(reason: Reason) -> Text {
     :newest => "newest readable save"
     :newest_but_empty => "newest save, but empty"
     :last_written => "most recently written, though its name isn't the newest"
+    :undecided => "undecided: it depends on a save that can't be read yet"
     :abandoned(0) => "abandoned direction: the work then went back to an earlier state"
     :abandoned(lost) => "abandoned direction: {lines_text(lost)} then given up"
     :before_large_deletion(lost, count) =>

@@ -131,6 +131,7 @@ fn survey_piece(folder: io.Folder, known: Ledger, piece: Piece, files: [SaveFile
   }
 
   var tracer = Tracer.new(known.trail_of(piece)), unreadable = Map<Text, Obstacle>()
+  var first_unread: Int? = none
   for at, (name, stamp) in files {
     invariant identical(tracer.inherited, known.trail_of(piece))
     invariant accounts_for(tracer.history, unreadable, files[..at].map(file => file.0))
@@ -142,6 +143,7 @@ fn survey_piece(folder: io.Folder, known: Ledger, piece: Piece, files: [SaveFile
 
     reading = read_save(folder, name) catch Obstacle(obstacle) {
       unreadable[name] = obstacle
+      if obstacle is :being_written | :denied { first_unread = first_unread else stamp.order }
       continue
     }
 
@@ -154,7 +156,7 @@ fn survey_piece(folder: io.Folder, known: Ledger, piece: Piece, files: [SaveFile
   Survey {
     piece,
     names: files.map(file => file.0),
-    history: recalled,
+    history: History { ..recalled, first_unread },
     trail: tracer.walk.trail,
     unreadable,
   }
