@@ -448,6 +448,36 @@ test "if the newest save is removed before the survivors are checked, the one be
   })
 }
 
+// Thins two saves down to the second, while someone else removes the first just before this one of
+// the run's file operations. Returns none if the run doesn't have that many.
+fn race_to_remove(operation: Int) -> CommandResult? {
+  folder = "race{operation}"
+  write_file("{folder}/{cape("14-00")}", "a")
+  write_file("{folder}/{cape("14-05")}", "a\nb")
+  (result, removed) = sim.pause_at_file_operation(
+    operation,
+    1m,
+    () => run_command("{folder} -a 3B"),
+    _ => main_host().run_function(() => io.remove("./{folder}/{cape("14-00")}")),
+  )
+
+  if removed is none { none } else { result }
+}
+
+test "a doomed save that someone else removes, at whatever moment, isn't reported as a failure"
+    with scenarios {
+  with_tool(() => {
+    var operation = 1
+    while race_to_remove(operation) is some(result) {
+      expect result.exit_code == 0 and not result.stdout.contains("Couldn't delete")
+      expect not result.stdout.contains("changed while")
+      operation += 1
+    }
+
+    expect operation > 10
+  })
+}
+
 // A plain model of the saves that always stay, which compares every save with every earlier one.
 // A draft's lines are all different.
 fn must_survive(texts: [Text]) -> List<Int> {
