@@ -51,6 +51,7 @@ fn obstacle_text(obstacle: Obstacle) -> Text {
 fn reprieve_text(reprieve: Reprieve) -> Text {
   match reprieve {
     :changed => "changed while the cleaner was running"
+    :gone => obstacle_text(:gone)
     :failed(reason) => "couldn't be deleted ({reason})"
   }
 }
@@ -78,7 +79,11 @@ pub fn Outcome.new(take surveys: List<Survey>, take plan: Plan) -> Outcome {
 
 fn Outcome.reprieve_for(self, save: Save) -> Reprieve? { (try @swept).reprieves.get(save.name) }
 
-fn Outcome.reprieve_count(self) -> Size { @swept?.reprieves.size else 0 }
+// How many doomed saves are still there.
+fn Outcome.undeleted_count(self) -> Size {
+  swept = @swept else return 0
+  swept.reprieves.count((_, reprieve) => reprieve is not :gone)
+}
 
 // What becomes of a save that's still there, and why.
 type Fate =
@@ -268,8 +273,8 @@ pub fn Outcome.summary(self) -> Text {
     text.add("The saves that always stay exceed the allowance by {size_text(@excess())}.\n")
   }
 
-  if @reprieve_count() > 0 {
-    text.add("Couldn't delete {saves_text(@reprieve_count())}.\n")
+  if @undeleted_count() > 0 {
+    text.add("Couldn't delete {saves_text(@undeleted_count())}.\n")
   }
 
   text
@@ -277,4 +282,4 @@ pub fn Outcome.summary(self) -> Text {
 
 fn Outcome.excess(self) -> Int { @plan.kept_size() - @plan.allowance }
 
-pub fn Outcome.has_met_goal(self) -> Bool { @excess() <= 0 and @reprieve_count() == 0 }
+pub fn Outcome.has_met_goal(self) -> Bool { @excess() <= 0 and @undeleted_count() == 0 }

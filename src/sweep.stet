@@ -12,8 +12,8 @@ pub const ledger_name = "thinsaves.ledger"
 
 pub type Refusal = damaged_ledger | survivor_changed(name: Text)
 
-// Why a doomed save is still there.
-pub type Reprieve = changed | failed(FsError)
+// Why the run didn't delete a doomed save. One that's `gone` was removed by someone else.
+pub type Reprieve = changed | gone | failed(FsError)
 
 // `error` is from after the deleting began. It doesn't stop the run, which has to say what it did.
 pub data Swept { reprieves: Map<Text, Reprieve> = Map(), error: io.Error? = none }
@@ -78,12 +78,16 @@ fn secure_survivors(folder: io.Folder, plan: Plan) {
 // instant after the check goes unnoticed.
 fn delete(folder: io.Folder, save: Save) -> Reprieve? {
   is_as_judged = is_unchanged(folder, save) catch e { return :failed(e.reason) }
-  if not is_as_judged { return :changed }
+  if not is_as_judged {
+    is_there = folder.exists(save.name) catch e { return :failed(e.reason) }
+    return if is_there { :changed } else { :gone }
+  }
+
   folder.remove(save.name, durable: false) catch e { return :failed(e.reason) }
   none
 }
 
-// Whether each doomed save has been deleted, or else has a reason for still being there.
+// Whether each doomed save has been deleted, or else has a reason why it wasn't.
 pub spec fn is_carried_out(plan: Plan, swept: Swept) -> Bool {
   every ranked in plan.doomed {
     swept.reprieves.has(ranked.save.name) or io.Folder.remove(_, ranked.save.name) returned _
