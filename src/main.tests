@@ -264,6 +264,21 @@ test "whichever change to the disk fails, a run that has deleted saves says so, 
   })
 }
 
+test "a deleted save keeps its label until the deletion is known to be on the disk" with scenarios {
+  with_tool(() => {
+    work_a_day()
+    spared = each(0..=40)
+    main_host().edit_disk(disk => { disk.failing_changes = [spared] })
+    result = run_command("saves -a 4K")
+
+    // That's the folder's sync, so a power cut could bring the saves back.
+    if result.stderr.contains(`after deleting, couldn't finish: "saves":`) {
+      labels = read_file("saves/thinsaves-labels.txt") else panic("they're saved first")
+      for time in ["14-00", "14-05", "17-00", "17-15"] { expect labels.contains(cape(time)) }
+    }
+  })
+}
+
 test "a folder with no saves is left as it is" with scenarios {
   with_tool(() => {
     write_file("saves/panel-1.txt", "a")
