@@ -156,6 +156,13 @@ fn thin(options: Options) -> Outcome {
       and is_saved_as_labels(text)
   }
 
+  // A save only loses its label once its deletion is on the disk, even if an earlier run deleted
+  // it.
+  claim before save_labels(_, _) {
+    io.Folder.sync returned _
+      and after io.Folder.remove(_, _, _) returned _ { io.Folder.sync returned _ }
+  }
+
   claim if succeeds and result.swept is some(swept) and swept.error is none {
     last Outcome.labels(labeled) returned text
       and is_saved_as_labels(text)
