@@ -25,5 +25,5 @@
 - The allowance needs a unit, so that a forgotten M can't delete nearly everything. K is 1,000 bytes and KiB is 1,024. Sizes are the files' lengths, not their blocks.
 - If some saves' times are in the future, the last of those stays, and so does the last of the others. Between saves written at the same time, the stamps decide.
 - If someone else removes a survivor, the saves on either side are compared afresh, and the earlier one may become protected.
-- The labels are saved before anything is deleted, with the doomed saves marked, and again afterward. A disk error after the deleting has begun is reported along with what was deleted, and the run exits with 2.
+- The labels are saved before anything is deleted, with the doomed saves marked, and again afterward. A disk error after the deleting has begun is reported along with what was deleted. The run then exits with 2, and leaves the first labels.
 - A damaged ledger, a read error from the disk, labels or a ledger that can't be saved, or a survivor that changes before deleting starts stops the run with nothing deleted. So does another run on the same folder.

@@ -189,10 +189,12 @@ fn thin(options: Options) -> Outcome {
   var outcome = Outcome.new(surveys, decided)
   if options.dry_run or outcome.surveys.is_empty() { return outcome }
 
-  // The labels go first, so that whatever is left has one, however the run ends.
+  // The labels go first, so that whatever is left has one, however the run ends. They won't name
+  // what an earlier run deleted, so that mustn't come back.
+  folder.sync()
   save_labels(folder, outcome)
   outcome.swept = sweep.carry_out(folder, outcome.surveys, outcome.plan, known)
-  if not outcome.plan.doomed.is_empty() {
+  if not outcome.plan.doomed.is_empty() and outcome.swept?.error is none {
     save_labels(folder, outcome) catch error {
       if edit outcome.swept is some(swept) { swept.error = swept.error else error }
     }

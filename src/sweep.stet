@@ -152,6 +152,10 @@ pub fn carry_out(folder: io.Folder, surveys: [Survey], plan: Plan, take known: L
 
   claim if succeeds { is_carried_out(plan, result) } else { io.Folder.remove never called }
 
+  claim if succeeds and result.error is none {
+    after io.Folder.remove(_, _, _) returned _ { io.Folder.sync returned _ }
+  }
+
   // Only a doomed save is deleted, and only once the ledger and the survivors are on the disk.
   claim before io.Folder.remove(_, name, _) {
     plan.dooms(name) and save_ledger returned _ and secure_survivors(_, plan) returned _
