@@ -1,7 +1,15 @@
 # Notes
 
 ## Open questions
-- **How does the drafting program name its copies?** The spec doesn't say. A file counts as a save if its name has a date and a time, or "autosave" and a number. A bare number counts only with `--numbered`, since `panel-1` and `panel-2` may be two pieces.
+- **How does the drafting program name its copies?** The spec doesn't say. A file counts as a save if its name has a date and a time, or "autosave" and a number. A bare number counts only with `--numbered`, since `panel-1` and `panel-2` may be two pieces. Three kinds of name go wrong, so look at a dry run if it writes one of them:
+  - Numbers that start again, or that reuse those of deleted saves, put the history out of order. The save before a large deletion can then be deleted. Ordering by the files' times would mend that, but would break when a folder is copied.
+  - A session's date and a counter, as in `cape_2027-01-05_14-00.autosave3`, go by the date. So each session's third save counts as one piece, and an abandoned save can be deleted. The counter could win instead.
+  - A stamp with milliseconds makes each save its own piece, so nothing is thinned.
+- **Which save ends a direction that's undone over several saves?** The last one before the work is at or near an earlier state. So if 18 lines come in one save and go 5 at a time, the save that has 3 of them stays, and the one that has all 18 may be deleted. The furthest one could stay too.
+- **Can a pattern have very long lines?** Losses are counted in lines, as the spec says. So a one-line save that shrinks from 5,000 bytes to 1 isn't a large deletion. A large drop in size could count too.
+- **Should a save that can never be opened hold up its piece?** It does: the saves from there on stay until it can be read or is moved away, even beyond the allowance. Thinning past it could delete an abandoned direction.
+- **Should it work on a full disk?** It deletes nothing until the labels and the ledger are saved, so some room has to be freed by hand. It could delete empty saves and repeats first, with no record.
+- **Does the drafting program overwrite old saves?** If so, one that's rewritten in the instant between its last check and its deletion is lost. Moving each save aside before the check would narrow that, but a crash would leave saves under other names.
 - **What if the saves that always stay don't fit in the allowance?** They stay, all the others go, and the run says so.
 - **Is an empty save "the newest readable save"?** Both readings are met: it stays, and so does the newest save that has work in it.
 
@@ -19,11 +27,15 @@
 - A save with only white space, of any script, is empty. Real saves are compared across empty ones, so an empty save isn't itself a large deletion or a return.
 - Of several saves in a row with the same contents, the last one gets their reason, though the one written last stays too. A pause runs from the first of them to the next different save.
 - Going back to an earlier state's very lines is a return, however few were undone. Otherwise a return is near enough if it leaves the work at most half as far from an earlier state as from the save before, and at least 3 lines nearer.
+- The lines changed in a work-in-progress save are those that it added and lost, plus those that the next save lost from it.
 - A save that's both abandoned and before a large deletion is labeled as abandoned.
 - Saves are ordered by their stamps, so numbers have to count up. A numbered save's time is when it was last modified.
 - Between saves of equal rank, the older goes first. All the pieces share one allowance.
 - The allowance needs a unit, so that a forgotten M can't delete nearly everything. K is 1,000 bytes and KiB is 1,024. Sizes are the files' lengths, not their blocks.
 - If some saves' times are in the future, the last of those stays, and so does the last of the others. Between saves written at the same time, the stamps decide.
-- If someone else removes a survivor, the saves on either side are compared afresh, and the earlier one may become protected.
+- The ledger knows a save by its name and contents. One that's renamed or edited is judged afresh, so it may no longer count as abandoned.
+- A save that's missing from the folder can't be allowed for. When it turns up, the saves that are left are compared afresh, except across the gaps that thinning has made.
+- A doomed save that someone else removes during a run is reported as removed, and isn't a failure.
+- If someone else removes a survivor, the saves on either side are compared afresh, and the earlier one may become protected. The same goes for a save that can't be read, and that protection lasts.
 - The labels are saved before anything is deleted, with the doomed saves marked, and again afterward. A disk error after the deleting has begun is reported along with what was deleted. The run then exits with 2, and leaves the first labels.
 - A damaged ledger, a read error from the disk, labels or a ledger that can't be saved, or a survivor that changes before deleting starts stops the run with nothing deleted. So does another run on the same folder.

@@ -58,19 +58,20 @@ A *real* save is one that isn't empty. The numbers are those of the rules in NOT
 
 **Proved,** of the files that a run deletes, for the options that it was given and the saves that it judged:
 - (1) It never deletes a piece's newest real save, the save written last, or a newest save that's empty.
-- (2, 3) It never deletes the last save before a large deletion or a return, exact or near, even a return to a state whose saves are gone. That goes by the saves' own lines and by the ledger's notes. It leaves out one case: where the ledger says that two neighbors have been measured already, only the notes count, since the gap between them may be one that thinning left.
+- (2, 3) It never deletes the last save before a large deletion or a return, exact or near, even a return to a state whose saves are gone. That goes by the saves' own lines and by the ledger's notes. It leaves out one case: where the ledger shows that there was another state between two neighbors, and that the first has been measured already, only the notes count, since thinning may have left that gap.
+- (2, 3) Given the first save of a piece that can't be read yet, it deletes neither the real save before that nor any real save after it.
 - (2, 3) Each ledger that it writes has the measurements of every real save that it judged and hasn't deleted, and the earlier states of their pieces. A ledger reads back as it was written, and the next run forgets none of the losses and returns that it has for a save that's unchanged.
 - (4) It deletes no real save unless the real saves are too large by themselves. Only a blank save counts as empty.
 - (5) It dooms saves in the order that's given above, and none while one of lower rank is kept. What's kept wouldn't have fitted without the last of them. It does fit, unless it's only saves that always stay. Each doomed save is deleted, or else has a reason for being left.
 - (6) It deletes only a save that it has read and its plan dooms, and no name is both doomed and kept. By then the ledger has been saved, the real survivors have been synced and read again, and the file itself has been read again, all with their contents unchanged.
 - (6) It writes only those two files, and a dry run writes and deletes nothing.
-- (7) Before it deletes anything, it has saved labels with a row and a reason for each save that it found. A run that ends with no error leaves labels for all that are left. Once it has deleted a save, no disk error keeps it from going on to its report.
+- (7) Before it deletes anything, it has saved labels with a row and a reason for each save that it found. It only saves labels while every deletion is synced. A run that ends with no error leaves labels for all that are left. Once it has deleted a save, no disk error keeps it from going on to its report.
 
 **Only tested:**
-- Finding the saves in the folder, reading their names, and telling which can't be judged.
+- Finding the saves in the folder, reading their names, and telling which can't be judged, and which of those a later run may be able to read.
 - Turning a save's text into lines. The proofs start from those lines, and assume that this step returns.
 - Finding pauses, which of the lower ranks a real save gets, and that no save is taken for abandoned or for preceding a large deletion when it isn't.
-- That a gap which the ledger explains hides nothing, so that thinning many times keeps the same protected saves as thinning once. That's compared with a plain model.
+- That a gap which the ledger explains hides nothing, so that thinning many times keeps the same protected saves as thinning once. That's compared with a plain model, also with saves that can't be read for a while.
 - The wording and layout of the labels, printing the report, and the exit codes.
 - Kills, power cuts, disk errors, two runs at once, and saves that change during a run.
 

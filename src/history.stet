@@ -46,8 +46,7 @@ pub fn State.first_save(self) -> Save { @repeats.first() else @save }
 pub data History {
   states: List<State> = [],
   empties: List<Save> = [],
-  // the order of the first save that only a later run may be able to read
-  first_unread: Int? = none,
+  first_unread: Int? = none,  // the order of the first save that can't be read yet
 }
 
 pub spec fn History.real_saves(self) -> [Save] {

@@ -156,8 +156,7 @@ fn thin(options: Options) -> Outcome {
       and is_saved_as_labels(text)
   }
 
-  // A save only loses its label once its deletion is on the disk, even if an earlier run deleted
-  // it.
+  // A save only loses its label once its deletion, by this run or an earlier one, is on the disk.
   claim before save_labels(_, _) {
     io.Folder.sync returned _
       and after io.Folder.remove(_, _, _) returned _ { io.Folder.sync returned _ }
