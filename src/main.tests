@@ -574,3 +574,38 @@ test "whichever saves can't be read for a while, none that the model keeps is de
     for at in must_survive(texts) { expect read_file("saves/cape.autosave{at}") == texts[at] }
   })
 }
+
+// Writes a numbered save, five minutes after the last one.
+fn autosave(number: Int, text: Str) {
+  _ = tasks.sleep(5m)
+  write_file("saves/cape.autosave{number}", text)
+}
+
+// The save keeps its time.
+fn renumber(from: Int, to: Int) {
+  main_host().run_function(() => io.rename("saves/cape.autosave{from}", "saves/cape.autosave{to}"))
+}
+
+test "saves whose numbers are out of order all stay, until they're renumbered" with scenarios {
+  with_tool(() => {
+    autosave(2, draft(100, 200))
+    autosave(1, draft(100, 210))
+    autosave(3, draft(100, 110))
+    held = run_command("saves -a 0B")
+    expect held.exit_code == 1
+    expect kept_in(held) == [
+      "keep cape.autosave1 1.1 kB undecided: the numbers are out of order",
+      "keep cape.autosave2 1.0 kB undecided: the numbers are out of order",
+      "keep cape.autosave3 100 B undecided: the numbers are out of order",
+    ]
+
+    renumber(3, 4)
+    renumber(1, 3)
+    expect kept_in(run_command("saves -a 0B")) == [
+      "keep cape.autosave3 1.1 kB before a large deletion: 100 of 110 lines then lost",
+      "keep cape.autosave4 100 B newest readable save",
+    ]
+
+    expect read_file("saves/cape.autosave2") is none
+  })
+}
