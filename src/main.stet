@@ -137,6 +137,11 @@ fn thin(options: Options) -> Outcome {
       and harm.loses_no_work(name, surveys, known, options.large_deletion)
   }
 
+  // Nor any real save of a piece whose numbers are out of order.
+  claim before io.Folder.remove(_, name, _) {
+    last survey.of returned surveys and harm.trusts_no_wrong_order(name, surveys)
+  }
+
   claim if options.dry_run {
     io.Folder.remove never called and io.Folder.save never called
   }

@@ -609,3 +609,33 @@ test "saves whose numbers are out of order all stay, until they're renumbered" w
     expect read_file("saves/cape.autosave2") is none
   })
 }
+
+test "however the saves are numbered, those that the model keeps stay, and renumbering frees the rest" (
+  events: List<(samples.Edit, samples.Amount)>,
+) with scenarios {
+  set_time_limit(120s)
+  with_tool(() => {
+    var work = samples.Work {}, texts = List<Text>(), numbers = List<Int>()
+    write_file("saves/cape.txt", "the pattern itself")
+    for at, (change, block) in events {
+      texts.push(work.save_after(change))
+      numbers.push(block * events.size + at)
+      autosave(numbers[at], texts[at])
+    }
+
+    real = List.filled_by(texts.size, at => Int(at)).filter(at => not texts[at].is_blank())
+    _ = run_command("saves -a 0B")
+    if not real.map(at => numbers[at]).is_sorted() {
+      for at in real {
+        expect read_file("saves/cape.autosave{numbers[at]}") == texts[at]
+        renumber(numbers[at], 100 * events.size + at)
+        numbers[at] = 100 * events.size + at
+      }
+
+      _ = run_command("saves -a 0B")
+    }
+
+    expect real.filter(at => read_file("saves/cape.autosave{numbers[at]}") == texts[at])
+      == must_survive(texts)
+  })
+}
