@@ -2,7 +2,6 @@
 
 ## Open questions
 - **How does the drafting program name its copies?** The spec doesn't say. A file counts as a save if its name has a date and a time, or "autosave" and a number. A bare number counts only with `--numbered`, since `panel-1` and `panel-2` may be two pieces. Three kinds of name go wrong, so look at a dry run if it writes one of them:
-  - Numbers that start again, or that reuse those of deleted saves, put the history out of order. The save before a large deletion can then be deleted. Ordering by the files' times would mend that, but would break when a folder is copied.
   - A session's date and a counter, as in `cape_2027-01-05_14-00.autosave3`, go by the date. So each session's third save counts as one piece, and an abandoned save can be deleted. The counter could win instead.
   - A stamp with milliseconds makes each save its own piece, so nothing is thinned.
 - **Which save ends a direction that's undone over several saves?** The last one before the work is at or near an earlier state. So if 18 lines come in one save and go 5 at a time, the save that has 3 of them stays, and the one that has all 18 may be deleted. The furthest one could stay too.
@@ -21,6 +20,7 @@
 5. The cleaner deletes the least valuable saves first, and stops as soon as the rest fit.
 6. Nothing is deleted but a save that the cleaner has read and judged, and a dry run changes nothing.
 7. Every save that stays says why.
+8. While a piece's numbers are out of order, none of its real saves is deleted.
 
 ## Other rules
 - An edited line counts as one lost and one added, so rewriting 20 lines is a large deletion. Moving a line, or changing blank lines or the space around a line, counts as nothing. A line ends with LF, CR or both.
@@ -29,7 +29,8 @@
 - Going back to an earlier state's very lines is a return, however few were undone. Otherwise a return is near enough if it leaves the work at most half as far from an earlier state as from the save before, and at least 3 lines nearer.
 - The lines changed in a work-in-progress save are those that it added and lost, plus those that the next save lost from it.
 - A save that's both abandoned and before a large deletion is labeled as abandoned.
-- Saves are ordered by their stamps, so numbers have to count up. A numbered save's time is when it was last modified.
+- Saves are ordered by their stamps, and then by their names. A numbered save's time is when it was last modified.
+- While a piece's numbers are out of order, the ledger keeps what it knew of the piece, and learns nothing. A save that can't be read doesn't put them out of order.
 - Between saves of equal rank, the older goes first. All the pieces share one allowance.
 - The allowance needs a unit, so that a forgotten M can't delete nearly everything. K is 1,000 bytes and KiB is 1,024. Sizes are the files' lengths, not their blocks.
 - If some saves' times are in the future, the last of those stays, and so does the last of the others. Between saves written at the same time, the stamps decide.

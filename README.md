@@ -39,12 +39,18 @@ These always stay, whatever the allowance:
 - the last save before the work went back to an earlier state, exactly or nearly
 - a save that isn't UTF-8 text, may not be read, or is still open for writing. It doesn't count against the allowance
 - while a save may not be read or is open for writing, the real save before it and all those after it, since it may show that one of them was abandoned or came before a large deletion
+- all of a piece's real saves, while its numbers are out of order
 
 The others go in this order, until the rest fit:
 1. empty saves
 2. saves that are the same as the next one
 3. work in progress, from the fewest lines changed
 4. ends of work sessions, from the shortest pause. A session ends after 30 minutes without a change (`--pause`)
+
+## Numbers that are out of order
+Numbers have to count up. If a numbered real save was last modified more than 60 seconds after a real save of its piece that comes later by name, as when a counter starts again, the cleaner doesn't guess the true order. All of that piece's real saves stay, labeled `undecided: the numbers are out of order`, and they count against the allowance.
+
+To have the piece thinned again, move the late saves away, or renumber them with `mv`, which keeps their times. Leave the earlier saves' names alone if you can, since the ledger knows them by name. A copy that takes over a minute can put the times out of order too, so copy the folder with `cp -a`.
 
 ## The two files that it writes
 Both are in the folder, and neither counts against the allowance.

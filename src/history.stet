@@ -46,7 +46,8 @@ pub fn State.first_save(self) -> Save { @repeats.first() else @save }
 pub data History {
   states: List<State> = [],
   empties: List<Save> = [],
-  first_unread: Int? = none,  // the order of the first save that can't be read yet
+  first_unread: Int? = none,      // the order of the first save that can't be read yet
+  is_out_of_order: Bool = false,  // the real saves' numbers disagree with their times
 }
 
 pub spec fn History.real_saves(self) -> [Save] {
@@ -54,6 +55,35 @@ pub spec fn History.real_saves(self) -> [Save] {
 }
 
 pub spec fn History.saves(self) -> [Save] { @real_saves() + @empties }
+
+// Copying a folder writes its files in any order, so times that are this close prove nothing.
+const order_slack = 60s
+
+// Whether a real save was written well after one that comes later by name.
+pub fn History.has_late_save(self) -> Bool {
+  claim result or every save in @real_saves() {
+    every later in @real_saves() {
+      if save.order < later.order { save.written - later.written <= 60s }
+    }
+  }
+
+  claim if result {
+    any save in @real_saves() {
+      any later in @real_saves() {
+        save.order <= later.order and save.written - later.written > 60s
+      }
+    }
+  }
+
+  saves = @states.flat_map(state => state.saves()).sorted_by(save => save.order)
+  var latest = (saves.first() else return false).written
+  for save in saves {
+    if latest - save.written > order_slack { return true }
+    latest = max(latest, save.written)
+  }
+
+  false
+}
 
 pub spec fn bytes_in(saves: [Save]) -> Int { saves.sum(save => save.size) }
 

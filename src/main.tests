@@ -1,5 +1,7 @@
 // These tests run the real main on a simulated machine.
+import file_details
 import sim
+import system { FileTime }
 import tasks
 import server/scenarios {
   CommandResult, check_concurrent, main_host, read_file, run_command, write_file,
@@ -637,5 +639,77 @@ test "however the saves are numbered, those that the model keeps stay, and renum
 
     expect real.filter(at => read_file("saves/cape.autosave{numbers[at]}") == texts[at])
       == must_survive(texts)
+  })
+}
+
+// Returns the names of the saves that are left.
+fn saves_left() -> List<Text> {
+  disk_files().keys().sorted().filter_map(path => {
+    name = try path.strip_prefix("saves/")
+    if name.starts_with("thinsaves") { none } else { Text(name) }
+  })
+}
+
+// Writes a save that was last modified this many seconds into the year 2000.
+fn save_written_at(second: Int, name: Str, text: Str) {
+  write_file("saves/{name}", text)
+  written = FileTime.of(Moment.from_seconds(946_684_800 + second))
+  main_host().run_function(() => file_details.set_times("saves/{name}", written, written))
+}
+
+test "the order stands if a save is 60 seconds late, but not if it's 61" with scenarios {
+  with_tool(() => {
+    late = each(60, 61)
+    save_written_at(late, "cape.autosave1", "a")
+    save_written_at(late, "cape.autosave2", "a\nb")
+    save_written_at(0, "cape.autosave3", "a\nb\nc")
+    expect run_command("saves -a 0B").exit_code == 1
+    expect saves_left()
+      == if late == 60 {
+        ["cape.autosave2", "cape.autosave3"]
+      } else {
+        ["cape.autosave1", "cape.autosave2", "cape.autosave3"]
+      }
+  })
+}
+
+test "a late save needn't be a neighbor, or differ from the next" with scenarios {
+  with_tool(() => {
+    save_written_at(80, "cape.1.txt", "a")
+    save_written_at(40, "cape.2.txt", "a")
+    save_written_at(0, "cape.3.txt", "a\nb")
+    expect run_command("saves -a 0B --numbered").stdout.count("out of order") == 3
+  })
+}
+
+test "numbers that are out of order hold up neither empty saves nor other pieces" with scenarios {
+  with_tool(() => {
+    save_written_at(900, "cape.autosave1", "a")
+    save_written_at(0, "cape.autosave2", " ")
+    save_written_at(300, "cape.autosave3", "a\nb")
+
+    // Only the times of real, numbered saves count.
+    save_written_at(600, "hood.autosave1", " ")
+    save_written_at(0, "hood.autosave2", "a")
+    save_written_at(900, "hood.autosave3", "a\nb")
+    save_written_at(600, "yoke_2027-01-05_14-00", "a")
+    save_written_at(0, "yoke_2027-01-05_14-05", "a\nb")
+    save_written_at(900, "yoke_2027-01-05_14-10", "a\nb\nc")
+
+    expect run_command("saves -a 12B").exit_code == 0
+    expect saves_left()
+      == ["cape.autosave1", "cape.autosave3", "hood.autosave3", "yoke_2027-01-05_14-10"]
+  })
+}
+
+test "what was measured before the numbers went out of order still counts afterward"
+    with scenarios {
+  with_tool(() => {
+    for at, text in ["a", "a\nb", "a", "a\nc"] { autosave(at + 1, text) }
+    expected = kept_in(run_command("saves -a 0B"))
+    autosave(1, "a\nc\nd")
+    expect run_command("saves -a 0B").stdout.count("out of order") == 3
+    main_host().run_function(() => io.remove("saves/cape.autosave1"))
+    expect kept_in(run_command("saves -a 0B")) == expected
   })
 }

@@ -11,6 +11,7 @@ pub type Reason =
   | newest_but_empty
   | last_written
   | undecided
+  | out_of_order
   | abandoned(lost: Size)
   | before_large_deletion(lost: Size, line_count: Size)
   | session_end(pause: Duration)
@@ -28,7 +29,7 @@ pub table tier_of(reason: Reason) -> Tier {
   :session_end(_)                               => :session_end
   :newest or :newest_but_empty or :last_written => :protected
   :abandoned(_) or :before_large_deletion(_, _) => :protected
-  :undecided                                    => :protected
+  :undecided or :out_of_order                   => :protected
 }
 
 pub data Ranked { save: Save, reason: Reason }
@@ -139,7 +140,8 @@ pub spec fn is_landmark(states: [State], at: Int, rules: Rules) -> Bool {
 }
 
 spec fn real_must_stay(save: Save, history: History, rules: Rules, now: Moment) -> Bool {
-  is_written_last(save, history.real_saves(), now)
+  history.is_out_of_order
+    or is_written_last(save, history.real_saves(), now)
     or is_undecided(save, history.real_saves(), history.first_unread)
     or any at, state in history.states {
       state.save == save and is_landmark(history.states, at, rules)
@@ -193,7 +195,9 @@ fn rank_real(history: History, rules: Rules, now: Moment) -> List<Ranked> {
   undecided = first_undecided(saves, history.first_unread)
   by_lines.map(ranked => Ranked {
     save: ranked.save,
-    reason: if ranked.is_protected() {
+    reason: if history.is_out_of_order {
+      :out_of_order
+    } else if ranked.is_protected() {
       ranked.reason
     } else if last.has(ranked.save) {
       :last_written

@@ -153,10 +153,11 @@ fn survey_piece(folder: io.Folder, known: Ledger, piece: Piece, files: [SaveFile
   spec traced = tracer
   recalled = known.recall(tracer.history, tracer.walk.trail)
   proof known.recall_is_faithful(recalled.states, traced)
+  is_out_of_order = not piece.is_dated and recalled.has_late_save()
   Survey {
     piece,
     names: files.map(file => file.0),
-    history: History { ..recalled, first_unread },
+    history: History { ..recalled, first_unread, is_out_of_order },
     trail: tracer.walk.trail,
     unreadable,
   }

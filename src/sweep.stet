@@ -94,27 +94,49 @@ pub spec fn is_carried_out(plan: Plan, swept: Swept) -> Bool {
   }
 }
 
+// Whether `saved` has the piece's new trail, or the one in `known` if the piece is out of order.
+spec fn has_right_trail(saved: Ledger, known: Ledger, found: Survey) -> Bool {
+  if found.history.is_out_of_order {
+    identical(saved.trails.get(found.piece), known.trails.get(found.piece))
+  } else {
+    identical(saved.trails.get(found.piece), some(found.trail))
+  }
+}
+
+spec fn count_measured(found: Survey, name: Text) -> Int {
+  if found.history.is_out_of_order { 0 } else { found.history.count_named(name) }
+}
+
+// What was measured in the wrong order isn't recorded, or it would outlast the renumbering.
 fn record_all(edit known: Ledger, surveys: [Survey], doomed: Set<Text>) {
   proved require history.have_unique_names(surveys.map(found => found.history))
   proved require surveys.all_distinct(found => found.piece)
-  claim every found in surveys { identical(known.trails.get(found.piece), some(found.trail)) }
-  claim every found in surveys { known.has_recorded(found.history.states) }
+  claim every found in surveys { has_right_trail(known, old known, found) }
+  claim every found in surveys {
+    found.history.is_out_of_order or known.has_recorded(found.history.states)
+  }
+
   claim every name: Text {
-    surveys.sum(found => found.history.count_named(name)) > 0
+    surveys.sum(found => count_measured(found, name)) > 0
       or known.notes.get(name) == (old known).notes.get(name)
   }
 
   for at, found in surveys {
-    invariant every done in surveys[..at] {
-      identical(known.trails.get(done.piece), some(done.trail))
+    invariant every done in surveys[..at] { has_right_trail(known, old known, done) }
+    invariant every later in surveys[at..] {
+      identical(known.trails.get(later.piece), (old known).trails.get(later.piece))
     }
 
-    invariant every done in surveys[..at] { known.has_recorded(done.history.states) }
+    invariant every done in surveys[..at] {
+      done.history.is_out_of_order or known.has_recorded(done.history.states)
+    }
+
     invariant every name: Text {
-      surveys[..at].sum(done => done.history.count_named(name)) > 0
+      surveys[..at].sum(done => count_measured(done, name)) > 0
         or known.notes.get(name) == (old known).notes.get(name)
     }
 
+    if found.history.is_out_of_order { continue }
     proof earlier_names_differ(surveys, at)
     known.record(found.piece, found.history, found.trail, doomed)
   }
@@ -126,14 +148,14 @@ pub fn carry_out(folder: io.Folder, surveys: [Survey], plan: Plan, take known: L
   proved require surveys.all_distinct(found => found.piece)
 
   // Whenever the ledger is saved, it has each piece's trail, and the facts of each real save that
-  // hasn't been deleted.
+  // hasn't been deleted, unless its piece is out of order.
   claim before save_ledger(_, saved) {
-    every found in surveys { identical(saved.trails.get(found.piece), some(found.trail)) }
+    every found in surveys { has_right_trail(saved, old known, found) }
   }
 
   claim before save_ledger(_, saved) {
     every found in surveys {
-      every state in found.history.states {
+      found.history.is_out_of_order or every state in found.history.states {
         every save in state.run() {
           saved.remembers(save, state.facts) or io.Folder.remove(_, save.name) returned _
         }
@@ -141,11 +163,11 @@ pub fn carry_out(folder: io.Folder, surveys: [Survey], plan: Plan, take known: L
     }
   }
 
-  // It still has its notes on the saves that are missing or unreadable.
+  // Its notes on the saves that are missing, unreadable or out of order are as they were.
   claim before save_ledger(_, saved) {
     every name: Text {
       saved.notes.get(name) == (old known).notes.get(name)
-        or surveys.sum(found => found.history.count_named(name)) > 0
+        or surveys.sum(found => count_measured(found, name)) > 0
         or plan.dooms(name)
     }
   }
