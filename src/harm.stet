@@ -12,6 +12,7 @@ spec fn is_uneventful(found: Survey, at: Int, known: Ledger, least_lost: Int) ->
   0 <= at < states.size - 1
     and (known.explains_gap(states[at].save, states[at + 1].first_save(), states, found.trail)
       or (is_small_loss(history.lines_lost_at(states, at + 1), states[at], least_lost)
+        and is_small_drop(history.bytes_lost_at(states, at + 1), states[at])
         and not history.is_exact_return(states, at + 1)
         and not history.is_return_on(found.trail, states, at + 1)))
     and every save in states[at].run() {
@@ -25,6 +26,10 @@ spec fn is_uneventful(found: Survey, at: Int, known: Ledger, least_lost: Int) ->
 
 spec fn is_small_loss(lost: Int, state: State, least_lost: Int) -> Bool {
   lost < least_lost and (lost < 3 or 4 * lost < state.lines().size)
+}
+
+spec fn is_small_drop(bytes_lost: Int, state: State) -> Bool {
+  bytes_lost < 1000 or 4 * bytes_lost < state.size_of_text()
 }
 
 pub spec fn loses_no_work(name: Str, surveys: [Survey], known: Ledger, least_lost: Int) -> Bool {

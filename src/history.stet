@@ -183,6 +183,15 @@ pub spec fn lines_lost_at(states: [State], at: Int) -> Int {
   lines.count_missing(states[at - 1].lines(), states[at].lines())
 }
 
+pub spec fn State.size_of_text(self) -> Int { lines.text_size(@first_save().contents.text) }
+
+// How far the text size dropped in the step to `states[at]`.
+pub spec fn bytes_lost_at(states: [State], at: Int) -> Int {
+  require 0 < at < states.size
+
+  max(states[at - 1].size_of_text() - states[at].size_of_text(), 0)
+}
+
 pub spec fn is_exact_return(states: [State], at: Int) -> Bool {
   require 0 <= at < states.size
 

@@ -36,6 +36,16 @@ pub fn of(text: Str) -> Lines {
   lines
 }
 
+// Returns the bytes in the lines that `of` finds.
+pub fn text_size(text: Str) -> Size {
+  var size: Size = 0
+  for line in text.trim_prefix(byte_order_mark).split_in(line_ends) {
+    if not line.is_blank() { size += unicode.trim(line).size }
+  }
+
+  size
+}
+
 // A line that was edited counts as one lost and one added.
 pub data Change { added: Size = 0, lost: Size = 0 }
 

@@ -16,6 +16,11 @@ test "a save of nothing but space has no lines" {
   expect of(each("", "\n\n", " \t\r\n", "\u{feff}")).is_empty()
 }
 
+test "the text size is in bytes, without line ends, a byte order mark or the space around lines" {
+  expect text_size("\u{feff} a b\t\r\n\n\u{3000}é\u{a0}\ra b") == 8
+  expect text_size(each("", " \n", "\u{feff}", "\u{200b}")) == 0
+}
+
 type Word = dart | hem | notch
 
 test "agrees with crossing lines off one at a time" (before: List<Word>, after: List<Word>) {

@@ -510,7 +510,10 @@ fn must_survive(texts: [Text]) -> List<Int> {
     }
 
     lost = this.difference(next).size
-    is_large_deletion = lost >= 20 or (lost >= 3 and lost >= this.size.ceil_div(4))
+    drop = bytes_in(this) - bytes_in(next)
+    is_large_deletion = lost >= 20
+      or (lost >= 3 and lost >= this.size.ceil_div(4))
+      or drop >= max(1000, bytes_in(this).ceil_div(4))
     step = distance(this, next)
     is_abandoned = step > 0 and real[..index].any(((_, earlier)) => {
       gap = distance(earlier, next)
@@ -522,6 +525,8 @@ fn must_survive(texts: [Text]) -> List<Int> {
 
   positions
 }
+
+fn bytes_in(lines: Set<Str>) -> Int { lines.keys().sum(line => line.size) }
 
 fn distance(a: Set<Str>, b: Set<Str>) -> Int { a.difference(b).size + b.difference(a).size }
 

@@ -33,10 +33,21 @@ pub fn history_of(saves: [(Int, Text)]) -> History {
 pub type Amount = Int where 0 <= it <= 30
 
 // What can happen between two saves.
-pub type Edit = write(Amount) | erase(Amount) | undo(saves: Amount, written: Amount) | rest | blank
+pub type Edit =
+  | write(Amount)
+  | outline  // one very long line
+  | erase(Amount)
+  | undo(saves: Amount, written: Amount)
+  | rest
+  | blank
 
 // Someone at work on a piece.
-pub data Work { minute: Int = 0, drafts: List<List<Int>> = [], next_line: Int = 0 }
+pub data Work {
+  minute: Int = 0,
+  drafts: List<List<Int>> = [],
+  next_line: Int = 0,
+  outlines: List<Int> = [],
+}
 
 // Returns the text of the next save.
 pub fn Work.save_after(edit self, change: Edit) -> Text {
@@ -44,6 +55,10 @@ pub fn Work.save_after(edit self, change: Edit) -> Text {
   var points = copy @drafts.last() else []
   match change {
     :write(count) => @write(edit points, count)
+    :outline => {
+      @outlines.push(@next_line)
+      @write(edit points, 1)
+    }
     :erase(count) => points.remove_range(0, min(count, points.size))
     :undo(saves, written) => {
       if @drafts.get(@drafts.size - 2 - saves % 4) is some(earlier) { points = earlier }
@@ -54,7 +69,11 @@ pub fn Work.save_after(edit self, change: Edit) -> Text {
   }
 
   @drafts.push(points)
-  points.map(point => "point {point}\n").join("")
+  points.map(point => @line_for(point)).join("")
+}
+
+fn Work.line_for(self, point: Int) -> Text {
+  if @outlines.has(point) { "outline {point} {"M".repeat(1000)}\n" } else { "point {point}\n" }
 }
 
 fn Work.write(edit self, edit points: List<Int>, count: Int) {
