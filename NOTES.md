@@ -5,7 +5,6 @@
   - A session's date and a counter, as in `cape_2027-01-05_14-00.autosave3`, go by the date. So each session's third save counts as one piece, and an abandoned save can be deleted. The counter could win instead.
   - A stamp with milliseconds makes each save its own piece, so nothing is thinned.
 - **Which save ends a direction that's undone over several saves?** The last one before the work is at or near an earlier state. So if 18 lines come in one save and go 5 at a time, the save that has 3 of them stays, and the one that has all 18 may be deleted. The furthest one could stay too.
-- **Can a pattern have very long lines?** Losses are counted in lines, as the spec says. So a one-line save that shrinks from 5,000 bytes to 1 isn't a large deletion. A large drop in size could count too.
 - **Should a save that can never be opened hold up its piece?** It does: the saves from there on stay until it can be read or is moved away, even beyond the allowance. Thinning past it could delete an abandoned direction.
 - **Should it work on a full disk?** It deletes nothing until the labels and the ledger are saved, so some room has to be freed by hand. It could delete empty saves and repeats first, with no record.
 - **Does the drafting program overwrite old saves?** If so, one that's rewritten in the instant between its last check and its deletion is lost. Moving each save aside before the check would narrow that, but a crash would leave saves under other names.
@@ -14,7 +13,7 @@
 
 ## Rules that must always hold
 1. I never lose the newest readable save of a piece.
-2. I never lose the save from just before a large deletion, however often the cleaner runs.
+2. I never lose the save from just before a large deletion, by lines or by size, however often the cleaner runs.
 3. When I go back to an earlier state, the last save of what I gave up stays.
 4. An empty save never costs me a real one.
 5. The cleaner deletes the least valuable saves first, and stops as soon as the rest fit.
@@ -35,6 +34,7 @@
 - The allowance needs a unit, so that a forgotten M can't delete nearly everything. K is 1,000 bytes and KiB is 1,024. Sizes are the files' lengths, not their blocks.
 - If some saves' times are in the future, the last of those stays, and so does the last of the others. Between saves written at the same time, the stamps decide.
 - The ledger knows a save by its name and contents. One that's renamed or edited is judged afresh, so it may no longer count as abandoned.
+- Where an older ledger has no text sizes, the drop is measured between the saves that are left, even across a gap that thinning made.
 - A save that's missing from the folder can't be allowed for. When it turns up, the saves that are left are compared afresh, except across the gaps that thinning has made.
 - A doomed save that someone else removes during a run is reported as removed, and isn't a failure.
 - If someone else removes a survivor, the saves on either side are compared afresh, and the earlier one may become protected. The same goes for a save that can't be read, and that protection lasts.

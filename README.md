@@ -36,6 +36,7 @@ A file directly in the folder, with one of these stamps in its name. The rest of
 These always stay, whatever the allowance:
 - each piece's newest readable save, and the one written last if that's another. If either is empty, it doesn't count against the allowance, and the last with work in it stays too
 - the save before a large deletion: 20 lines (`--large-deletion`), or a quarter of its lines if that's at least 3
+- the save before a drop in text size of at least 1,000 bytes and a quarter of its own, whatever `--large-deletion` is. The text size is the bytes in its lines, without line ends, a byte order mark or the space around each line. A long line that's replaced by one of about its length is still a small change
 - the last save before the work went back to an earlier state, exactly or nearly
 - a save that isn't UTF-8 text, may not be read, or is still open for writing. It doesn't count against the allowance
 - while a save may not be read or is open for writing, the real save before it and all those after it, since it may show that one of them was abandoned or came before a large deletion

@@ -9,17 +9,21 @@ import ./survey { Survey }
 // saves' own text and by the ledger's notes, and not by the facts that were worked out from them.
 spec fn is_uneventful(found: Survey, at: Int, known: Ledger, least_lost: Int) -> Bool {
   states = found.history.states
-  0 <= at < states.size - 1
-    and (known.explains_gap(states[at].save, states[at + 1].first_save(), states, found.trail)
+  if not (0 <= at < states.size - 1) { return false }
+  is_gap = known.explains_gap(states[at].save, states[at + 1].first_save(), states, found.trail)
+  (is_gap
       or (is_small_loss(history.lines_lost_at(states, at + 1), states[at], least_lost)
-        and is_small_drop(history.bytes_lost_at(states, at + 1), states[at])
         and not history.is_exact_return(states, at + 1)
         and not history.is_return_on(found.trail, states, at + 1)))
+    and ((is_gap and known.knows_drop(states[at].save))
+      or is_small_drop(history.bytes_lost_at(states, at + 1), states[at]))
     and every save in states[at].run() {
       if known.notes.get(save.name) is some(note)
           and note.digest == save.digest
           and note.facts.ending is some(ending) {
-        is_small_loss(ending.lost, states[at], least_lost) and not ending.is_abandoned
+        is_small_loss(ending.lost, states[at], least_lost)
+          and not ending.is_abandoned
+          and if ending.bytes_lost is some(bytes_lost) { is_small_drop(bytes_lost, states[at]) }
       }
     }
 }

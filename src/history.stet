@@ -18,9 +18,10 @@ pub data Save {
 
 // What happened when the work moved on from a state.
 pub data Ending {
-  lost: Size,          // lines that the next state doesn't have
-  pause: Duration,     // how long the work had stood still
-  is_abandoned: Bool,  // the work went back to an earlier state
+  lost: Size,                // lines that the next state doesn't have
+  pause: Duration,           // how long the work had stood still
+  is_abandoned: Bool,        // the work went back to an earlier state
+  bytes_lost: Size? = none,  // the drop in text size, which older ledgers don't have
 }
 
 pub data Facts {
@@ -32,7 +33,7 @@ pub data Facts {
 
 // A run of saves with the same contents, which the drafting program leaves while nobody is working.
 // The last of them stands for the state.
-pub data State { save: Save, repeats: List<Save>, facts: Facts }
+pub data State { save: Save, repeats: List<Save>, text_size: Size, facts: Facts }
 
 pub spec fn State.run(self) -> [Save] { @repeats + [@save] }
 
@@ -165,6 +166,7 @@ pub spec fn State.lines(self) -> Lines { lines.of(@first_save().contents.text) }
 pub spec fn is_traced(history: History) -> Bool {
   states = history.states
   (every save in history.empties { lines.is_blank(save.contents.text) })
+    and (every state in states { state.text_size == state.size_of_text() })
     and (every state in states {
       state.facts.line_count == state.lines().size > 0 and every save in state.repeats {
         save.digest == state.save.digest and save.order <= state.save.order
@@ -203,6 +205,8 @@ spec fn is_step(states: [State], at: Int) -> Bool {
     and states[at - 1].save.digest != states[at].save.digest
     and states[at - 1].facts.ending is some(ending)
     and ending.lost == lines_lost_at(states, at)
+    and ending.bytes_lost is some(bytes_lost)
+    and bytes_lost == bytes_lost_at(states, at)
     and if is_exact_return(states, at) { ending.is_abandoned }
 }
 
@@ -232,15 +236,20 @@ pub fn Tracer.add(edit self, take save: Save, text: Str) {
   }
 
   line_count = current.size
+  text_size = lines.text_size(text)
   left_at = @history.states.last()?.save.order else Int.min_value()
   step = @walk.step(left_at, save.order, save.digest, current)
   if edit @history.states.last() is some(state) {
-    pause = pause_between(state.facts.since, save)
-    state.facts.ending = Ending { lost: step.change.lost, pause, is_abandoned: step.is_return }
+    state.facts.ending = Ending {
+      lost: step.change.lost,
+      pause: pause_between(state.facts.since, save),
+      is_abandoned: step.is_return,
+      bytes_lost: max(state.text_size - text_size, 0),
+    }
   }
 
   facts = Facts { line_count, since: save.taken, change: step.change, ending: none }
-  @history.states.push(State { save, repeats: [], facts })
+  @history.states.push(State { save, repeats: [], text_size, facts })
 
   proof state_adds_one(old @history, @history, old save)
   spec states = @history.states

@@ -11,7 +11,7 @@ test "each state knows what changed in it, and what the next one lost" {
       line_count: 10,
       since: at_minute(0),
       change: Change { added: 10 },
-      ending: Ending { lost: 3, pause: 5m, is_abandoned: false },
+      ending: Ending { lost: 3, pause: 5m, is_abandoned: false, bytes_lost: 5 },
     },
     Facts {
       line_count: 9,
@@ -26,7 +26,8 @@ test "saves that repeat while nobody works are one state, and don't hide the pau
   states = history_of([(0, "a"), (20, "a"), (40, "a"), (45, "a\nb")]).states
   expect states.map(state => state.save.name) == ["40", "45"]
   expect states[0].repeats.map(save => save.name) == ["0", "20"]
-  expect states[0].facts.ending == Ending { lost: 0, pause: 45m, is_abandoned: false }
+  expect states[0].facts.ending
+    == Ending { lost: 0, pause: 45m, is_abandoned: false, bytes_lost: 0 }
 }
 
 test "real saves are compared across an empty one" {

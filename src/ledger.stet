@@ -64,6 +64,11 @@ pub spec fn Ledger.explains_gap(
     and @has_noted_name(states, name)
 }
 
+// Whether the drop in text size after this save was noted.
+pub fn Ledger.knows_drop(self, save: Save) -> Bool {
+  @note_on(save)?.facts.ending?.bytes_lost is not none
+}
+
 spec fn Ledger.has_noted_name(self, states: [State], name: Text) -> Bool {
   any state in states {
     any save in state.run() { save.name == name and @is_noted(save) }
@@ -85,11 +90,15 @@ pub spec fn Ledger.is_recalled(self, state: State, traced: [State], at: Int, tra
   0 <= at < traced.size
     and state.save == traced[at].save
     and state.repeats == traced[at].repeats
+    and state.text_size == traced[at].text_size
     and state.facts.line_count == traced[at].facts.line_count
     and @is_covered(state, state.facts.ending)
     and (at + 1 == traced.size
       or @explains_gap(state.save, traced[at + 1].first_save(), traced, trail)
       or covers(state.facts.ending, traced[at].facts.ending))
+    and (at + 1 == traced.size
+      or @knows_drop(state.save)
+      or covers_drop(state.facts.ending, traced[at].facts.ending))
     and (state == traced[at] or any save in state.run() { @is_noted(save) })
 }
 
@@ -97,8 +106,16 @@ pub spec fn Ledger.is_recalled(self, state: State, traced: [State], at: Int, tra
 // return that's in the saves' text, unless thinning explains it.
 pub spec fn Ledger.is_faithful(self, states: [State], trail: Trail) -> Bool {
   (every state in states {
-    state.facts.line_count == state.lines().size and @is_covered(state, state.facts.ending)
+    state.facts.line_count == state.lines().size
+      and state.text_size == state.size_of_text()
+      and @is_covered(state, state.facts.ending)
   })
+    and (every at in 1..states.size {
+      (@explains_gap(states[at - 1].save, states[at].first_save(), states, trail)
+          and @knows_drop(states[at - 1].save))
+        or (states[at - 1].facts.ending?.bytes_lost is some(bytes_lost)
+          and bytes_lost >= history.bytes_lost_at(states, at))
+    })
     and every at in 1..states.size {
       @explains_gap(states[at - 1].save, states[at].first_save(), states, trail)
         or (states[at - 1].facts.ending is some(ending)
@@ -164,6 +181,7 @@ fn Ledger.recall_facts(self, state: State, next: Save?, noted: Set<Text>, trail:
     covers(result.ending, state.facts.ending)
   }
 
+  claim next is none or @knows_drop(state.save) or covers_drop(result.ending, state.facts.ending)
   claim result == state.facts or any save in state.run() { @is_noted(save) }
 
   earlier = state.saves().filter_map(save => @note_on(save)?.facts)
@@ -176,8 +194,12 @@ fn Ledger.recall_facts(self, state: State, next: Save?, noted: Set<Text>, trail:
   }
 
   if next is some(save) and state.facts.ending is some(traced) {
+    pause = history.pause_between(facts.since, save)
     if not @is_measured(state.save, save, noted, trail) {
-      facts.ending = Ending { ..traced, pause: history.pause_between(facts.since, save) }
+      facts.ending = Ending { ..traced, pause }
+    } else if not @knows_drop(state.save) {
+      // The run that made this gap only counted lines, so the drop may have been a single step.
+      facts.ending = Ending { lost: 0, pause, is_abandoned: false, bytes_lost: traced.bytes_lost }
     }
   }
 
@@ -201,7 +223,15 @@ fn Ledger.is_measured(self, save: Save, next: Save, noted: Set<Text>, trail: Tra
 
 spec fn covers(merged: Ending?, ending: Ending?) -> Bool {
   known = ending else return true
-  merged is some(both) and both.lost >= known.lost and if known.is_abandoned { both.is_abandoned }
+  merged is some(both)
+    and both.lost >= known.lost
+    and covers_drop(merged, ending)
+    and if known.is_abandoned { both.is_abandoned }
+}
+
+spec fn covers_drop(merged: Ending?, ending: Ending?) -> Bool {
+  known = ending?.bytes_lost else return true
+  merged?.bytes_lost is some(both) and both >= known
 }
 
 fn merge(one: Ending?, other: Ending?) -> Ending? {
@@ -214,6 +244,11 @@ fn merge(one: Ending?, other: Ending?) -> Ending? {
     lost: max(a.lost, b.lost),
     pause: min(a.pause, b.pause),  // a save that was missing can only have made it look longer
     is_abandoned: a.is_abandoned or b.is_abandoned,
+    bytes_lost: if a.bytes_lost is some(bytes) {
+      max(bytes, b.bytes_lost else bytes)
+    } else {
+      b.bytes_lost
+    },
   }
 }
 

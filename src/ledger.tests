@@ -45,6 +45,16 @@ test "a gap that thinning left isn't a pause or a large deletion" {
   expect shelf.thin(4000)[0] == :progress(202)
 }
 
+test "a gap that thinning left isn't a large drop in size" {
+  var shelf = Shelf {}
+  for step in 0..4 {
+    shelf.saves[step * 5] = draft(0, 10) + "M".repeat(2000 - 600 * step)
+  }
+
+  expect shelf.thin(2400).keys().sorted() == [0, 15]
+  expect shelf.thin(0).keys() == [15]
+}
+
 test "when a protected save is removed by hand, the one before it takes its place" {
   var shelf = shelf_of([(0, draft(0, 100)), (5, draft(0, 101)), (10, draft(50, 101))])
   _ = shelf.thin(1_000_000)

@@ -791,3 +791,17 @@ test "the save before a large drop in size stays once the small one is gone" wit
     }
   })
 }
+
+// A version that only counted lines wrote this, as it deleted a save of "M" from between these two.
+const no_sizes_ledger: [u8] = embed "golden/no_sizes.ledger"
+
+test "a gap from before sizes were noted doesn't hide a large drop" with scenarios {
+  with_tool(() => {
+    write_file("saves/thinsaves.ledger", no_sizes_ledger)
+    outline("cape_2027-01-05_13-00", "M".repeat(5000))
+    outline("cape_2027-01-05_14-10", "L")
+    for _ in 0..2 {
+      expect run_command("saves -a 0B").stdout.contains("5.0 kB of 5.0 kB then lost")
+    }
+  })
+}

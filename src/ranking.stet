@@ -1,5 +1,5 @@
 // Gives each save of a piece the reason that it's worth keeping, and ranks the reasons.
-import ./history { Facts, History, Save, State, bytes_in }
+import ./history { History, Save, State, bytes_in }
 
 pub data Rules {
   pause: Duration,      // a session has ended once the work stands still for this long
@@ -14,6 +14,7 @@ pub type Reason =
   | out_of_order
   | abandoned(lost: Size)
   | before_large_deletion(lost: Size, line_count: Size)
+  | before_large_drop(bytes_lost: Size, text_size: Size)
   | session_end(pause: Duration)
   | progress(lines: Int)
   | repeat
@@ -29,6 +30,7 @@ pub table tier_of(reason: Reason) -> Tier {
   :session_end(_)                               => :session_end
   :newest or :newest_but_empty or :last_written => :protected
   :abandoned(_) or :before_large_deletion(_, _) => :protected
+  :before_large_drop(_, _)                      => :protected
   :undecided or :out_of_order                   => :protected
 }
 
@@ -75,12 +77,22 @@ fn is_large_deletion(lost: Size, line_count: Size, rules: Rules) -> Bool {
   lost >= rules.large_deletion or (lost >= 3 and 4 * lost >= line_count)
 }
 
+// A few lines can hold most of the work, so a large drop in text size is a large deletion too.
+fn is_large_drop(bytes_lost: Size, text_size: Size) -> Bool {
+  bytes_lost >= 1000 and 4 * bytes_lost >= text_size
+}
+
 // The reasons that come from what happened to the lines.
-fn reason_from(facts: Facts, rules: Rules) -> Reason {
+fn reason_from(state: State, rules: Rules) -> Reason {
+  facts = state.facts
   ending = facts.ending else return :progress(facts.change.total())
   if ending.is_abandoned { return :abandoned(ending.lost) }
   if is_large_deletion(ending.lost, facts.line_count, rules) {
     return :before_large_deletion(ending.lost, facts.line_count)
+  }
+
+  if ending.bytes_lost is some(bytes_lost) and is_large_drop(bytes_lost, state.text_size) {
+    return :before_large_drop(bytes_lost, state.text_size)
   }
 
   if ending.pause >= rules.pause { return :session_end(ending.pause) }
@@ -137,6 +149,7 @@ pub spec fn is_landmark(states: [State], at: Int, rules: Rules) -> Bool {
   ending.is_abandoned
     or ending.lost >= rules.large_deletion
     or (ending.lost >= 3 and 4 * ending.lost >= facts.line_count)
+    or (ending.bytes_lost is some(bytes) and bytes >= 1000 and 4 * bytes >= states[at].text_size)
 }
 
 spec fn real_must_stay(save: Save, history: History, rules: Rules, now: Moment) -> Bool {
@@ -169,7 +182,7 @@ fn rank_states(states: [State], rules: Rules) -> List<Ranked> {
 
   List.filled_by(states.size, at => Ranked {
     save: states[at].save,
-    reason: if at == states.size - 1 { :newest } else { reason_from(states[at].facts, rules) },
+    reason: if at == states.size - 1 { :newest } else { reason_from(states[at], rules) },
   })
 }
 

@@ -47,6 +47,17 @@ test "a deletion is large from 20 lines, or from a quarter of the save and 3 lin
   expect reason_before_losing(2, 3) == :progress(5)
 }
 
+test "a return or a loss of many lines is the reason, though the size drops too" {
+  outline = "M".repeat(2000)
+  expect reasons([(0, "a\n{outline}"), (5, ""), (10, "a")])[0] == :before_large_drop(2000, 2001)
+  expect reasons([(0, "a"), (5, "a\n{outline}"), (10, "a")])[1] == :abandoned(1)
+  expect reasons([(0, "a\nb\n{outline}"), (5, "c")])[0] == :before_large_deletion(3, 3)
+}
+
+test "a long line that's replaced by one as long is a small change" {
+  expect reasons([(0, "M".repeat(5000)), (5, "L".repeat(5000))])[0] == :progress(2)
+}
+
 test "a pause just short of the limit doesn't end a session" {
   expect reasons([(0, "a"), (29, "a\nb")]) == [:progress(1), :newest]
 }

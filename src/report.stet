@@ -33,6 +33,8 @@ fn label(reason: Reason) -> Text {
     :abandoned(lost) => "abandoned direction: {lines_text(lost)} then given up"
     :before_large_deletion(lost, count) =>
       "before a large deletion: {lost} of {lines_text(count)} then lost"
+    :before_large_drop(lost, size) =>
+      "before a large deletion: {size_text(lost)} of {size_text(size)} then lost"
     :session_end(pause) => "end of a work session: a pause of {pause_text(pause)}"
     :progress(lines) => "work in progress: {lines_text(lines)} changed"
     :repeat => "same as the next save"
