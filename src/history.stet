@@ -1,5 +1,6 @@
 // Traces what happened to one piece, from its saves in order.
 import ./lines { Change, Digest, Lines }
+import ./names { Order }
 import ./returns { Trail, Walk }
 
 // Only proofs keep what a save holds, so that claims can compare the facts with it.
@@ -10,7 +11,7 @@ pub data Save {
   name: Text,
   size: Size,
   digest: Digest,
-  order: Int,
+  order: Order,
   taken: Moment,    // the time in its name, or else `written`
   written: Moment,  // when the file was last modified
   contents: ProofOnly<Contents>,
@@ -47,7 +48,7 @@ pub fn State.first_save(self) -> Save { @repeats.first() else @save }
 pub data History {
   states: List<State> = [],
   empties: List<Save> = [],
-  first_unread: Int? = none,      // the order of the first save that can't be read yet
+  first_unread: Order? = none,    // the order of the first save that can't be read yet
   is_out_of_order: Bool = false,  // the real saves' numbers disagree with their times
 }
 
@@ -153,7 +154,7 @@ pub spec fn is_return_on(trail: Trail, states: [State], at: Int) -> Bool {
   require 0 < at < states.size
 
   trail.is_return(
-    states[at - 1].save.order - 1,
+    order => order < states[at - 1].save.order,
     states[at - 1].lines(),
     states[at].lines(),
     states[at].save.digest,
@@ -237,7 +238,7 @@ pub fn Tracer.add(edit self, take save: Save, text: Str) {
 
   line_count = current.size
   text_size = lines.text_size(text)
-  left_at = @history.states.last()?.save.order else Int.min_value()
+  left_at = @history.states.last()?.save.order else Order { major: Int.min_value() }
   step = @walk.step(left_at, save.order, save.digest, current)
   if edit @history.states.last() is some(state) {
     state.facts.ending = Ending {

@@ -84,7 +84,7 @@ test "however its saves are laid out, a history shows each loss and each return 
   layouts: List<Layout>,
 ) {
   states = history_of(List.filled_by(layouts.size, at => (Int(at), layouts[at].text()))).states
-  counts = states.map(state => layouts[state.save.order].line_count)
+  counts = states.map(state => layouts[state.save.order.major].line_count)
   expect states.sum(state => state.saves().size) == layouts.count(layout => layout.line_count > 0)
   for at in 1..states.size {
     ending = states[at - 1].facts.ending else panic("another state follows")

@@ -23,7 +23,7 @@ fn Shelf.thin(edit self, allowance: Int) -> Map<Int, Reason> {
   @ledger.forget(doomed)
   @ledger = decode(@ledger.encode()) else panic("a ledger reads back")
   @saves.retain((minute, _) => not doomed.has("{minute}"))
-  Map.of(decided.kept, ranked => (ranked.save.order, ranked.reason))
+  Map.of(decided.kept, ranked => (ranked.save.order.major, ranked.reason))
 }
 
 fn shelf_of(saves: [(Int, Text)]) -> Shelf { Shelf { saves: Map.of_pairs(saves) } }

@@ -9,8 +9,15 @@ pub data Piece { before: Text, after: Text, is_dated: Bool }
 // Returns the saves' name, with * for a date and a time, or # for a number.
 pub fn Piece.title(self) -> Text { "{@before}{if @is_dated { "*" } else { "#" }}{@after}" }
 
-// A later save of the piece has a higher `order`. `dated` is the time in the name, read as UTC.
-pub data Stamp { piece: Piece, order: Int, dated: Moment? }
+// Where a save comes in its piece's history. A later save has a higher order.
+pub data Order {
+  major: Int,  // the date and time in seconds, or the number if there's no date
+}
+
+pub Order is Ordered
+
+// `dated` is the time in the name, read as UTC.
+pub data Stamp { piece: Piece, order: Order, dated: Moment? }
 
 const digits = ascii_set("0123456789")
 const separators = ascii_set("-_.: ")
@@ -54,7 +61,7 @@ fn stands_alone(name: Str, start: Size) -> Bool {
 fn number_stamp(name: Str, start: Size) -> Stamp? {
   end = name.skip(start, digits)
   piece = Piece { before: name[..start], after: name[end..], is_dated: false }
-  Stamp { piece, order: try name[start..end].to_int(), dated: none }
+  Stamp { piece, order: Order { major: try name[start..end].to_int() }, dated: none }
 }
 
 // Reads a stamp such as 2027-01-08_14-05, 2027-01-08T14:05:30 or 20270108-140530.
@@ -80,7 +87,7 @@ fn date_stamp(name: Str, start: Size) -> Stamp? {
   if after.get(0) is some(byte) and byte.is_digit() { return none }
   dated = date.at(try time.TimeOfDay.of(hour, minute, second))
   piece = Piece { before: name[..start], after, is_dated: true }
-  Stamp { piece, order: dated.seconds(), dated }
+  Stamp { piece, order: Order { major: dated.seconds() }, dated }
 }
 
 fn eat_number(edit scanner: scan.Scanner, width: Size) -> Int? {

@@ -19,7 +19,7 @@ test "the seconds may be left out" {
 test "a number after the word autosave is a stamp" {
   expect title("panel-2.Autosave-17.txt") == "panel-2.Autosave-#.txt"
   expect title("cape.sm2d.autosave9") == "cape.sm2d.autosave#"
-  expect parse("cape.autosave.010", false)?.order == 10
+  expect parse("cape.autosave.010", false)?.order == Order { major: 10 }
 }
 
 test "a bare number is a stamp only on request" {

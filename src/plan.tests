@@ -4,7 +4,7 @@ const usual = Rules { pause: 30m, large_deletion: 20 }
 
 fn survivors(pieces: [List<(Int, Text)>], allowance: Int) -> List<Int> {
   plan = decide(pieces.map(saves => history_of(saves)), usual, at_minute(10_000), allowance)
-  plan.kept.map(ranked => ranked.save.order).sorted()
+  plan.kept.map(ranked => ranked.save.order.major).sorted()
 }
 
 // Every line takes 9 bytes. The saves take 18, 27, 27, 36 and 45, and the fourth ends a session.

@@ -1,5 +1,6 @@
 // Gives each save of a piece the reason that it's worth keeping, and ranks the reasons.
 import ./history { History, Save, State, bytes_in }
+import ./names { Order }
 
 pub data Rules {
   pause: Duration,      // a session has ended once the work stands still for this long
@@ -100,12 +101,12 @@ fn reason_from(state: State, rules: Rules) -> Reason {
 }
 
 // When a save was written. Many can share one time, and then their names decide.
-fn writing(save: Save) -> (Moment, Int) { (save.written, save.order) }
+fn writing(save: Save) -> (Moment, Order) { (save.written, save.order) }
 
 // Names can mislead about which save is the newest: clocks go back in autumn, one that was wrong
 // leaves a save in the future, and counters start again. So the disk gets a say as well. If it has
 // times in the future, either they or `now` may be wrong, so each side has a last writing.
-data LastWritings { past: (Moment, Int)?, future: (Moment, Int)? }
+data LastWritings { past: (Moment, Order)?, future: (Moment, Order)? }
 
 fn LastWritings.of(saves: [Save], now: Moment) -> LastWritings {
   claim every save in saves { result.has(save) == is_written_last(save, saves, now) }
@@ -128,7 +129,7 @@ spec fn is_written_last(save: Save, saves: [Save], now: Moment) -> Bool {
 
 // A save that can't be read yet may show that the one before it was abandoned or preceded a large
 // deletion, and any later step may be a return to it. Returns the order from which that's in doubt.
-fn first_undecided(saves: [Save], first_unread: Int?) -> Int? {
+fn first_undecided(saves: [Save], first_unread: Order?) -> Order? {
   claim every save in saves {
     (result is some(order) and order <= save.order) == is_undecided(save, saves, first_unread)
   }
@@ -137,7 +138,7 @@ fn first_undecided(saves: [Save], first_unread: Int?) -> Int? {
   saves.filter(save => save.order < unread).map(save => save.order).max() else unread
 }
 
-spec fn is_undecided(save: Save, saves: [Save], first_unread: Int?) -> Bool {
+spec fn is_undecided(save: Save, saves: [Save], first_unread: Order?) -> Bool {
   first_unread is some(unread) and not any next in saves { save.order < next.order < unread }
 }
 

@@ -100,9 +100,9 @@ test "of saves that were all written at once, only the newest stays" {
 
 test "from the last real save before one that can't be read yet, they all stay" {
   history = history_of([(0, "a"), (5, "b"), (10, "b"), (15, ""), (25, "c"), (30, "c"), (35, "d")])
-  expect reasons_in(History { ..history, first_unread: 20 })
+  expect reasons_in(History { ..history, first_unread: Order { major: 20 } })
     == [:progress(2), :repeat, :undecided, :empty, :undecided, :undecided, :newest]
-  expect reasons_in(History { ..history, first_unread: 40 }) == reasons_in(history)
+  expect reasons_in(History { ..history, first_unread: Order { major: 40 } }) == reasons_in(history)
 }
 
 test "reasons rank from empty saves up to those that always stay" {

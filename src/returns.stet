@@ -2,6 +2,7 @@
 // an undo, so a return with a little new work on top counts too.
 import bytes { Bytes }
 import ./lines { Change, Difference, Digest, Line, Lines }
+import ./names { Order }
 
 // Below this, going back can't be told from finishing a line that was half typed.
 const least_lines_undone = 3
@@ -11,7 +12,19 @@ fn is_near_return(step: Int, gap: Int) -> Bool {
   (gap <= 0 and step > 0) or (gap <= step / 2 and step - gap >= least_lines_undone)
 }
 
-pub data Footprint { order: Int, digest: Digest, line_count: Size }
+pub data Footprint { order: Order, digest: Digest, line_count: Size }
+
+pub Footprint is Bytes {
+  version = 2
+
+  fn upgrade(take old: FootprintV1) -> Footprint {
+    Footprint { order: Order { major: old.order }, digest: old.digest, line_count: old.line_count }
+  }
+}
+
+data FootprintV1 { order: Int, digest: Digest, line_count: Size }
+
+pub FootprintV1 is Bytes
 
 // Enough about every state that a piece has been in to recognize it once its saves are deleted.
 pub type Trail {
@@ -24,7 +37,7 @@ pub type Trail {
     every at in turns { at < @footprints.size }
   }
 
-pub Trail is Bytes
+pub Trail is Bytes { is_saved = true }
 
 pub fn Trail.new() -> Trail { Trail {} }
 
@@ -83,19 +96,19 @@ pub proof fn Trail.gaps_stay(self, earlier: Trail) {
   }
 }
 
-// Whether a step to `next` went back to a state whose order is at most `left_at`. It did if it has
-// the same contents, if it changed some lines and now has the same ones, or if it's at most half as
-// far from that as from `before`, and 3 lines nearer.
+// Whether a step to `next` went back to a state whose order `is_earlier`. It did if it has the same
+// contents, if it changed some lines and now has the same ones, or if it's at most half as far from
+// that as from `before`, and 3 lines nearer.
 pub spec fn Trail.is_return(
   self,
-  left_at: Int,
+  is_earlier: fn(Order) -> Bool,
   before: Lines,
   next: Lines,
   digest: Digest,
 ) -> Bool {
   step = lines.distance(before, next)
   any at, footprint in @footprints {
-    footprint.order <= left_at
+    is_earlier(footprint.order)
       and (footprint.digest == digest
         or (@gap(at, next) <= 0 and step > 0)
         or (2 * @gap(at, next) <= step and @gap(at, next) + 3 <= step))
@@ -103,7 +116,7 @@ pub spec fn Trail.is_return(
 }
 
 // Whether the work was ever in another state on its way from `left_at` to the one at `order`.
-pub spec fn Trail.passed_through(self, left_at: Int, order: Int, digest: Digest) -> Bool {
+pub spec fn Trail.passed_through(self, left_at: Order, order: Order, digest: Digest) -> Bool {
   any footprint in @footprints {
     left_at < footprint.order < order and footprint.digest != digest
   }
@@ -136,12 +149,19 @@ pub fn Walk.new(take trail: Trail) -> Walk {
 pub data Step { change: Change, is_return: Bool }
 
 // Moves on to the next state. `left_at` is the order of the save that the work moved on from.
-pub fn Walk.step(edit self, left_at: Int, order: Int, digest: Digest, take next: Lines) -> Step {
+pub fn Walk.step(
+  edit self,
+  left_at: Order,
+  order: Order,
+  digest: Digest,
+  take next: Lines,
+) -> Step {
   claim identical(@current, old next)
   claim result.change.lost == lines.count_missing(old @current, @current)
   claim result.change.added == lines.count_missing(@current, old @current)
 
-  claim result.is_return == (old @trail).is_return(left_at, old @current, @current, digest)
+  claim result.is_return
+    == (old @trail).is_return(earlier => earlier <= left_at, old @current, @current, digest)
 
   // The trail has this state too, and forgets none.
   claim any footprint in @trail.footprints {
@@ -243,7 +263,7 @@ fn Trail.note_runs(self, line: Line, sign: Int, edit shifts: [Int]) {
   }
 }
 
-fn Walk.add_footprint(edit self, order: Int, digest: Digest) {
+fn Walk.add_footprint(edit self, order: Order, digest: Digest) {
   claim identical(@current, old @current) and @trail.extends(old @trail)
   claim @trail.footprints
     == old @trail.footprints + [Footprint { order, digest, line_count: @current.size }]

@@ -3,10 +3,11 @@ import ./samples { draft }
 
 // Takes the steps to the texts at these positions, and returns which are returns.
 fn Walk.visit(edit self, texts: [Text], positions: [Int]) -> List<Bool> {
-  var left_at = -1, verdicts = List<Bool>()
+  var left_at = Order { major: -1 }, verdicts = List<Bool>()
   for at in positions {
-    verdicts.push(@step(left_at, at, lines.digest_of(texts[at]), lines.of(texts[at])).is_return)
-    left_at = at
+    order = Order { major: at }
+    verdicts.push(@step(left_at, order, lines.digest_of(texts[at]), lines.of(texts[at])).is_return)
+    left_at = order
   }
 
   verdicts
@@ -49,7 +50,7 @@ test "a return is recognized after the earlier state's save is gone" {
 
   var second = Walk.new(first.trail)
   expect second.visit(texts, [1, 2]) == [false, true]
-  expect second.trail.footprints.map(footprint => footprint.order) == [0, 1, 2]
+  expect second.trail.footprints.map(footprint => footprint.order.major) == [0, 1, 2]
 }
 
 test "saves that are restored from a backup aren't returns to themselves" {
@@ -73,6 +74,6 @@ test "the gaps are those that comparing every pair of saves gives" (samples: Lis
   var second = Walk.new(first.trail)
   _ = second.visit(texts, all_positions(texts).filter(at => samples[at].is_in_second_walk))
   expect second.gaps == second.trail.footprints.map(footprint => {
-    lines.compare(lines.of(texts[footprint.order]), second.current).change().total()
+    lines.compare(lines.of(texts[footprint.order.major]), second.current).change().total()
   })
 }

@@ -1,6 +1,7 @@
 // Makes saves and histories for the other tests.
 import ./history { Contents, History, Save, Tracer }
 import ./lines
+import ./names { Order }
 
 // Returns a draft with the lines numbered from `first` up to, but not including, `end`.
 pub fn draft(first: Int, end: Int) -> Text {
@@ -17,7 +18,7 @@ pub fn save_at(minute: Int, text: Str) -> Save {
     name: "{minute}",
     size: text.size,
     digest: lines.digest_of(text),
-    order: minute,
+    order: Order { major: minute },
     taken: at_minute(minute),
     written: at_minute(minute),
     contents: proof_only(Contents { text }),

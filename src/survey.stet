@@ -6,7 +6,7 @@ import unix { Metadata }
 import ./history { Contents, History, Save, Tracer }
 import ./ledger { Ledger }
 import ./lines
-import ./names { Piece, Stamp }
+import ./names { Order, Piece, Stamp }
 import ./returns { Trail }
 
 // Why a save can't be judged. Such a save is in no history, so no plan can delete it.
@@ -131,7 +131,7 @@ fn survey_piece(folder: io.Folder, known: Ledger, piece: Piece, files: [SaveFile
   }
 
   var tracer = Tracer.new(known.trail_of(piece)), unreadable = Map<Text, Obstacle>()
-  var first_unread: Int? = none
+  var first_unread: Order? = none
   for at, (name, stamp) in files {
     invariant identical(tracer.inherited, known.trail_of(piece))
     invariant accounts_for(tracer.history, unreadable, files[..at].map(file => file.0))

@@ -38,7 +38,7 @@ test "saves that can't be judged stay out of the history" {
   [found] = look() else panic("there's one piece")
   expect found.history.states.map(state => state.save.name) == ["cape.autosave1"]
   expect found.unreadable.values() == [:not_text, :not_text, :being_written]
-  expect found.history.first_unread == 4
+  expect found.history.first_unread == Order { major: 4 }
   writer.sync()
 }
 
