@@ -805,3 +805,49 @@ test "a gap from before sizes were noted doesn't hide a large drop" with scenari
     }
   })
 }
+
+fn points(count: Int) -> Text { draft(0, count).replace("point", "pt") }
+
+test "saves with a session's date and a counter are one piece" with scenarios {
+  with_tool(() => {
+    collar = draft(0, 4).replace("point", "collar")
+    write_file("saves/cape_2027-01-05_14-00.autosave1", points(20))
+    write_file("saves/cape_2027-01-05_14-00.autosave2", points(20) + collar)
+    write_file("saves/cape_2027-01-05_14-00.autosave3", points(20))
+    write_file("saves/cape_2027-01-06_16-00.autosave1", points(21))
+    write_file("saves/cape_2027-01-06_16-00.autosave2", points(22))
+    expect run_command("saves -a 300B -n") == CommandResult {
+      stdout: """
+        cape_*.autosave#
+          delete  cape_2027-01-05_14-00.autosave1  110 B  work in progress: 20 lines changed
+          keep    cape_2027-01-05_14-00.autosave2  146 B  abandoned direction: 4 lines then given up
+          delete  cape_2027-01-05_14-00.autosave3  110 B  work in progress: 4 lines changed
+          delete  cape_2027-01-06_16-00.autosave1  116 B  work in progress: 1 line changed
+          keep    cape_2027-01-06_16-00.autosave2  122 B  newest readable save
+
+        Would delete 3 saves (336 B) and keep 2 (268 B). The allowance is 300 B.
+
+        """,
+    }
+  })
+}
+
+test "a date after the word autosave isn't a counter" with scenarios {
+  with_tool(() => {
+    for at, time in ["14-00", "17-00", "17-05"] {
+      write_file("saves/cape.autosave_2027-01-05_{time}.txt", points(3 + at))
+    }
+
+    expect run_command("saves -a 40B -n") == CommandResult {
+      stdout: """
+        cape.autosave_*.txt
+          keep    cape.autosave_2027-01-05_14-00.txt  15 B  end of a work session: a pause of 3 hours
+          delete  cape.autosave_2027-01-05_17-00.txt  20 B  work in progress: 1 line changed
+          keep    cape.autosave_2027-01-05_17-05.txt  25 B  newest readable save
+
+        Would delete 1 save (20 B) and keep 2 (40 B). The allowance is 40 B.
+
+        """,
+    }
+  })
+}
