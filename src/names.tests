@@ -48,3 +48,25 @@ test "a stamp is cut out of any name without harm to the rest" (before: Text, af
   stamp = parse(name, true) else panic("it has a stamp")
   expect name.starts_with(stamp.piece.before) and name.ends_with(stamp.piece.after)
 }
+
+type Digit = Int where 0 <= it <= 9
+
+// When a session began, and which of its saves this is.
+data Counted { day: Digit, minute: Digit, number: u32 }
+
+fn Counted.name(self, form: Str) -> Text {
+  form.replace("*", "2027-01-1{@day}_14-0{@minute}").replace("#", "{@number}")
+}
+
+test "names that differ only in their date and counter are one piece, in that order" (
+  a: Counted,
+  b: Counted,
+) {
+  form =
+    each("cape_*.autosave#", "panel-2.Autosave-#_*.txt", "autosave#.autosave *", "* 3 autosave #")
+  is_numbered = each(false, true)
+  first = parse(a.name(form), is_numbered) else panic("it has a stamp")
+  second = parse(b.name(form), is_numbered) else panic("it has a stamp")
+  expect first.piece == second.piece and first.piece.title() == form
+  expect (first.order < second.order) == ((a.day, a.minute, a.number) < (b.day, b.minute, b.number))
+}
