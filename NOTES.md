@@ -2,7 +2,6 @@
 
 ## Open questions
 - **How does the drafting program name its copies?** The spec doesn't say. A file counts as a save if its name has a date and a time, or "autosave" and a number. A bare number counts only with `--numbered`, since `panel-1` and `panel-2` may be two pieces. Three kinds of name go wrong, so look at a dry run if it writes one of them:
-  - A session's date and a counter, as in `cape_2027-01-05_14-00.autosave3`, go by the date. So each session's third save counts as one piece, and an abandoned save can be deleted. The counter could win instead.
   - A stamp with milliseconds makes each save its own piece, so nothing is thinned.
 - **Which save ends a direction that's undone over several saves?** The last one before the work is at or near an earlier state. So if 18 lines come in one save and go 5 at a time, the save that has 3 of them stays, and the one that has all 18 may be deleted. The furthest one could stay too.
 - **Should a save that can never be opened hold up its piece?** It does: the saves from there on stay until it can be read or is moved away, even beyond the allowance. Thinning past it could delete an abandoned direction.

@@ -30,7 +30,8 @@ A file directly in the folder, with one of these stamps in its name. The rest of
 |-|-|
 | A date and a time | `cape_2027-01-05_14-10.txt`, `cape-20270105T141000.txt` |
 | "autosave" and a number | `cape.autosave-17.txt`, `cape.txt.autosave17` |
-| Any number, with `--numbered` | `cape.0017.txt`. Don't use this if `panel-1.txt` and `panel-2.txt` are different pieces |
+| Both, in either order | `cape_2027-01-05_14-00.autosave2`. These are numbered saves, ordered by the date and time, and then by the number |
+| Any number, with `--numbered` | `cape.0017.txt`. Don't use this if `panel-1.txt` and `panel-2.txt` are different pieces. A bare number beside a date is still part of the piece's name |
 
 ## What stays
 These always stay, whatever the allowance:

@@ -67,7 +67,7 @@ pub proof fn what_may_go_is_uneventful(
 
 // Whether no real save of a numbered piece was written over a minute after one with a later stamp.
 spec fn is_in_sequence(found: Survey) -> Bool {
-  found.piece.is_dated or every save in found.history.real_saves() {
+  not found.piece.is_numbered() or every save in found.history.real_saves() {
     every later in found.history.real_saves() {
       if save.order < later.order { save.written - later.written <= 60s }
     }

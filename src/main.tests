@@ -851,3 +851,19 @@ test "a date after the word autosave isn't a counter" with scenarios {
     }
   })
 }
+
+test "a session's saves go by when they were written, and can be out of order" with scenarios {
+  with_tool(() => {
+    save_written_at(0, "cape.autosave9_2027-01-05_14-00", "a")
+    save_written_at(3000, "cape.autosave10_2027-01-05_14-00", "a\nb")
+    save_written_at(3300, "cape.autosave1_2027-01-06_14-00", "a\nb\nc")
+    expect kept_in(run_command("saves -a 1M")) == [
+      "keep cape.autosave9_2027-01-05_14-00 1 B end of a work session: a pause of 50 minutes",
+      "keep cape.autosave10_2027-01-05_14-00 3 B work in progress: 1 line changed",
+      "keep cape.autosave1_2027-01-06_14-00 5 B newest readable save",
+    ]
+
+    save_written_at(3600, "cape.autosave11_2027-01-05_14-00", "d")
+    expect run_command("saves -a 0B").stdout.count("out of order") == 4
+  })
+}

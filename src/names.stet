@@ -4,19 +4,31 @@ import scan
 import time
 
 // What the saves of one pattern piece have in common: all of their name but the stamp.
-pub data Piece { before: Text, after: Text, is_dated: Bool }
+pub data Piece {
+  before: Text,
+  after: Text,
+  is_dated: Bool,         // whether the stamp begins with a date, and not with a number
+  between: Text? = none,  // if the stamp has both, what separates them
+}
+
+pub fn Piece.is_numbered(self) -> Bool { not @is_dated or @between is not none }
 
 // Returns the saves' name, with * for a date and a time, or # for a number.
-pub fn Piece.title(self) -> Text { "{@before}{if @is_dated { "*" } else { "#" }}{@after}" }
+pub fn Piece.title(self) -> Text {
+  (first, second) = if @is_dated { ("*", "#") } else { ("#", "*") }
+  between = @between else return "{@before}{first}{@after}"
+  "{@before}{first}{between}{second}{@after}"
+}
 
 // Where a save comes in its piece's history. A later save has a higher order.
 pub data Order {
-  major: Int,  // the date and time in seconds, or the number if there's no date
+  major: Int,        // the date and time in seconds, or the number if there's no date
+  counter: Int = 0,  // the number that goes with a date
 }
 
 pub Order is Ordered
 
-// `dated` is the time in the name, read as UTC.
+// `dated` is the time in the name, read as UTC. Beside a number, that isn't the save's own time.
 pub data Stamp { piece: Piece, order: Order, dated: Moment? }
 
 const digits = ascii_set("0123456789")
@@ -27,13 +39,10 @@ const separators = ascii_set("-_.: ")
 pub fn parse(name: Str, is_numbered: Bool) -> Stamp? {
   starts = number_starts(name)
   for start in starts {
-    if date_stamp(name, start) is some(stamp) { return stamp }
+    if date_stamp(name, start) is some(stamp) { return with_counter(stamp) else stamp }
   }
 
-  for start in reverse starts {
-    if follows_autosave(name[..start]) { return number_stamp(name, start) }
-  }
-
+  if counter_start(name) is some(start) { return number_stamp(name, start) }
   if not is_numbered { return none }
   number_stamp(name, try starts.last_where(start => stands_alone(name, start)))
 }
@@ -46,6 +55,10 @@ fn number_starts(name: Str) -> List<Size> {
   }
 
   starts
+}
+
+fn counter_start(name: Str) -> Size? {
+  number_starts(name).last_where(start => follows_autosave(name[..start]))
 }
 
 fn follows_autosave(before: Str) -> Bool {
@@ -62,6 +75,21 @@ fn number_stamp(name: Str, start: Size) -> Stamp? {
   end = name.skip(start, digits)
   piece = Piece { before: name[..start], after: name[end..], is_dated: false }
   Stamp { piece, order: Order { major: try name[start..end].to_int() }, dated: none }
+}
+
+fn counter_in(text: Str) -> Stamp? { number_stamp(text, try counter_start(text)) }
+
+// Adds the number after "autosave" to a date's stamp, if the rest of the name has one.
+fn with_counter(date: Stamp) -> Stamp? {
+  later = counter_in(date.piece.after)
+  counter = try (later else counter_in(date.piece.before))
+  piece = if later is none {
+    Piece { ..counter.piece, between: counter.piece.after, after: date.piece.after }
+  } else {
+    Piece { ..date.piece, between: counter.piece.before, after: counter.piece.after }
+  }
+
+  Stamp { piece, order: Order { ..date.order, counter: counter.order.major }, dated: none }
 }
 
 // Reads a stamp such as 2027-01-08_14-05, 2027-01-08T14:05:30 or 20270108-140530.

@@ -28,6 +28,12 @@ test "a bare number is a stamp only on request" {
   expect title("sleeve-v2.sm2d", true) is none
 }
 
+test "any other number beside a date is part of the piece's name" {
+  expect title("panel-2_2027-01-08_14-05.3.txt", true) == "panel-2_*.3.txt"
+  expect title("cape.autosave-20270108-1405.3.txt", true) == "cape.autosave-*.3.txt"
+  expect title("20270108-1405.autosave99999999999999999999") == "*.autosave99999999999999999999"
+}
+
 test "other files aren't saves" {
   name = each(
     "bodice.txt",
@@ -51,8 +57,8 @@ test "a stamp is cut out of any name without harm to the rest" (before: Text, af
 
 type Digit = Int where 0 <= it <= 9
 
-// When a session began, and which of its saves this is.
-data Counted { day: Digit, minute: Digit, number: u32 }
+// When a session began, and which of its saves this is. Eight digits could be a date themselves.
+data Counted { day: Digit, minute: Digit, number: u16 }
 
 fn Counted.name(self, form: Str) -> Text {
   form.replace("*", "2027-01-1{@day}_14-0{@minute}").replace("#", "{@number}")

@@ -153,7 +153,7 @@ fn survey_piece(folder: io.Folder, known: Ledger, piece: Piece, files: [SaveFile
   spec traced = tracer
   recalled = known.recall(tracer.history, tracer.walk.trail)
   proof known.recall_is_faithful(recalled.states, traced)
-  is_out_of_order = not piece.is_dated and recalled.has_late_save()
+  is_out_of_order = piece.is_numbered() and recalled.has_late_save()
   Survey {
     piece,
     names: files.map(file => file.0),
