@@ -867,3 +867,24 @@ test "a session's saves go by when they were written, and can be out of order" w
     expect run_command("saves -a 0B").stdout.count("out of order") == 4
   })
 }
+
+test "saves with milliseconds in their stamps are one piece" with scenarios {
+  with_tool(() => {
+    write_file("saves/cape_2027-01-05T14-00-00.137Z.txt", points(8))
+    write_file("saves/cape_2027-01-05T14-00-00.900Z.txt", points(3))
+    write_file("saves/cape_2027-01-05T14-05-00.020Z.txt", points(3) + "hem\n")
+    write_file("saves/cape_2027-01-05T14-10-00.411Z.txt", points(3) + "hem\ndart\n")
+    expect run_command("saves -a 70B -n") == CommandResult {
+      stdout: """
+        cape_*Z.txt
+          keep    cape_2027-01-05T14-00-00.137Z.txt  40 B  before a large deletion: 5 of 8 lines then lost
+          delete  cape_2027-01-05T14-00-00.900Z.txt  15 B  work in progress: 5 lines changed
+          delete  cape_2027-01-05T14-05-00.020Z.txt  19 B  work in progress: 1 line changed
+          keep    cape_2027-01-05T14-10-00.411Z.txt  24 B  newest readable save
+
+        Would delete 2 saves (34 B) and keep 2 (64 B). The allowance is 70 B.
+
+        """,
+    }
+  })
+}
