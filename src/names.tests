@@ -76,3 +76,25 @@ test "names that differ only in their date and counter are one piece, in that or
   expect first.piece == second.piece and first.piece.title() == form
   expect (first.order < second.order) == ((a.day, a.minute, a.number) < (b.day, b.minute, b.number))
 }
+
+type Millisecond = Int where 0 <= it <= 999
+
+data Instant { second: Digit, millisecond: Millisecond? }
+
+fn Instant.ms(self) -> Int { 1000 * @second + (@millisecond else 0) }
+
+fn Instant.name(self, start: Str) -> Text {
+  fraction = @millisecond.map(number => ".{number.zero_pad(3)}") else ""
+  "cape_{start}{@second}{fraction}Z.txt"
+}
+
+test "names that differ only in their seconds and milliseconds are one piece, in that order" (
+  a: Instant,
+  b: Instant,
+) {
+  start = each("2027-01-05T14-00-0", "2027-01-05 14.00.0", "2027010514000")
+  first = parse(a.name(start), false) else panic("it has a stamp")
+  second = parse(b.name(start), false) else panic("it has a stamp")
+  expect first.piece == second.piece and first.piece.title() == "cape_*Z.txt"
+  expect (first.order < second.order) == (a.ms() < b.ms())
+}
