@@ -1,8 +1,6 @@
 # Notes
 
 ## Open questions
-- **How does the drafting program name its copies?** The spec doesn't say. A file counts as a save if its name has a date and a time, or "autosave" and a number. A bare number counts only with `--numbered`, since `panel-1` and `panel-2` may be two pieces. Three kinds of name go wrong, so look at a dry run if it writes one of them:
-  - A stamp with milliseconds makes each save its own piece, so nothing is thinned.
 - **Which save ends a direction that's undone over several saves?** The last one before the work is at or near an earlier state. So if 18 lines come in one save and go 5 at a time, the save that has 3 of them stays, and the one that has all 18 may be deleted. The furthest one could stay too.
 - **Should a save that can never be opened hold up its piece?** It does: the saves from there on stay until it can be read or is moved away, even beyond the allowance. Thinning past it could delete an abandoned direction.
 - **Should it work on a full disk?** It deletes nothing until the labels and the ledger are saved, so some room has to be freed by hand. It could delete empty saves and repeats first, with no record.

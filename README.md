@@ -28,7 +28,7 @@ A file directly in the folder, with one of these stamps in its name. The rest of
 
 | Stamp | Examples |
 |-|-|
-| A date and a time | `cape_2027-01-05_14-10.txt`, `cape-20270105T141000.txt` |
+| A date and a time | `cape_2027-01-05_14-10.txt`, `cape-20270105T141000.txt`, or with milliseconds, `cape_2027-01-05T14-10-00.137Z.txt` |
 | "autosave" and a number | `cape.autosave-17.txt`, `cape.txt.autosave17` |
 | Both, in either order | `cape_2027-01-05_14-00.autosave2`. These are numbered saves, ordered by the date and time, and then by the number |
 | Any number, with `--numbered` | `cape.0017.txt`. Don't use this if `panel-1.txt` and `panel-2.txt` are different pieces. A bare number beside a date is still part of the piece's name |

@@ -22,7 +22,8 @@ pub fn Piece.title(self) -> Text {
 
 // Where a save comes in its piece's history. A later save has a higher order.
 pub data Order {
-  major: Int,        // the date and time in seconds, or the number if there's no date
+  major: Int,  // the date and time in seconds, or the number if there's no date
+  millisecond: Int = 0,
   counter: Int = 0,  // the number that goes with a date
 }
 
@@ -92,7 +93,7 @@ fn with_counter(date: Stamp) -> Stamp? {
   Stamp { piece, order: Order { ..date.order, counter: counter.order.major }, dated: none }
 }
 
-// Reads a stamp such as 2027-01-08_14-05, 2027-01-08T14:05:30 or 20270108-140530.
+// Reads a stamp such as 2027-01-08_14-05, 2027-01-08T14:05:30.137 or 20270108-140530.
 fn date_stamp(name: Str, start: Size) -> Stamp? {
   var scanner = scan.new(name[start..])
   year = try eat_number(edit scanner, 4)
@@ -107,15 +108,20 @@ fn date_stamp(name: Str, start: Size) -> Stamp? {
   minute = try eat_number(edit scanner, 2)
 
   // After any other separator, two digits belong to the piece's name.
-  var second = 0, after = scanner.rest
+  var second = 0, millisecond = 0, after = scanner.rest
   if scanner.eat(time_separator) and eat_number(edit scanner, 2) is some(number) {
     (second, after) = (number, scanner.rest)
+    if scanner.eat(".") and scanner.rest.skip(0, digits) == 3 {
+      millisecond = try eat_number(edit scanner, 3)
+      after = scanner.rest
+    }
   }
 
   if after.get(0) is some(byte) and byte.is_digit() { return none }
-  dated = date.at(try time.TimeOfDay.of(hour, minute, second))
+  whole = date.at(try time.TimeOfDay.of(hour, minute, second))
   piece = Piece { before: name[..start], after, is_dated: true }
-  Stamp { piece, order: Order { major: dated.seconds() }, dated }
+  order = Order { major: whole.seconds(), millisecond }
+  Stamp { piece, order, dated: whole + Duration.from_ms(millisecond) }
 }
 
 fn eat_number(edit scanner: scan.Scanner, width: Size) -> Int? {

@@ -16,6 +16,14 @@ test "the seconds may be left out" {
   expect title("2027-01-08_14-05_12.txt") == "*_12.txt"
 }
 
+test "only a dot and three digits, straight after the seconds, are milliseconds" {
+  expect date_in("2027-01-08_14-05-30.137.txt") == "2027-01-08T14:05:30.137Z"
+  expect title("2027-01-08_14-05-30.137.autosave2") == "*.autosave#"
+  expect title("2027-01-08_14-05.137.txt") == "*.137.txt"
+  rest = each(".13", ".1370", ",137", "-137", "Z.137")
+  expect title("2027-01-08_14-05-30{rest}") == "*{rest}"
+}
+
 test "a number after the word autosave is a stamp" {
   expect title("panel-2.Autosave-17.txt") == "panel-2.Autosave-#.txt"
   expect title("cape.sm2d.autosave9") == "cape.sm2d.autosave#"
