@@ -888,3 +888,48 @@ test "saves with milliseconds in their stamps are one piece" with scenarios {
     }
   })
 }
+
+// A version that took counters and milliseconds for part of a piece's name wrote this. It deleted a
+// first save of the cape, the cuff and the hood, each with the points from 100 to 200.
+const split_ledger: [u8] = embed "golden/split.ledger"
+
+fn restore_split_pieces() {
+  write_file("saves/thinsaves.ledger", split_ledger)
+  write_file("saves/cape_2027-01-05_14-00.autosave2", draft(100, 200) + draft(300, 330))
+  write_file("saves/cape_2027-01-05_15-00.autosave1", draft(100, 200) + draft(315, 330))
+  write_file("saves/cape_2027-01-05_15-00.autosave2", draft(100, 200) + draft(328, 340))
+  write_file("saves/cuff_2027-01-05_14-05.137.txt", draft(100, 205))
+  write_file("saves/hood_2027-01-05T14-05-00.000Z.txt", draft(100, 205))
+  write_file("saves/yoke_2027-01-05T14-00-00.137Z.txt", draft(100, 200))
+  write_file("saves/yoke_2027-01-05T14-05-00.900Z.txt", draft(100, 201))
+  write_file("saves/yoke_2027-01-05T14-10-00.020Z.txt", draft(100, 202))
+}
+
+test "a ledger whose pieces were split still protects its saves, and the rest are ranked afresh"
+    with scenarios {
+  with_tool(() => {
+    restore_split_pieces()
+    for _ in 0..2 {
+      kept = kept_in(run_command("saves -a 1M"))
+      expect kept[0].ends_with(
+        "autosave2 1.3 kB before a large deletion: 28 of 130 lines then lost"
+      )
+      expect kept.any(row => row.ends_with("900Z.txt 1.0 kB work in progress: 1 line changed"))
+    }
+  })
+}
+
+test "a ledger whose pieces were split still shows a return to a deleted save" with scenarios {
+  with_tool(() => {
+    restore_split_pieces()
+    (abandoned, next) = each(
+      ("cape_2027-01-05_15-00.autosave2", "cape_2027-01-05_15-00.autosave3"),
+      ("cuff_2027-01-05_14-05.137.txt", "cuff_2027-01-05_14-10.137.txt"),
+      ("hood_2027-01-05T14-05-00.000Z.txt", "hood_2027-01-05T14-10-00.000Z.txt"),
+    )
+
+    write_file("saves/{next}", draft(100, 200) + each("", "hem"))
+    expect kept_in(run_command("saves -a 0B"))
+      .any(row => row.contains(abandoned) and row.contains("abandoned direction"))
+  })
+}
