@@ -32,6 +32,7 @@
 - If some saves' times are in the future, the last of those stays, and so does the last of the others. Between saves written at the same time, the stamps decide.
 - The ledger knows a save by its name and contents. One that's renamed or edited is judged afresh, so it may no longer count as abandoned.
 - Where an older ledger has no text sizes, the drop is measured between the saves that are left, even across a gap that thinning made.
+- Where an older ledger split a piece by its counters or milliseconds, the saves that are left are compared afresh. The losses, returns and earlier states that it has still count.
 - A save that's missing from the folder can't be allowed for. When it turns up, the saves that are left are compared afresh, except across the gaps that thinning has made.
 - A doomed save that someone else removes during a run is reported as removed, and isn't a failure.
 - If someone else removes a survivor, the saves on either side are compared afresh, and the earlier one may become protected. The same goes for a save that can't be read, and that protection lasts.

@@ -6,19 +6,32 @@ import xxh
 import ./history { Ending, Facts, History, Save, State, Tracer }
 import ./lines { Digest }
 import ./names { Piece }
+import ./regroup
 import ./returns { Trail }
 
 pub data Note {
   digest: Digest,
   facts: Facts,
   next_kept: Text?,  // the name of the piece's next real save that was meant to stay
+  had_other_neighbors: Bool = false,  // its piece was split then, so only its ending still counts
 }
 
 // A note stays until its save is thinned out, since a save that's missing or unreadable may be
 // back.
 pub data Ledger { notes: Map<Text, Note> = Map(), trails: Map<Piece, Trail> = Map() }
 
-Ledger is Bytes { is_saved = true }
+Ledger is Bytes {
+  is_saved = true
+  version = 2
+
+  fn upgrade(take old: LedgerV1) -> Ledger {
+    regroup.join_pieces(Ledger { notes: old.notes, trails: old.trails })
+  }
+}
+
+data LedgerV1 { notes: Map<Text, Note> = Map(), trails: Map<Piece, Trail> = Map() }
+
+LedgerV1 is Bytes
 
 // The checksum matters, because one flipped bit could take away a save's protection.
 pub fn Ledger.encode(self) -> List<u8> {
@@ -184,8 +197,9 @@ fn Ledger.recall_facts(self, state: State, next: Save?, noted: Set<Text>, trail:
   claim next is none or @knows_drop(state.save) or covers_drop(result.ending, state.facts.ending)
   claim result == state.facts or any save in state.run() { @is_noted(save) }
 
-  earlier = state.saves().filter_map(save => @note_on(save)?.facts)
-  first = earlier.first() else return state.facts
+  earlier = state.saves().filter_map(save => @note_on(save))
+  if earlier.is_empty() { return state.facts }
+  first = earlier.first_where(note => not note.had_other_neighbors)?.facts else state.facts
   var facts = Facts {
     line_count: state.facts.line_count,
     since: min(first.since, state.facts.since),
@@ -203,7 +217,7 @@ fn Ledger.recall_facts(self, state: State, next: Save?, noted: Set<Text>, trail:
     }
   }
 
-  for known in earlier { facts.ending = merge(facts.ending, known.ending) }
+  for note in earlier { facts.ending = merge(facts.ending, note.facts.ending) }
   facts
 }
 

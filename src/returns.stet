@@ -41,6 +41,27 @@ pub Trail is Bytes { is_saved = true }
 
 pub fn Trail.new() -> Trail { Trail {} }
 
+// Adds the footprints of another trail, with the milliseconds and the counter of `rest`.
+pub fn Trail.append(edit self, other: Trail, rest: Order) {
+  if other.footprints.is_empty() { return }
+  start = @footprints.size
+  for footprint in other.footprints {
+    @footprints.push(Footprint {
+      ..footprint,
+      order: Order { ..rest, major: footprint.order.major },
+    })
+  }
+
+  // The other trail begins with no lines.
+  for _, edit turns in @turns {
+    if turns.size % 2 == 1 { turns.push(start) }
+  }
+
+  for line, turns in other.turns {
+    for at in turns { @turns.get_or_insert(line, []).push(start + at) }
+  }
+}
+
 spec fn Trail.turns_of(self, line: Line) -> [Size] {
   if @turns.get(line) is some(turns) { turns } else { [] }
 }

@@ -77,3 +77,22 @@ test "the gaps are those that comparing every pair of saves gives" (samples: Lis
     lines.compare(lines.of(texts[footprint.order.major]), second.current).change().total()
   })
 }
+
+test "trails that are joined keep their footprints' lines" (samples: List<Sample>) {
+  texts = samples.map(sample => sample.words.map(word => word.name).join("\n"))
+  var joined = Trail {}
+  for is_first in [true, false] {
+    var part = Walk.new(Trail {})
+    _ = part.visit(
+      texts,
+      all_positions(texts).filter(at => samples[at].is_in_first_walk == is_first),
+    )
+    joined.append(part.trail, Order { major: 0 })
+  }
+
+  var walk = Walk.new(joined)
+  _ = walk.visit(texts, all_positions(texts).filter(at => samples[at].is_in_second_walk))
+  expect walk.gaps == walk.trail.footprints.map(footprint => {
+    lines.compare(lines.of(texts[footprint.order.major]), walk.current).change().total()
+  })
+}
