@@ -719,6 +719,57 @@ test "what was measured before the numbers went out of order still counts afterw
   })
 }
 
+test "saves that were measured in the wrong order aren't returns to themselves once renumbered"
+    with scenarios {
+  with_tool(() => {
+    save_written_at(0, "cape.autosave5", draft(0, 10))
+    save_written_at(30, "cape.autosave1", draft(0, 11))
+    save_written_at(60, "cape.autosave2", draft(0, 12))
+    expect not run_command("saves -a 1M").stdout.contains("out of order")
+    save_written_at(90, "cape.autosave3", draft(0, 13))
+    expect run_command(each("saves -a 0B", "saves -a 0B -n")).stdout.count("out of order") == 4
+
+    for number in 1..=3 { renumber(number, number + 5) }
+    _ = run_command("saves -a 1M")
+    _ = run_command("saves -a 0B")
+    expect saves_left() == ["cape.autosave8"]
+  })
+}
+
+test "going back to a save that was removed by hand isn't taken for renumbering it" with scenarios {
+  with_tool(() => {
+    autosave(1, "a")
+    _ = run_command("saves -a 1M")
+    main_host().run_function(() => io.remove("saves/cape.autosave1"))
+    autosave(2, "a\nb")
+    autosave(3, "a")
+    _ = run_command("saves -a 0B")
+    expect saves_left() == ["cape.autosave2", "cape.autosave3"]
+  })
+}
+
+test "renumbering saves that were measured already leaves just those that the model keeps" (
+  changes: List<samples.Edit>,
+  shift: samples.Amount,
+) with scenarios {
+  set_time_limit(120s)
+  with_tool(() => {
+    var work = samples.Work {}, texts = List<Text>()
+    write_file("saves/cape.txt", "the pattern itself")
+    for at, change in changes {
+      texts.push(work.save_after(change))
+      autosave(at, texts[at])
+    }
+
+    _ = run_command("saves -a 1G")
+    for at in reverse 0..texts.size { renumber(at, at + shift + 1) }
+    _ = run_command("saves -a 0B")
+    real = List.filled_by(texts.size, at => Int(at)).filter(at => not texts[at].is_blank())
+    expect real.filter(at => read_file("saves/cape.autosave{at + shift + 1}") == texts[at])
+      == must_survive(texts)
+  })
+}
+
 fn outline(name: Str, text: Str) { write_file("saves/{name}.svg", text + "\n") }
 
 test "a drop of 1,000 bytes that's a quarter of the text is a large deletion" with scenarios {
