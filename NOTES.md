@@ -31,6 +31,7 @@
 - The allowance needs a unit, so that a forgotten M can't delete nearly everything. K is 1,000 bytes and KiB is 1,024. Sizes are the files' lengths, not their blocks.
 - If some saves' times are in the future, the last of those stays, and so does the last of the others. Between saves written at the same time, the stamps decide.
 - The ledger knows a save by its name and contents. One that's renamed or edited is judged afresh, so it may no longer count as abandoned.
+- A save that's renumbered with its time kept isn't a return to itself. It may pass for one if it repeats a save that was thinned out, and then one more save stays.
 - Where an older ledger has no text sizes, the drop is measured between the saves that are left, even across a gap that thinning made.
 - Where an older ledger split a piece by its counters or milliseconds, the saves that are left are compared afresh. The losses, returns and earlier states that it has still count.
 - A save that's missing from the folder can't be allowed for. When it turns up, the saves that are left are compared afresh, except across the gaps that thinning has made.

@@ -736,6 +736,16 @@ test "saves that were measured in the wrong order aren't returns to themselves o
   })
 }
 
+test "a renumbered save is recognized though its repeat had the new number" with scenarios {
+  with_tool(() => {
+    for number, text in ["a", "a\nb", "a\nb"] { autosave(number, text) }
+    _ = run_command("saves -a 1M")
+    for number in reverse 0..3 { renumber(number, number + 1) }
+    _ = run_command("saves -a 0B")
+    expect saves_left() == ["cape.autosave3"]
+  })
+}
+
 test "going back to a save that was removed by hand isn't taken for renumbering it" with scenarios {
   with_tool(() => {
     autosave(1, "a")

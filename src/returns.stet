@@ -62,6 +62,23 @@ pub fn Trail.append(edit self, other: Trail, rest: Order) {
   }
 }
 
+// New orders for some footprints, by their old order and their digest.
+pub type Moves = Map<(Order, Digest), Order>
+
+pub fn Trail.moved(take self, moves: Moves) -> Trail {
+  claim identical(result.turns, old @turns) and result.footprints.size == old @footprints.size
+  claim every at, footprint in old @footprints {
+    moves.has((footprint.order, footprint.digest)) or result.footprints[at] == footprint
+  }
+
+  footprints = @footprints.map(footprint => Footprint {
+    ..footprint,
+    order: moves.get((footprint.order, footprint.digest)) else footprint.order,
+  })
+
+  Trail { footprints, turns: @turns }
+}
+
 spec fn Trail.turns_of(self, line: Line) -> [Size] {
   if @turns.get(line) is some(turns) { turns } else { [] }
 }

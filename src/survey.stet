@@ -7,7 +7,8 @@ import ./history { Contents, History, Save, Tracer }
 import ./ledger { Ledger }
 import ./lines
 import ./names { Order, Piece, Stamp }
-import ./returns { Trail }
+import ./renumbering { FormerNames }
+import ./returns { Moves, Trail }
 
 // Why a save can't be judged. Such a save is in no history, so no plan can delete it.
 pub type Obstacle = not_text | being_written | denied | gone
@@ -17,6 +18,7 @@ pub type Survey {
   pub readonly names: List<Text>,  // of all the piece's saves, from first to last
   pub readonly history: History,
   pub readonly trail: Trail,
+  moves: Moves,  // of the footprints whose saves were renumbered
   pub readonly unreadable: Map<Text, Obstacle>,
 }
   claim accounts_for(@history, @unreadable, @names)
@@ -41,7 +43,7 @@ spec fn accounts_for(history: History, unreadable: Map<Text, Obstacle>, names: [
 // Whether the survey is true to the saves' text, and to what earlier runs measured.
 pub spec fn Survey.follows(self, known: Ledger) -> Bool {
   known.is_faithful(@history.states, @trail)
-    and history.is_trail_of(@history.states, @trail, known.trail_of(@piece))
+    and history.is_trail_of(@history.states, @trail, known.trail_of(@piece).moved(@moves))
 }
 
 type SaveFile = (Text, Stamp)
@@ -116,7 +118,13 @@ fn save_from(name: Text, stamp: Stamp, reading: Reading) -> Save {
   }
 }
 
-fn survey_piece(folder: io.Folder, known: Ledger, piece: Piece, files: [SaveFile]) -> Survey {
+fn survey_piece(
+  folder: io.Folder,
+  known: Ledger,
+  piece: Piece,
+  files: [SaveFile],
+  moves: Moves,
+) -> Survey {
   proved require every at in 0..files.size {
     every earlier in 0..at { files[earlier].1.order <= files[at].1.order }
   }
@@ -130,10 +138,10 @@ fn survey_piece(folder: io.Folder, known: Ledger, piece: Piece, files: [SaveFile
     every save in result.history.saves() { was_read(save) and is_listed(save, files) }
   }
 
-  var tracer = Tracer.new(known.trail_of(piece)), unreadable = Map<Text, Obstacle>()
+  var tracer = Tracer.new(known.trail_of(piece).moved(moves)), unreadable = Map<Text, Obstacle>()
   var first_unread: Order? = none
   for at, (name, stamp) in files {
-    invariant identical(tracer.inherited, known.trail_of(piece))
+    invariant identical(tracer.inherited, known.trail_of(piece).moved(moves))
     invariant accounts_for(tracer.history, unreadable, files[..at].map(file => file.0))
     invariant every state in tracer.history.states {
       every later in at..files.size { state.save.order <= files[later].1.order }
@@ -159,6 +167,7 @@ fn survey_piece(folder: io.Folder, known: Ledger, piece: Piece, files: [SaveFile
     names: files.map(file => file.0),
     history: History { ..recalled, first_unread, is_out_of_order },
     trail: tracer.walk.trail,
+    moves,
     unreadable,
   }
 }
@@ -230,6 +239,7 @@ pub fn of(folder: io.Folder, known: Ledger, is_numbered: Bool) -> List<Survey> {
   }
 
   pieces = list_pieces(folder, is_numbered).entry_list()
+  former = FormerNames(known)
   var surveys = List<Survey>()
   for at, entry in pieces {
     invariant surveys.size == at and every done in 0..at { surveys[done].piece == pieces[done].key }
@@ -238,9 +248,12 @@ pub fn of(folder: io.Folder, known: Ledger, is_numbered: Bool) -> List<Survey> {
         == pieces[..at].sum(done => count_named(done.value, name))
     }
 
-    surveys.push(
-      survey_piece(folder, known, entry.key, entry.value.sorted_by(file => file.1.order))
-    )
+    // Only reading the saves shows which were renumbered, so such a piece is traced twice.
+    files = entry.value.sorted_by(file => file.1.order)
+    var found = survey_piece(folder, known, entry.key, files, Map())
+    moves = former.moves_in(entry.key, found.history, found.trail)
+    if not moves.is_empty() { found = survey_piece(folder, known, entry.key, files, moves) }
+    surveys.push(found)
   }
 
   surveys
