@@ -57,10 +57,26 @@ pub proof fn what_may_go_is_uneventful(
     }
   }
 
-  prove every found in surveys {
-    every at, state in found.history.states {
-      ranking.must_stay(state.save, found.history, rules, now)
-        or is_uneventful(found, at, known, rules.large_deletion)
+  prove every name: Text {
+    if plan.may_go(name, surveys.map(found => found.history), rules, now) {
+      every found in surveys {
+        every at, state in found.history.states {
+          if state.save.name == name { is_uneventful(found, at, known, rules.large_deletion) }
+        }
+      }
+    }
+  } by {
+    prove every found in surveys {
+      every at, state in found.history.states {
+        if state.save.name == name { not ranking.is_landmark(found.history.states, at, rules) }
+      }
+    }
+
+    prove every found in surveys {
+      every at in 0..found.history.states.size {
+        ranking.is_landmark(found.history.states, at, rules)
+          or is_uneventful(found, at, known, rules.large_deletion)
+      }
     }
   }
 }
@@ -79,6 +95,14 @@ pub spec fn trusts_no_wrong_order(name: Str, surveys: [Survey]) -> Bool {
   every found in surveys {
     every save in found.history.real_saves() {
       if save.name == name { is_in_sequence(found) }
+    }
+  }
+}
+
+pub proof fn what_may_go_is_in_sequence(surveys: [Survey], rules: Rules, now: Moment) {
+  claim every name: Text {
+    if plan.may_go(name, surveys.map(found => found.history), rules, now) {
+      trusts_no_wrong_order(name, surveys)
     }
   }
 }

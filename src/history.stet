@@ -61,27 +61,47 @@ pub spec fn History.saves(self) -> [Save] { @real_saves() + @empties }
 // Copying a folder writes its files in any order, so times that are this close prove nothing.
 const order_slack = 60s
 
-// Whether a real save was written well after one that comes later by name.
-pub fn History.has_late_save(self) -> Bool {
-  claim result or every save in @real_saves() {
-    every later in @real_saves() {
-      if save.order < later.order { save.written - later.written <= 60s }
+// Whether `save` was written over a minute after `later`.
+spec fn is_late(save: Save, later: Save) -> Bool { save.written - later.written > 60s }
+
+pub spec fn are_in_sequence(saves: [Save]) -> Bool {
+  every save in saves {
+    every later in saves {
+      if save.order < later.order { not is_late(save, later) }
     }
   }
+}
 
+// Whether a real save was written well after one that comes later by name.
+pub fn History.has_late_save(self) -> Bool {
+  claim result or are_in_sequence(@real_saves())
   claim if result {
     any save in @real_saves() {
-      any later in @real_saves() {
-        save.order <= later.order and save.written - later.written > 60s
-      }
+      any later in @real_saves() { save.order <= later.order and is_late(save, later) }
     }
   }
 
   saves = @states.flat_map(state => state.saves()).sorted_by(save => save.order)
-  var latest = (saves.first() else return false).written
-  for save in saves {
-    if latest - save.written > order_slack { return true }
-    latest = max(latest, save.written)
+  prove every save in @real_saves() { saves.has(save) }
+  prove every save in saves { @real_saves().has(save) }
+  goes_back_in_time(saves)
+}
+
+fn goes_back_in_time(saves: [Save]) -> Bool {
+  claim result == any at in 0..saves.size {
+    any earlier in 0..at { is_late(saves[earlier], saves[at]) }
+  }
+
+  var latest = 0
+  for at, save in saves {
+    invariant 0 <= latest <= at and (latest < at or at == 0)
+    invariant every done in 0..at { saves[done].written <= saves[latest].written }
+    invariant every done in 0..at {
+      every earlier in 0..done { not is_late(saves[earlier], saves[done]) }
+    }
+
+    if saves[latest].written - save.written > order_slack { return true }
+    if save.written > saves[latest].written { latest = at }
   }
 
   false
@@ -186,7 +206,7 @@ pub spec fn lines_lost_at(states: [State], at: Int) -> Int {
   lines.count_missing(states[at - 1].lines(), states[at].lines())
 }
 
-pub spec fn State.size_of_text(self) -> Int { lines.text_size(@first_save().contents.text) }
+pub spec fn State.size_of_text(self) -> Int { lines.bytes_in_lines(@first_save().contents.text) }
 
 // How far the text size dropped in the step to `states[at]`.
 pub spec fn bytes_lost_at(states: [State], at: Int) -> Int {

@@ -36,8 +36,18 @@ pub fn of(text: Str) -> Lines {
   lines
 }
 
-// Returns the bytes in the lines that `of` finds.
+// The bytes in the lines that `of` finds.
+pub spec fn bytes_in_lines(text: Str) -> Int {
+  opaque
+
+  text.trim_prefix(byte_order_mark)
+    .split_in(line_ends)
+    .sum(line => if line.is_blank() { 0 } else { unicode.trim(line).size })
+}
+
 pub fn text_size(text: Str) -> Size {
+  claim result == bytes_in_lines(text)
+
   var size: Size = 0
   for line in text.trim_prefix(byte_order_mark).split_in(line_ends) {
     if not line.is_blank() { size += unicode.trim(line).size }

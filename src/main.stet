@@ -189,6 +189,7 @@ fn thin(options: Options) -> Outcome {
   now = Clock.now()
   decided = plan.decide(surveys.map(found => found.history), rules, now, allowance)
   proof harm.what_may_go_is_uneventful(surveys, known, rules, now)
+  proof harm.what_may_go_is_in_sequence(surveys, rules, now)
 
   var outcome = Outcome.new(surveys, decided)
   if options.dry_run or outcome.surveys.is_empty() { return outcome }

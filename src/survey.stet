@@ -32,6 +32,12 @@ pub type Survey {
 
   claim every save in @history.empties { lines.is_blank(save.contents.text) }
 
+  claim if @piece.is_numbered() {
+    @history.is_out_of_order or history.are_in_sequence(@history.real_saves())
+  } else {
+    not @history.is_out_of_order
+  }
+
 // Whether each of these saves was either judged or set aside, and no others were.
 spec fn accounts_for(history: History, unreadable: Map<Text, Obstacle>, names: [Text]) -> Bool {
   every name: Text {
@@ -118,30 +124,30 @@ fn save_from(name: Text, stamp: Stamp, reading: Reading) -> Save {
   }
 }
 
-fn survey_piece(
-  folder: io.Folder,
-  known: Ledger,
-  piece: Piece,
-  files: [SaveFile],
-  moves: Moves,
-) -> Survey {
-  proved require every at in 0..files.size {
+spec fn are_sorted(files: [SaveFile]) -> Bool {
+  every at in 0..files.size {
     every earlier in 0..at { files[earlier].1.order <= files[at].1.order }
   }
+}
 
+// What a piece's files show, before the ledger's notes are taken into account.
+data Traced { tracer: Tracer, unreadable: Map<Text, Obstacle>, first_unread: Order? }
+
+fn trace_files(folder: io.Folder, files: [SaveFile], trail: Trail) -> Traced {
+  proved require are_sorted(files)
+  claim if succeeds { identical(result.tracer.inherited, trail) }
   claim if succeeds {
-    result.names == files.map(file => file.0) and result.piece == piece
+    accounts_for(result.tracer.history, result.unreadable, files.map(file => file.0))
   }
 
-  claim if succeeds { result.follows(known) }
   claim if succeeds {
-    every save in result.history.saves() { was_read(save) and is_listed(save, files) }
+    every save in result.tracer.history.saves() { was_read(save) and is_listed(save, files) }
   }
 
-  var tracer = Tracer.new(known.trail_of(piece).moved(moves)), unreadable = Map<Text, Obstacle>()
+  var tracer = Tracer.new(trail), unreadable = Map<Text, Obstacle>()
   var first_unread: Order? = none
   for at, (name, stamp) in files {
-    invariant identical(tracer.inherited, known.trail_of(piece).moved(moves))
+    invariant identical(tracer.inherited, trail)
     invariant accounts_for(tracer.history, unreadable, files[..at].map(file => file.0))
     invariant every state in tracer.history.states {
       every later in at..files.size { state.save.order <= files[later].1.order }
@@ -158,18 +164,55 @@ fn survey_piece(
     tracer.add(save_from(name, stamp, reading), reading.text)
   }
 
-  spec traced = tracer
+  Traced { tracer, unreadable, first_unread }
+}
+
+fn Survey.new(
+  known: Ledger,
+  piece: Piece,
+  names: List<Text>,
+  moves: Moves,
+  take traced: Traced,
+) -> Survey {
+  proved require identical(traced.tracer.inherited, known.trail_of(piece).moved(moves))
+  proved require accounts_for(traced.tracer.history, traced.unreadable, names)
+  claim result.names == names and result.piece == piece and result.follows(known)
+  claim result.history.saves() == (old traced).tracer.history.saves()
+
+  Traced { tracer, unreadable, first_unread } = take traced
   recalled = known.recall(tracer.history, tracer.walk.trail)
-  proof known.recall_is_faithful(recalled.states, traced)
+  proof known.recall_is_faithful(recalled.states, (old traced).tracer)
   is_out_of_order = piece.is_numbered() and recalled.has_late_save()
   Survey {
     piece,
-    names: files.map(file => file.0),
+    names,
     history: History { ..recalled, first_unread, is_out_of_order },
     trail: tracer.walk.trail,
     moves,
     unreadable,
   }
+}
+
+fn survey_piece(
+  folder: io.Folder,
+  known: Ledger,
+  piece: Piece,
+  files: [SaveFile],
+  moves: Moves,
+) -> Survey {
+  proved require are_sorted(files)
+
+  claim if succeeds {
+    result.names == files.map(file => file.0) and result.piece == piece
+  }
+
+  claim if succeeds { result.follows(known) }
+  claim if succeeds {
+    every save in result.history.saves() { was_read(save) and is_listed(save, files) }
+  }
+
+  traced = trace_files(folder, files, known.trail_of(piece).moved(moves))
+  Survey.new(known, piece, files.map(file => file.0), moves, traced)
 }
 
 // If that may not be known, the attempt to read it will say so.
