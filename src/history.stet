@@ -94,11 +94,8 @@ fn goes_back_in_time(saves: [Save]) -> Bool {
 
   var latest = 0
   for at, save in saves {
-    invariant 0 <= latest <= at and (latest < at or at == 0)
+    // Of the earlier saves, only the one that was written last has to be compared.
     invariant every done in 0..at { saves[done].written <= saves[latest].written }
-    invariant every done in 0..at {
-      every earlier in 0..done { not is_late(saves[earlier], saves[done]) }
-    }
 
     if saves[latest].written - save.written > order_slack { return true }
     if save.written > saves[latest].written { latest = at }

@@ -147,8 +147,6 @@ fn trace_files(folder: io.Folder, files: [SaveFile], trail: Trail) -> Traced {
   var tracer = Tracer.new(trail), unreadable = Map<Text, Obstacle>()
   var first_unread: Order? = none
   for at, (name, stamp) in files {
-    invariant identical(tracer.inherited, trail)
-    invariant accounts_for(tracer.history, unreadable, files[..at].map(file => file.0))
     invariant every state in tracer.history.states {
       every later in at..files.size { state.save.order <= files[later].1.order }
     }

@@ -238,9 +238,7 @@ proof fn earlier_names_differ(surveys: [Survey], at: Int) {
         + surveys[at].history.count_named(name)
       <= 1
   } by {
-    prove surveys.map(found => found.history).sum(history => history.count_named(name)) <= 1
     prove surveys.sum(found => found.history.count_named(name)) <= 1
-    prove surveys[at + 1..].sum(found => found.history.count_named(name)) >= 0
   }
 
   prove every done in surveys[..at] {
