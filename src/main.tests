@@ -775,8 +775,41 @@ test "renumbering saves that were measured already leaves just those that the mo
     for at in reverse 0..texts.size { renumber(at, at + shift + 1) }
     _ = run_command("saves -a 0B")
     real = List.filled_by(texts.size, at => Int(at)).filter(at => not texts[at].is_blank())
+
+    // A save that takes the name of a protected one with the same contents is protected too.
+    protected = must_survive(texts)
+    var expected = Set.of(protected)
+    for at in real {
+      if texts.get(at + shift + 1) != texts[at] { continue }
+      namesake = last_repeat(texts, at + shift + 1)
+      if protected.has(namesake) and namesake != real.last() {
+        expected.add(last_repeat(texts, at))
+      }
+    }
+
     expect real.filter(at => read_file("saves/cape.autosave{at + shift + 1}") == texts[at])
-      == must_survive(texts)
+      == expected.keys().sorted()
+  })
+}
+
+// Returns the position of the last save in this one's run of real saves with the same text.
+fn last_repeat(texts: [Text], first: Int) -> Int {
+  var last = first
+  for at in first..texts.size {
+    if texts[at] == texts[first] { last = at } else if not texts[at].is_blank() { break }
+  }
+
+  last
+}
+
+test "a save with a protected save's name and contents stays, even after renumbering"
+    with scenarios {
+  with_tool(() => {
+    for number, text in ["a", "b", "a", "b"] { autosave(number, text) }
+    _ = run_command("saves -a 1M")
+    for number in reverse 0..4 { renumber(number, number + 2) }
+    _ = run_command("saves -a 0B")
+    expect saves_left().size == 4
   })
 }
 
