@@ -247,14 +247,13 @@ pub fn Tracer.add(edit self, take save: Save, text: Str) {
     return
   }
 
-  current = lines.of(text)
+  lines.Measured { lines: current, text_size } = lines.measure(text)
   if current.is_empty() {
     @history.empties.push(save)
     return
   }
 
   line_count = current.size
-  text_size = lines.text_size(text)
   left_at = @history.states.last()?.save.order else Order { major: Int.min_value() }
   step = @walk.step(left_at, save.order, save.digest, current)
   if edit @history.states.last() is some(state) {

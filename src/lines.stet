@@ -20,23 +20,7 @@ pub spec fn is_blank(text: Str) -> Bool {
   every line in text.trim_prefix(byte_order_mark).split_in(line_ends) { line.is_blank() }
 }
 
-// Leaves out blank lines, and the space around the others.
-pub fn of(text: Str) -> Lines {
-  claim result.is_empty() == is_blank(text)
-
-  var lines = Set<Line>(), seen = Map<u64, Int>()
-  for line in text.trim_prefix(byte_order_mark).split_in(line_ends) {
-    if line.is_blank() { continue }
-    hash = xxh.xxh64(unicode.trim(line))
-    edit occurrence = seen.get_or_insert(hash, 0)
-    lines.add(hash +% u64(occurrence))
-    occurrence += 1
-  }
-
-  lines
-}
-
-// The bytes in the lines that `of` finds.
+// A save's text size.
 pub spec fn bytes_in_lines(text: Str) -> Int {
   opaque
 
@@ -45,16 +29,28 @@ pub spec fn bytes_in_lines(text: Str) -> Int {
     .sum(line => if line.is_blank() { 0 } else { unicode.trim(line).size })
 }
 
-pub fn text_size(text: Str) -> Size {
-  claim result == bytes_in_lines(text)
+pub data Measured { lines: Lines, text_size: Size }
 
-  var size: Size = 0
+// Leaves out blank lines, and the space around the others.
+pub fn measure(text: Str) -> Measured {
+  claim result.lines.is_empty() == is_blank(text)
+  claim result.text_size == bytes_in_lines(text)
+
+  var lines = Set<Line>(), seen = Map<u64, Int>(), text_size: Size = 0
   for line in text.trim_prefix(byte_order_mark).split_in(line_ends) {
-    if not line.is_blank() { size += unicode.trim(line).size }
+    if line.is_blank() { continue }
+    trimmed = unicode.trim(line)
+    text_size += trimmed.size
+    hash = xxh.xxh64(trimmed)
+    edit occurrence = seen.get_or_insert(hash, 0)
+    lines.add(hash +% u64(occurrence))
+    occurrence += 1
   }
 
-  size
+  Measured { lines, text_size }
 }
+
+pub fn of(text: Str) -> Lines { measure(text).lines }
 
 // A line that was edited counts as one lost and one added.
 pub data Change { added: Size = 0, lost: Size = 0 }

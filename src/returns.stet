@@ -222,14 +222,15 @@ pub fn Walk.step(
 
   @current = next
 
+  // Orders are slow to compare, and few footprints are near enough to need it.
+  half_step = change.total() / 2
   var nearest = Int.max_value(), is_exact = false, is_known = false
   for at, footprint in @trail.footprints {
-    if footprint.order <= left_at {
-      nearest = min(nearest, @gaps[at])
-      if footprint.digest == digest { is_exact = true }
+    if @gaps[at] <= half_step and footprint.order <= left_at { nearest = min(nearest, @gaps[at]) }
+    if footprint.digest == digest {
+      if footprint.order <= left_at { is_exact = true }
+      if left_at <= footprint.order <= order { is_known = true }
     }
-
-    if footprint.digest == digest and left_at <= footprint.order <= order { is_known = true }
   }
 
   if not is_known { @add_footprint(order, digest) }
