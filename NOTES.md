@@ -1,12 +1,7 @@
 # Notes
 
 ## Open questions
-- **Which save ends a direction that's undone over several saves?** The last one before the work is at or near an earlier state. So if 18 lines come in one save and go 5 at a time, the save that has 3 of them stays, and the one that has all 18 may be deleted. The furthest one could stay too.
-- **Should a save that can never be opened hold up its piece?** It does: the saves from there on stay until it can be read or is moved away, even beyond the allowance. Thinning past it could delete an abandoned direction.
-- **Should it work on a full disk?** It deletes nothing until the labels and the ledger are saved, so some room has to be freed by hand. It could delete empty saves and repeats first, with no record.
-- **Does the drafting program overwrite old saves?** If so, one that's rewritten in the instant between its last check and its deletion is lost. Moving each save aside before the check would narrow that, but a crash would leave saves under other names.
-- **What if the saves that always stay don't fit in the allowance?** They stay, all the others go, and the run says so.
-- **Is an empty save "the newest readable save"?** Both readings are met: it stays, and so does the newest save that has work in it.
+- **Should a save stay if the ledger protects it only by a comparison with the wrong neighbor?** It does, since every save that a ledger protects has to stay protected. That outranks "nothing measured in the wrong order counts". It affects a save that keeps its name, if an older version measured it out of order or in a split piece, or a run did before the wrong order showed. It can be most of a piece. Removing the ledger frees those saves, but also forgets what the deleted ones showed.
 
 ## Rules that must always hold
 1. I never lose the newest readable save of a piece.
@@ -23,10 +18,12 @@
 - A save with only white space, of any script, is empty. Real saves are compared across empty ones, so an empty save isn't itself a large deletion or a return.
 - Of several saves in a row with the same contents, the last one gets their reason, though the one written last stays too. A pause runs from the first of them to the next different save.
 - Going back to an earlier state's very lines is a return, however few were undone. Otherwise a return is near enough if it leaves the work at most half as far from an earlier state as from the save before, and at least 3 lines nearer.
+- A direction that's undone over several saves keeps the last save before the return, and not its fullest one.
 - The lines changed in a work-in-progress save are those that it added and lost, plus those that the next save lost from it.
-- A save that's both abandoned and before a large deletion is labeled as abandoned.
+- A save that's both abandoned and before a large deletion is labeled as abandoned. A deletion that's large both by lines and by size is labeled by lines.
 - Saves are ordered by their stamps, and then by their names. A numbered save's time is when it was last modified.
 - While a piece's numbers are out of order, the ledger keeps what it knew of the piece, and learns nothing. A save that can't be read doesn't put them out of order.
+- A stamp without milliseconds counts as .000. If a name has "autosave" and a number twice, the last is the counter.
 - Between saves of equal rank, the older goes first. All the pieces share one allowance.
 - The allowance needs a unit, so that a forgotten M can't delete nearly everything. K is 1,000 bytes and KiB is 1,024. Sizes are the files' lengths, not their blocks.
 - If some saves' times are in the future, the last of those stays, and so does the last of the others. Between saves written at the same time, the stamps decide.

@@ -52,33 +52,35 @@ The others go in this order, until the rest fit:
 ## Numbers that are out of order
 Numbers have to count up. If a numbered real save was last modified more than 60 seconds after a real save of its piece that comes later by name, as when a counter starts again, the cleaner doesn't guess the true order. All of that piece's real saves stay, labeled `undecided: the numbers are out of order`, and they count against the allowance.
 
-To have the piece thinned again, move the late saves away, or renumber them with `mv`, which keeps their times. Leave the earlier saves' names alone if you can, since the ledger knows them by name. A copy that takes over a minute can put the times out of order too, so copy the folder with `cp -a`.
+To have the piece thinned again, move the late saves away, or give them higher numbers with `mv`, which keeps their times. Leave the earlier saves' names alone if you can, since the ledger knows them by name. A copy that takes over a minute can put the times out of order too, so copy the folder with `cp -a`.
 
 ## The two files that it writes
 Both are in the folder, and neither counts against the allowance.
 - `thinsaves-labels.txt` gives each survivor's reason, even if the run is cut short.
 - `thinsaves.ledger` remembers what the deleted saves showed. **Keep it with the saves.** Without it, a later run may no longer see that a direction was abandoned. It takes about 15 bytes for each different line that you ever wrote, and 100 for each save in the folder.
 
-Both are written before anything is deleted, so the disk needs room for them.
+Both are written before anything is deleted, so the disk needs room for them. An older version's ledger still opens, but that version can't read one that this has written.
 
 ## How sure this is
 A *real* save is one that isn't empty. The numbers are those of the rules in NOTES.md.
 
 **Proved,** of the files that a run deletes, for the options that it was given and the saves that it judged:
 - (1) It never deletes a piece's newest real save, the save written last, or a newest save that's empty.
-- (2, 3) It never deletes the last save before a large deletion or a return, exact or near, even a return to a state whose saves are gone. That goes by the saves' own lines and by the ledger's notes. It leaves out one case: where the ledger shows that there was another state between two neighbors, and that the first has been measured already, only the notes count, since thinning may have left that gap.
+- (2, 3) It never deletes the last save before a large deletion, by lines or by size, or before a return, exact or near, even a return to a state whose saves are gone. That goes by the saves' own lines and by the ledger's notes. It leaves out one case: where the ledger shows that there was another state between two neighbors, and that the first has been measured already, only the notes count, since thinning may have left that gap. A drop in size is only left to a note that has one.
 - (2, 3) Given the first save of a piece that can't be read yet, it deletes neither the real save before that nor any real save after it.
-- (2, 3) Each ledger that it writes has the measurements of every real save that it judged and hasn't deleted, and the earlier states of their pieces. A ledger reads back as it was written, and the next run forgets none of the losses and returns that it has for a save that's unchanged.
+- (2, 3) Each ledger that it writes has the measurements of every real save that it judged and hasn't deleted, and the earlier states of their pieces, unless the piece's numbers are out of order. A ledger reads back as it was written, and the next run forgets none of the losses and returns that it has for a save that's unchanged.
 - (4) It deletes no real save unless the real saves are too large by themselves. Only a blank save counts as empty.
 - (5) It dooms saves in the order that's given above, and none while one of lower rank is kept. What's kept wouldn't have fitted without the last of them. It does fit, unless it's only saves that always stay. Each doomed save is deleted, or else has a reason for being left.
 - (6) It deletes only a save that it has read and its plan dooms, and no name is both doomed and kept. By then the ledger has been saved, the real survivors have been synced and read again, and the file itself has been read again, all with their contents unchanged.
 - (6) It writes only those two files, and a dry run writes and deletes nothing.
 - (7) Before it deletes anything, it has saved labels with a row and a reason for each save that it found. It only saves labels while every deletion is synced. A run that ends with no error leaves labels for all that are left. Once it has deleted a save, no disk error keeps it from going on to its report.
+- (8) It deletes no real save of a numbered piece in which one was written more than 60 seconds after another with a later stamp. The ledger's earlier states for that piece, and its notes on those saves, stay as they were.
 
 **Only tested:**
 - Finding the saves in the folder, reading their names, and telling which can't be judged, and which of those a later run may be able to read.
-- Turning a save's text into lines. The proofs start from those lines, and assume that this step returns.
-- Finding pauses, which of the lower ranks a real save gets, and that no save is taken for abandoned or for preceding a large deletion when it isn't.
+- Turning a save's text into lines, without the space around them. The proofs start from those lines, and assume that this step returns.
+- Finding pauses, which of the lower ranks a real save gets, and that no save is taken for abandoned or for preceding a large deletion when it isn't, nor a numbered piece for out of order.
+- Reading an older version's ledger, and telling which saves have been renumbered. The proofs start from the ledger as it's converted, and take a renumbered save's earlier state to be at its new number.
 - That a gap which the ledger explains hides nothing, so that thinning many times keeps the same protected saves as thinning once. That's compared with a plain model, also with saves that can't be read for a while.
 - The wording and layout of the labels, printing the report, and the exit codes.
 - Kills, power cuts, disk errors, two runs at once, and saves that change during a run.
