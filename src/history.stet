@@ -288,6 +288,14 @@ pub fn Tracer.add(edit self, take save: Save, text: Str) {
     }
   }
 
+  // Without these, the last step takes a long search.
+  proof @walk.trail.gaps_stay(old @walk.trail)
+
+  // A new footprint is no earlier than any state.
+  prove every at in (old @walk.trail).footprints.size..@walk.trail.footprints.size {
+    every state in states { state.save.order <= @walk.trail.footprints[at].order }
+  }
+
   prove every at in 1..states.size {
     is_return_on(@walk.trail, states, at) == is_return_on(old @walk.trail, states, at)
   }

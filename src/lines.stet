@@ -50,7 +50,11 @@ pub fn measure(text: Str) -> Measured {
   Measured { lines, text_size }
 }
 
-pub fn of(text: Str) -> Lines { measure(text).lines }
+pub fn of(text: Str) -> Lines {
+  claim result.is_empty() == is_blank(text)
+
+  measure(text).lines
+}
 
 // A line that was edited counts as one lost and one added.
 pub data Change { added: Size = 0, lost: Size = 0 }
