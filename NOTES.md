@@ -1,7 +1,7 @@
 # Notes
 
 ## Open questions
-- **Should a save stay if the ledger protects it only by a comparison with the wrong neighbor?** It does, since every save that a ledger protects has to stay protected. That outranks "nothing measured in the wrong order counts". It affects a save that keeps its name, if an older version measured it out of order or in a split piece, or a run did before the wrong order showed. It can be most of a piece. Removing the ledger frees those saves, but also forgets what the deleted ones showed.
+None.
 
 ## Rules that must always hold
 1. I never lose the newest readable save of a piece.
@@ -12,6 +12,8 @@
 6. Nothing is deleted but a save that the cleaner has read and judged, and a dry run changes nothing.
 7. Every save that stays says why.
 8. While a piece's numbers are out of order, none of its real saves is deleted.
+9. I never lose the start of a gradual deletion, however often the cleaner runs with the same options, even in the middle of the decline.
+10. Thinning many times finds the same gradual deletions as thinning once, apart from saves that were thinned before declines were followed.
 
 ## Other rules
 - An edited line counts as one lost and one added, so rewriting 20 lines is a large deletion. Moving a line, or changing blank lines or the space around a line, counts as nothing. A line ends with LF, CR or both.
@@ -21,13 +23,17 @@
 - A direction that's undone over several saves keeps the last save before the return, and not its fullest one.
 - The lines changed in a work-in-progress save are those that it added and lost, plus those that the next save lost from it.
 - A save that's both abandoned and before a large deletion is labeled as abandoned. A deletion that's large both by lines and by size is labeled by lines.
+- Declines are followed through the saves in the folder and those that the cleaner deleted, as if it had never run. One that someone else removed is left out, but a depth that was once measured is never forgotten.
+- A save that the cleaner deleted can't start a new or a deeper decline afterward, as it might once the real start is removed by hand. The next save that's left may start one instead.
+- A deleted save no longer counts in declines once another takes its name.
 - Saves are ordered by their stamps, and then by their names. A numbered save's time is when it was last modified.
 - While a piece's numbers are out of order, the ledger keeps what it knew of the piece, and learns nothing. A save that can't be read doesn't put them out of order.
 - A stamp without milliseconds counts as .000. If a name has "autosave" and a number twice, the last is the counter.
 - Between saves of equal rank, the older goes first. All the pieces share one allowance.
 - The allowance needs a unit, so that a forgotten M can't delete nearly everything. K is 1,000 bytes and KiB is 1,024. Sizes are the files' lengths, not their blocks.
 - If some saves' times are in the future, the last of those stays, and so does the last of the others. Between saves written at the same time, the stamps decide.
-- The ledger knows a save by its name and contents. One that's renamed or edited is judged afresh, so it may no longer count as abandoned.
+- The ledger knows a save by its name and contents. One that's renamed or edited is judged afresh, so it may no longer count as abandoned, or as the start of a gradual deletion.
+- A save that a ledger protects stays, even if it was compared with the wrong neighbor. Removing the ledger frees it, but also forgets what the deleted saves showed.
 - A save that's renumbered with its time kept isn't a return to itself. It may pass for one if it repeats a save that was thinned out, and then one more save stays.
 - Where an older ledger has no text sizes, the drop is measured between the saves that are left, even across a gap that thinning made.
 - Where an older ledger split a piece by its counters or milliseconds, the saves that are left are compared afresh. The losses, returns and earlier states that it has still count.
