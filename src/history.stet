@@ -32,9 +32,23 @@ pub data Facts {
   ending: Ending?,  // none until a different save follows
 }
 
+// Lines, and bytes of text.
+pub data Amounts { lines: Size = 0, bytes: Size = 0 }
+
+// The declines that start at a state. Their depths are 0 if none does.
+pub data Start { depths: Amounts = Amounts {}, is_going_on: Bool = false }
+
 // A run of saves with the same contents, which the drafting program leaves while nobody is working.
 // The last of them stands for the state.
-pub data State { save: Save, repeats: List<Save>, text_size: Size, facts: Facts }
+pub data State {
+  save: Save,
+  repeats: List<Save>,
+  text_size: Size,
+  facts: Facts,
+  start: Start = Start {},
+}
+
+pub fn State.amounts(self) -> Amounts { Amounts { lines: @facts.line_count, bytes: @text_size } }
 
 pub spec fn State.run(self) -> [Save] { @repeats + [@save] }
 
