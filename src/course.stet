@@ -88,7 +88,7 @@ fn Course.remembered(self, state: State) -> Amounts {
 }
 
 // A repeat needs no mark, since the last save of its state stands for it.
-pub fn Course.mark_doomed(edit self, states: [State], doomed: Set<Text>) {
+pub fn Course.with_marks_for(take self, states: [State], doomed: Set<Text>) -> Course {
   for state in states {
     save = state.save
     if doomed.has(save.name) {
@@ -100,4 +100,6 @@ pub fn Course.mark_doomed(edit self, states: [State], doomed: Set<Text>) {
       })
     }
   }
+
+  self
 }

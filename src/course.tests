@@ -11,7 +11,7 @@ fn Course.starts(
   var history = history_of(saves.map(((minute, count)) => (minute, draft(0, count))))
   history.first_unread = unread.map(minute => Order { major: minute })
   @follow(edit history)
-  @mark_doomed(history.states, Set.of(doomed.map(minute => "{minute}")))
+  self = @with_marks_for(history.states, Set.of(doomed.map(minute => "{minute}")))
   history.states
     .filter(state => state.start != Start {})
     .map(state => (state.save.order.major, Int(state.start.depths.lines), state.start.is_going_on))

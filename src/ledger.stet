@@ -3,6 +3,7 @@
 // the saves around it are gone. So a step is measured while both its saves exist, and noted here.
 import bytes { Bytes }
 import xxh
+import ./course { Course }
 import ./history { Ending, Facts, History, Save, State, Tracer }
 import ./lines { Digest }
 import ./names { Piece }
@@ -18,7 +19,11 @@ pub data Note {
 
 // A note stays until its save is thinned out, since a save that's missing or unreadable may be
 // back.
-pub data Ledger { notes: Map<Text, Note> = Map(), trails: Map<Piece, Trail> = Map() }
+pub data Ledger {
+  notes: Map<Text, Note> = Map(),
+  trails: Map<Piece, Trail> = Map(),
+  courses: Map<Piece, Course> = Map(),
+}
 
 Ledger is Bytes {
   is_saved = true
@@ -49,6 +54,8 @@ pub fn decode(contents: [u8]) -> Ledger? {
 }
 
 pub fn Ledger.trail_of(self, piece: Piece) -> Trail { @trails.get(piece) else Trail() }
+
+pub fn Ledger.course_of(self, piece: Piece) -> Course { @courses.get(piece) else Course {} }
 
 // A note doesn't apply to a file that has been rewritten.
 fn Ledger.note_on(self, save: Save) -> read Note? {

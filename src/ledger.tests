@@ -16,10 +16,13 @@ fn Shelf.thin(edit self, allowance: Int) -> Map<Int, Reason> {
     tracer.add(save_at(minute, @saves[minute]), @saves[minute])
   }
 
-  recalled = @ledger.recall(tracer.history, tracer.walk.trail)
+  var recalled = @ledger.recall(tracer.history, tracer.walk.trail)
+  var course = @ledger.course_of(piece)
+  course.follow(edit recalled)
   decided = plan.decide([recalled], usual, at_minute(1_000_000), allowance)
   doomed = Set.of(decided.doomed.map(ranked => ranked.save.name))
   @ledger.record(piece, recalled, tracer.walk.trail, doomed)
+  @ledger.courses[piece] = course.with_marks_for(recalled.states, doomed)
   @ledger.forget(doomed)
   @ledger = decode(@ledger.encode()) else panic("a ledger reads back")
   @saves.retain((minute, _) => not doomed.has("{minute}"))

@@ -6,6 +6,7 @@ import tasks
 import server/scenarios {
   CommandResult, check_concurrent, main_host, read_file, run_command, write_file,
 }
+import ./course
 import ./ledger
 import ./samples { draft }
 
@@ -1025,5 +1026,26 @@ test "a ledger whose pieces were split still shows a return to a deleted save" w
     write_file("saves/{next}", draft(100, 200) + each("", "hem"))
     expect kept_in(run_command("saves -a 0B"))
       .any(row => row.contains(abandoned) and row.contains("abandoned direction"))
+  })
+}
+
+fn saved_course() -> course.Course {
+  known = ledger.decode(disk_files()["saves/thinsaves.ledger"]) else panic("it was just saved")
+  known.courses.values()[0]
+}
+
+test "the ledger has a mark for each deleted state, and learns nothing while out of order"
+    with scenarios {
+  with_tool(() => {
+    for at, count in [100, 100, 90, 95] { autosave(at + 1, points(count)) }
+    _ = run_command("saves -a 0B")
+    learned = saved_course()
+    expect learned.marks.map(mark => (mark.order.major, Int(mark.amounts.lines)))
+      == [(2, 100), (3, 90)]
+    expect learned.depths.values().map(depths => depths.lines) == [10]
+
+    autosave(1, points(200))
+    expect run_command("saves -a 0B").stdout.count("out of order") == 2
+    expect saved_course() == learned
   })
 }

@@ -3,6 +3,7 @@ import file_details
 import file_trees
 import io
 import unix { Metadata }
+import ./course { Course }
 import ./history { Contents, History, Save, Tracer }
 import ./ledger { Ledger }
 import ./lines
@@ -18,6 +19,7 @@ pub type Survey {
   pub readonly names: List<Text>,  // of all the piece's saves, from first to last
   pub readonly history: History,
   pub readonly trail: Trail,
+  pub readonly course: Course,
   moves: Moves,  // of the footprints whose saves were renumbered
   pub readonly unreadable: Map<Text, Obstacle>,
 }
@@ -181,14 +183,10 @@ fn Survey.new(
   recalled = known.recall(tracer.history, tracer.walk.trail)
   proof known.recall_is_faithful(recalled.states, (old traced).tracer)
   is_out_of_order = piece.is_numbered() and recalled.has_late_save()
-  Survey {
-    piece,
-    names,
-    history: History { ..recalled, first_unread, is_out_of_order },
-    trail: tracer.walk.trail,
-    moves,
-    unreadable,
-  }
+  var history = History { ..recalled, first_unread, is_out_of_order }
+  var course = known.course_of(piece)
+  course.follow(edit history)
+  Survey { piece, names, history, trail: tracer.walk.trail, course, moves, unreadable }
 }
 
 fn survey_piece(

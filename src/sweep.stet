@@ -139,6 +139,7 @@ fn record_all(edit known: Ledger, surveys: [Survey], doomed: Set<Text>) {
     if found.history.is_out_of_order { continue }
     proof earlier_names_differ(surveys, at)
     known.record(found.piece, found.history, found.trail, doomed)
+    known.courses[found.piece] = found.course.with_marks_for(found.history.states, doomed)
   }
 }
 
