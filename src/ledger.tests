@@ -4,7 +4,7 @@ import ./ranking { Reason, Rules }
 import ./samples { at_minute, draft, save_at }
 
 const piece = Piece { before: "", after: "", is_dated: false }
-const usual = Rules { pause: 30m, large_deletion: 20 }
+const usual = Rules { pause: 30m, large_deletion: 20, gradual_deletion: 20 }
 
 // The saves of one piece by minute, and their ledger.
 data Shelf { saves: Map<Int, Text> = Map(), ledger: Ledger = Ledger {} }
@@ -55,7 +55,8 @@ test "a gap that thinning left isn't a large drop in size" {
   }
 
   expect shelf.thin(2400).keys().sorted() == [0, 15]
-  expect shelf.thin(0).keys() == [15]
+  expect shelf.thin(0)
+    == Map.of_pairs([(0, Reason.before_gradual_drop(1800, 2070)), (15, Reason.newest)])
 }
 
 test "when a protected save is removed by hand, the one before it takes its place" {

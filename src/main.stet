@@ -11,13 +11,20 @@ import ./sweep
 
 // Thins the automatic saves in a folder by what changed in them. A save is a text file with a date
 // and a time in its name, or the word "autosave" and a number.
+//
+// When a piece shrinks over several saves, the save before that decline stays while it's going on,
+// and for good if it's a gradual deletion: one that's as deep as --gradual-deletion, or takes a
+// quarter of the lines (at least 3) or of the text (at least 1,000 bytes). A decline ends when the
+// piece is back at its start, or 5 lines (250 bytes) above its lowest.
 data Options {
   folder: cli.File,
   allowance: Allowance,            // the room that the saves may take, such as 500K or 20M
   dry_run: Bool,                   // show what would be deleted, and change nothing
   pause: Pause = 30m,              // this long without a change ends a work session
   large_deletion: LineCount = 20,  // losing this many lines is a large deletion
-  numbered: Bool,                  // also take names such as cape.0017.txt for saves
+  // the depth of a gradual deletion, if not --large-deletion's
+  gradual_deletion: LineCount?,
+  numbered: Bool,  // also take names such as cape.0017.txt for saves
 }
 
 Options is cli.Cli {
@@ -25,6 +32,7 @@ Options is cli.Cli {
   allowance as "-a --allowance SIZE"
   dry_run as "-n --dry-run"
   large_deletion as "--large-deletion LINES"
+  gradual_deletion as "--gradual-deletion LINES"
 }
 
 type Pause = Duration where it > 0s, "must be longer than 0s"
@@ -73,7 +81,11 @@ claim before io.Folder.save(_, name, _, _, _) {
 }
 
 spec fn rules_in(options: Options) -> Rules {
-  Rules { pause: options.pause, large_deletion: options.large_deletion }
+  Rules {
+    pause: options.pause,
+    large_deletion: options.large_deletion,
+    gradual_deletion: options.gradual_deletion else options.large_deletion,
+  }
 }
 
 // Whether the plan was made from the folder and its ledger, as the options say.
@@ -184,7 +196,12 @@ fn thin(options: Options) -> Outcome {
 
   known = sweep.load_ledger(folder)
   surveys = survey.of(folder, known, options.numbered)
-  rules = Rules { pause: options.pause, large_deletion: options.large_deletion }
+  rules = Rules {
+    pause: options.pause,
+    large_deletion: options.large_deletion,
+    gradual_deletion: options.gradual_deletion else options.large_deletion,
+  }
+
   allowance = options.allowance.bytes
   now = Clock.now()
   decided = plan.decide(surveys.map(found => found.history), rules, now, allowance)

@@ -315,6 +315,7 @@ test "a mistaken command line is refused" with scenarios {
       "saves -a lots",
       "saves -a 1M --pause 0s",
       "saves -a 1M --large-deletion 0",
+      "saves -a 1M --gradual-deletion 0",
       "nowhere -a 1M",
       "saves/cape.txt -a 1M",
     )
@@ -496,9 +497,15 @@ test "a doomed save that someone else removes, at whatever moment, isn't reporte
   })
 }
 
-// A plain model of the saves that always stay, which compares every save with every earlier one.
-// A draft's lines are all different.
+// A plain model of the saves that always stay.
 fn must_survive(texts: [Text]) -> List<Int> {
+  starts = samples.declines_in(texts).filter(decline => decline.is_gradual or decline.is_going_on)
+  Set.of(landmarks(texts) + starts.map(decline => decline.start)).keys().sorted()
+}
+
+// Those that stay for a single step, or as the newest. It compares every save with every earlier
+// one. A draft's lines are all different.
+fn landmarks(texts: [Text]) -> List<Int> {
   var real = List<(Int, Set<Str>)>(), positions = List<Int>()
   for at, text in texts {
     if not text.is_blank() { real.push((at, Set.of(text.lines()))) }
@@ -778,12 +785,14 @@ test "renumbering saves that were measured already leaves just those that the mo
     real = List.filled_by(texts.size, at => Int(at)).filter(at => not texts[at].is_blank())
 
     // A save that takes the name of a protected one with the same contents is protected too.
-    protected = must_survive(texts)
-    var expected = Set.of(protected)
+    protected = landmarks(texts)
+    gradual = samples.declines_in(texts).filter(decline => decline.is_gradual)
+    var expected = Set.of(must_survive(texts))
     for at in real {
       if texts.get(at + shift + 1) != texts[at] { continue }
       namesake = last_repeat(texts, at + shift + 1)
-      if protected.has(namesake) and namesake != real.last() {
+      if (protected.has(namesake) and namesake != real.last())
+          or gradual.any(decline => decline.start == at + shift + 1) {
         expected.add(last_repeat(texts, at))
       }
     }
@@ -835,11 +844,11 @@ test "a drop of 1,000 bytes that's a quarter of the text is a large deletion" wi
           keep    cuff_2027-01-05_14-05.svg     2 B  newest readable save
 
         hood_*.svg
-          delete  hood_2027-01-05_14-00.svg  4.0 kB  work in progress: 2 lines changed
-          keep    hood_2027-01-05_14-05.svg  3.0 kB  newest readable save
+          keep  hood_2027-01-05_14-00.svg  4.0 kB  undecided: the piece has shrunk since this save
+          keep  hood_2027-01-05_14-05.svg  3.0 kB  newest readable save
 
-        Would delete 2 saves (5.0 kB) and keep 4 (10.0 kB). The allowance is 0 B.
-        The saves that always stay exceed the allowance by 10.0 kB.
+        Would delete 1 save (1.0 kB) and keep 5 (14.0 kB). The allowance is 0 B.
+        The saves that always stay exceed the allowance by 14.0 kB.
 
         """,
     }

@@ -3,8 +3,9 @@ import ./history { History, Save, State, bytes_in }
 import ./names { Order }
 
 pub data Rules {
-  pause: Duration,      // a session has ended once the work stands still for this long
-  large_deletion: Int,  // losing this many lines is a large deletion in a save of any size
+  pause: Duration,        // a session has ended once the work stands still for this long
+  large_deletion: Int,    // losing this many lines is a large deletion in a save of any size
+  gradual_deletion: Int,  // and so is a decline that's this many lines deep
 }
 
 pub type Reason =
@@ -16,6 +17,9 @@ pub type Reason =
   | abandoned(lost: Size)
   | before_large_deletion(lost: Size, line_count: Size)
   | before_large_drop(bytes_lost: Size, text_size: Size)
+  | before_gradual_deletion(lost: Size, line_count: Size)
+  | before_gradual_drop(bytes_lost: Size, text_size: Size)
+  | shrinking
   | session_end(pause: Duration)
   | progress(lines: Int)
   | repeat
@@ -32,6 +36,8 @@ pub table tier_of(reason: Reason) -> Tier {
   :newest or :newest_but_empty or :last_written => :protected
   :abandoned(_) or :before_large_deletion(_, _) => :protected
   :before_large_drop(_, _)                      => :protected
+  :before_gradual_deletion(_, _)                => :protected
+  :before_gradual_drop(_, _) or :shrinking      => :protected
   :undecided or :out_of_order                   => :protected
 }
 
@@ -74,8 +80,8 @@ spec fn goes_before(reason: Reason, other: Reason) -> Bool {
 }
 
 // In a short save, a quarter of the lines is a large deletion too, but one or two lines never are.
-fn is_large_deletion(lost: Size, line_count: Size, rules: Rules) -> Bool {
-  lost >= rules.large_deletion or (lost >= 3 and 4 * lost >= line_count)
+fn is_large_deletion(lost: Size, line_count: Size, least_lost: Int) -> Bool {
+  lost >= least_lost or (lost >= 3 and 4 * lost >= line_count)
 }
 
 // A few lines can hold most of the work, so a large drop in text size is a large deletion too.
@@ -88,7 +94,7 @@ fn reason_from(state: State, rules: Rules) -> Reason {
   facts = state.facts
   ending = facts.ending else return :progress(facts.change.total())
   if ending.is_abandoned { return :abandoned(ending.lost) }
-  if is_large_deletion(ending.lost, facts.line_count, rules) {
+  if is_large_deletion(ending.lost, facts.line_count, rules.large_deletion) {
     return :before_large_deletion(ending.lost, facts.line_count)
   }
 
@@ -98,6 +104,25 @@ fn reason_from(state: State, rules: Rules) -> Reason {
 
   if ending.pause >= rules.pause { return :session_end(ending.pause) }
   :progress(facts.change.total() + ending.lost)
+}
+
+// The reason to keep a state for the declines that it starts, if there is one.
+fn reason_from_start(state: State, rules: Rules) -> Reason? {
+  depths = state.start.depths
+  if is_large_deletion(depths.lines, state.facts.line_count, rules.gradual_deletion) {
+    return :before_gradual_deletion(depths.lines, state.facts.line_count)
+  }
+
+  if is_large_drop(depths.bytes, state.text_size) {
+    return :before_gradual_drop(depths.bytes, state.text_size)
+  }
+
+  if state.start.is_going_on { :shrinking } else { none }
+}
+
+// These reasons give way to any other that always keeps a save.
+fn is_for_decline(reason: Reason) -> Bool {
+  reason is :before_gradual_deletion(_, _) | :before_gradual_drop(_, _) | :shrinking
 }
 
 // When a save was written. Many can share one time, and then their names decide.
@@ -153,12 +178,21 @@ pub spec fn is_landmark(states: [State], at: Int, rules: Rules) -> Bool {
     or (ending.bytes_lost is some(bytes) and bytes >= 1000 and 4 * bytes >= states[at].text_size)
 }
 
+// Whether this state starts a gradual deletion, or a decline that may still become one.
+pub spec fn is_kept_start(state: State, rules: Rules) -> Bool {
+  depths = state.start.depths
+  state.start.is_going_on
+    or depths.lines >= rules.gradual_deletion
+    or (depths.lines >= 3 and 4 * depths.lines >= state.facts.line_count)
+    or (depths.bytes >= 1000 and 4 * depths.bytes >= state.text_size)
+}
+
 spec fn real_must_stay(save: Save, history: History, rules: Rules, now: Moment) -> Bool {
   history.is_out_of_order
     or is_written_last(save, history.real_saves(), now)
     or is_undecided(save, history.real_saves(), history.first_unread)
     or any at, state in history.states {
-      state.save == save and is_landmark(history.states, at, rules)
+      state.save == save and (is_landmark(history.states, at, rules) or is_kept_start(state, rules))
     }
 }
 
@@ -178,12 +212,16 @@ fn rank_states(states: [State], rules: Rules) -> List<Ranked> {
   claim every at, ranked in result {
     ranked.save == states[at].save
       and not ranked.is_empty()
-      and ranked.is_protected() == is_landmark(states, at, rules)
+      and ranked.is_protected()
+        == (is_landmark(states, at, rules) or is_kept_start(states[at], rules))
   }
 
-  List.filled_by(states.size, at => Ranked {
-    save: states[at].save,
-    reason: if at == states.size - 1 { :newest } else { reason_from(states[at], rules) },
+  List.filled_by(states.size, at => {
+    state = states[at]
+    reason: Reason = if at == states.size - 1 { :newest } else { reason_from(state, rules) }
+    ranked = Ranked { save: state.save, reason }
+    if ranked.is_protected() { return ranked }
+    Ranked { ..ranked, reason: reason_from_start(state, rules) else reason }
   })
 }
 
@@ -211,7 +249,7 @@ fn rank_real(history: History, rules: Rules, now: Moment) -> List<Ranked> {
     save: ranked.save,
     reason: if history.is_out_of_order {
       :out_of_order
-    } else if ranked.is_protected() {
+    } else if ranked.is_protected() and not is_for_decline(ranked.reason) {
       ranked.reason
     } else if last.has(ranked.save) {
       :last_written

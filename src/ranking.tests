@@ -1,6 +1,7 @@
+import ./course { Course }
 import ./samples { at_minute, draft, history_of }
 
-const usual = Rules { pause: 30m, large_deletion: 20 }
+const usual = Rules { pause: 30m, large_deletion: 20, gradual_deletion: 20 }
 
 fn reasons_in(history: History) -> List<Reason> {
   rank(history, usual, at_minute(10_000))
@@ -103,6 +104,54 @@ test "from the last real save before one that can't be read yet, they all stay" 
   expect reasons_in(History { ..history, first_unread: Order { major: 20 } })
     == [:progress(2), :repeat, :undecided, :empty, :undecided, :undecided, :newest]
   expect reasons_in(History { ..history, first_unread: Order { major: 40 } }) == reasons_in(history)
+}
+
+fn followed(take history: History) -> History {
+  var course = Course {}
+  course.follow(edit history)
+  history
+}
+
+// Returns the reason of the first of some saves, which have these numbers of lines.
+fn first_reason(counts: [Int]) -> Reason {
+  saves = List.filled_by(counts.size, at => (Int(at), draft(0, counts[at])))
+  reasons_in(followed(history_of(saves)))[0]
+}
+
+test "a decline is a gradual deletion from 20 lines, or from a quarter of its start and 3 lines" {
+  expect first_reason([100, 90, 80]) == :before_gradual_deletion(20, 100)
+  expect first_reason([100, 90, 81]) == :shrinking
+  expect first_reason([40, 35, 30]) == :before_gradual_deletion(10, 40)
+  expect first_reason([41, 36, 31]) == :shrinking
+  expect first_reason([4, 2, 1]) == :before_gradual_deletion(3, 4)
+  expect first_reason([3, 2, 1]) == :shrinking
+}
+
+test "the start of a shallow decline is ranked as any other save once that has ended" {
+  expect first_reason([100, 90, 81, 86]) == :progress(110)
+}
+
+test "a gradual deletion is labeled by lines if it can be, and otherwise by size" {
+  (count, expected) = each(
+    (80, Reason.before_gradual_deletion(20, 101)),
+    (81, Reason.before_gradual_drop(1552, 2790)),
+  )
+
+  history = history_of([
+    (0, draft(0, 100) + "M".repeat(2000)),
+    (5, draft(0, 90) + "M".repeat(1300)),
+    (10, draft(0, count) + "M".repeat(600)),
+  ])
+
+  expect reasons_in(followed(history))[0] == expected
+}
+
+test "a start that always stays for another reason is labeled with that" {
+  expect first_reason([100, 80, 70]) == :before_large_deletion(20, 100)
+
+  var history = history_of([(0, draft(0, 100)), (5, draft(0, 90)), (10, draft(0, each(80, 85)))])
+  history.states[0].save.written = at_minute(60)
+  expect reasons_in(followed(history))[0] == :last_written
 }
 
 test "reasons rank from empty saves up to those that always stay" {

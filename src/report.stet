@@ -35,6 +35,11 @@ fn label(reason: Reason) -> Text {
       "before a large deletion: {lost} of {lines_text(count)} then lost"
     :before_large_drop(lost, size) =>
       "before a large deletion: {size_text(lost)} of {size_text(size)} then lost"
+    :before_gradual_deletion(lost, count) =>
+      "before a gradual deletion: {lost} of {lines_text(count)} then lost"
+    :before_gradual_drop(lost, size) =>
+      "before a gradual deletion: {size_text(lost)} of {size_text(size)} then lost"
+    :shrinking => "undecided: the piece has shrunk since this save"
     :session_end(pause) => "end of a work session: a pause of {pause_text(pause)}"
     :progress(lines) => "work in progress: {lines_text(lines)} changed"
     :repeat => "same as the next save"
