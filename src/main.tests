@@ -1058,3 +1058,219 @@ test "the ledger has a mark for each deleted state, and learns nothing while out
     expect saved_course() == learned
   })
 }
+
+// Returns the points from `first` up to `end`, and then some lines of a hem.
+fn cut(first: Int, end: Int, hems: Int = 0) -> Text {
+  draft(first, end).replace("point", "pt") + draft(0, hems).replace("point", "hem")
+}
+
+// Writes a piece's saves, five minutes apart from 14:00 on.
+fn save_series(piece: Str, texts: [Text], extension: Str = "txt") {
+  for at, text in texts {
+    write_file("saves/{piece}_2027-01-05_14-{(5 * at).zero_pad(2)}.{extension}", text)
+  }
+}
+
+test "the fullest save before a gradual deletion stays" with scenarios {
+  with_tool(() => {
+    save_series("cape", List.filled_by(8, at => cut(15 * at, 200)) + [cut(105, 200, 5)])
+    save_series("cuff", [cut(0, 16), cut(0, 16), cut(2, 16), ""])
+    write_file("saves/cuff_2027-01-05_16-15.txt", cut(4, 16))
+    expect run_command("saves -a 2500B -n") == CommandResult {
+      stdout: """
+        cape_*.txt
+          keep    cape_2027-01-05_14-00.txt  1.3 kB  before a gradual deletion: 105 of 200 lines then lost
+          delete  cape_2027-01-05_14-05.txt  1.2 kB  work in progress: 30 lines changed
+          delete  cape_2027-01-05_14-10.txt  1.1 kB  work in progress: 30 lines changed
+          delete  cape_2027-01-05_14-15.txt  1.0 kB  work in progress: 30 lines changed
+          delete  cape_2027-01-05_14-20.txt   940 B  work in progress: 30 lines changed
+          delete  cape_2027-01-05_14-25.txt   850 B  work in progress: 30 lines changed
+          delete  cape_2027-01-05_14-30.txt   760 B  work in progress: 30 lines changed
+          delete  cape_2027-01-05_14-35.txt   665 B  work in progress: 15 lines changed
+          keep    cape_2027-01-05_14-40.txt   695 B  newest readable save
+
+        cuff_*.txt
+          delete  cuff_2027-01-05_14-00.txt  86 B  same as the next save
+          keep    cuff_2027-01-05_14-05.txt  86 B  before a gradual deletion: 4 of 16 lines then lost
+          keep    cuff_2027-01-05_14-10.txt  76 B  end of a work session: a pause of 2 hours
+          delete  cuff_2027-01-05_14-15.txt   0 B  empty
+          keep    cuff_2027-01-05_16-15.txt  66 B  newest readable save
+
+        Would delete 9 saves (6.7 kB) and keep 5 (2.2 kB). The allowance is 2.5 kB.
+
+        """,
+    }
+  })
+}
+
+test "regaining 4 lines doesn't end a decline, but 5 do" with scenarios {
+  with_tool(() => {
+    save_series("cape", [
+      cut(0, 100),
+      cut(10, 100),
+      cut(10, 100, 4),
+      cut(24, 100, 4),
+      cut(24, 100, 9),
+    ])
+    save_series("hood", [
+      cut(0, 100),
+      cut(10, 100),
+      cut(10, 100, 5),
+      cut(25, 100, 5),
+      cut(29, 100, 5),
+      cut(29, 100, 10),
+    ])
+    expect run_command("saves -a 0B -n") == CommandResult {
+      exit_code: 1,
+      stdout: """
+        cape_*.txt
+          keep    cape_2027-01-05_14-00.txt  590 B  before a gradual deletion: 20 of 100 lines then lost
+          delete  cape_2027-01-05_14-05.txt  540 B  work in progress: 10 lines changed
+          delete  cape_2027-01-05_14-10.txt  564 B  work in progress: 18 lines changed
+          delete  cape_2027-01-05_14-15.txt  480 B  work in progress: 14 lines changed
+          keep    cape_2027-01-05_14-20.txt  510 B  newest readable save
+
+        hood_*.txt
+          delete  hood_2027-01-05_14-00.txt  590 B  work in progress: 110 lines changed
+          delete  hood_2027-01-05_14-05.txt  540 B  work in progress: 10 lines changed
+          delete  hood_2027-01-05_14-10.txt  570 B  work in progress: 20 lines changed
+          delete  hood_2027-01-05_14-15.txt  480 B  work in progress: 19 lines changed
+          delete  hood_2027-01-05_14-20.txt  456 B  work in progress: 4 lines changed
+          keep    hood_2027-01-05_14-25.txt  486 B  newest readable save
+
+        Would delete 8 saves (4.2 kB) and keep 3 (1.6 kB). The allowance is 0 B.
+        The saves that always stay exceed the allowance by 1.6 kB.
+
+        """,
+    }
+  })
+}
+
+fn drawing(text_size: Int) -> Text { "<svg>\n{"M".repeat(text_size - 11)}\n</svg>\n" }
+
+test "declines in text size are followed too" with scenarios {
+  with_tool(() => {
+    save_series("cape", [4000, 3400, 3649, 3000, 3250].map(size => drawing(size)), "svg")
+    save_series("hood", [2000, 1500, 1001, 1251, 1240].map(size => drawing(size)), "svg")
+    expect run_command("saves -a 0B -n") == CommandResult {
+      exit_code: 1,
+      stdout: """
+        cape_*.svg
+          keep    cape_2027-01-05_14-00.svg  4.0 kB  before a gradual deletion: 1.0 kB of 4.0 kB then lost
+          delete  cape_2027-01-05_14-05.svg  3.4 kB  work in progress: 3 lines changed
+          delete  cape_2027-01-05_14-10.svg  3.7 kB  work in progress: 3 lines changed
+          delete  cape_2027-01-05_14-15.svg  3.0 kB  work in progress: 3 lines changed
+          keep    cape_2027-01-05_14-20.svg  3.3 kB  newest readable save
+
+        hood_*.svg
+          delete  hood_2027-01-05_14-00.svg  2.0 kB  work in progress: 4 lines changed
+          delete  hood_2027-01-05_14-05.svg  1.5 kB  work in progress: 3 lines changed
+          delete  hood_2027-01-05_14-10.svg  1.0 kB  work in progress: 3 lines changed
+          keep    hood_2027-01-05_14-15.svg  1.3 kB  undecided: the piece has shrunk since this save
+          keep    hood_2027-01-05_14-20.svg  1.2 kB  newest readable save
+
+        Would delete 6 saves (14.6 kB) and keep 4 (9.8 kB). The allowance is 0 B.
+        The saves that always stay exceed the allowance by 9.8 kB.
+
+        """,
+    }
+  })
+}
+
+test "a gradual deletion is as deep as a large one by default" with scenarios {
+  with_tool(() => {
+    save_series("cape", [cut(0, 60), cut(12, 60), cut(17, 60)])
+    save_series("hood", [cut(0, 60), cut(6, 60), cut(12, 60)])
+    expect run_command("saves -a 0B -n --large-deletion 10") == CommandResult {
+      exit_code: 1,
+      stdout: """
+        cape_*.txt
+          keep    cape_2027-01-05_14-00.txt  350 B  before a large deletion: 12 of 60 lines then lost
+          delete  cape_2027-01-05_14-05.txt  288 B  work in progress: 17 lines changed
+          keep    cape_2027-01-05_14-10.txt  258 B  newest readable save
+
+        hood_*.txt
+          keep    hood_2027-01-05_14-00.txt  350 B  before a gradual deletion: 12 of 60 lines then lost
+          delete  hood_2027-01-05_14-05.txt  320 B  work in progress: 12 lines changed
+          keep    hood_2027-01-05_14-10.txt  288 B  newest readable save
+
+        Would delete 2 saves (608 B) and keep 4 (1.2 kB). The allowance is 0 B.
+        The saves that always stay exceed the allowance by 1.2 kB.
+
+        """,
+    }
+  })
+}
+
+test "a decline goes on from run to run, and each run applies its own option to the depth"
+    with scenarios {
+  with_tool(() => {
+    save_series("cape", [cut(0, 120), cut(6, 120), cut(12, 120)])
+    expect run_command("saves -a 0B") == CommandResult {
+      exit_code: 1,
+      stdout: """
+        cape_*.txt
+          keep  cape_2027-01-05_14-00.txt  730 B  undecided: the piece has shrunk since this save
+          keep  cape_2027-01-05_14-10.txt  668 B  newest readable save
+
+        Deleted 1 save (700 B) and kept 2 (1.4 kB). The allowance is 0 B.
+        The saves that always stay exceed the allowance by 1.4 kB.
+
+        """,
+    }
+
+    save("14-15", cut(24, 120))
+    save("14-20", cut(24, 120, 2))
+    save("14-25", cut(24, 120, 8))
+    expect run_command("saves -a 0B") == CommandResult {
+      exit_code: 1,
+      stdout: """
+        cape_*.txt
+          keep  cape_2027-01-05_14-00.txt  730 B  before a gradual deletion: 24 of 120 lines then lost
+          keep  cape_2027-01-05_14-25.txt  644 B  newest readable save
+
+        Deleted 3 saves (1.9 kB) and kept 2 (1.4 kB). The allowance is 0 B.
+        The saves that always stay exceed the allowance by 1.4 kB.
+
+        """,
+    }
+
+    expect run_command("saves -a 0B --gradual-deletion 24") == CommandResult {
+      exit_code: 1,
+      stdout: """
+        cape_*.txt
+          keep  cape_2027-01-05_14-00.txt  730 B  before a gradual deletion: 24 of 120 lines then lost
+          keep  cape_2027-01-05_14-25.txt  644 B  newest readable save
+
+        Deleted 0 saves (0 B) and kept 2 (1.4 kB). The allowance is 0 B.
+        The saves that always stay exceed the allowance by 1.4 kB.
+
+        """,
+    }
+
+    expect run_command("saves -a 0B --gradual-deletion 25") == CommandResult {
+      exit_code: 1,
+      stdout: """
+        cape_*.txt
+          keep  cape_2027-01-05_14-25.txt  644 B  newest readable save
+
+        Deleted 1 save (730 B) and kept 1 (644 B). The allowance is 0 B.
+        The saves that always stay exceed the allowance by 644 B.
+
+        """,
+    }
+  })
+}
+
+test "a decline keeps its start while a save in it can't be read" with scenarios {
+  with_tool(() => {
+    save_series("cape", [cut(0, 100), cut(10, 100), cut(20, 100), cut(20, 100, 16)])
+    main_host().edit_disk(disk => { disk.denied = ["saves/{cape("14-10")}"] })
+    expect kept_in(run_command("saves -a 0B"))[0]
+      == "keep {cape("14-00")} 590 B undecided: the piece has shrunk since this save"
+
+    main_host().edit_disk(disk => { disk.denied = [] })
+    expect kept_in(run_command("saves -a 0B"))[0]
+      == "keep {cape("14-00")} 590 B before a gradual deletion: 20 of 100 lines then lost"
+  })
+}
