@@ -1,5 +1,6 @@
 // These tests run the real main on a simulated machine.
 import file_details
+import printf
 import sim
 import system { FileTime }
 import tasks
@@ -1272,5 +1273,150 @@ test "a decline keeps its start while a save in it can't be read" with scenarios
     main_host().edit_disk(disk => { disk.denied = [] })
     expect kept_in(run_command("saves -a 0B"))[0]
       == "keep {cape("14-00")} 590 B before a gradual deletion: 20 of 100 lines then lost"
+  })
+}
+
+// A version that followed no declines wrote this, as it deleted saves of 14, 12 and 11 lines from
+// between these two.
+const no_declines_ledger: [u8] = embed "golden/no_declines.ledger"
+
+test "across a gap from before declines were followed, they're measured on the saves that are left"
+    with scenarios {
+  with_tool(() => {
+    write_file("saves/thinsaves.ledger", no_declines_ledger)
+    save("13-00", cut(0, 16))
+    save("14-20", cut(5, 16, 1))
+    for _ in 0..2 {
+      expect kept_in(run_command("saves -a 0B"))[0]
+        == "keep {cape("13-00")} 86 B before a gradual deletion: 4 of 16 lines then lost"
+    }
+  })
+}
+
+test "whatever fails in the middle of a decline, its start stays and its depth is right"
+    with scenarios {
+  with_tool(() => {
+    save_series("cape", [
+      cut(0, 100),
+      cut(10, 100),
+      cut(10, 100, 5),
+      cut(25, 100, 5),
+      cut(25, 100, 7),
+    ])
+    simulate(() => { _ = run_command("saves -a 0B") })
+    save("14-25", cut(32, 100, 7))
+    expect kept_in(run_command("saves -a 0B")) == [
+      "keep {cape("14-10")} 570 B before a gradual deletion: 20 of 95 lines then lost",
+      "keep {cape("14-25")} 450 B newest readable save",
+    ]
+  })
+}
+
+// A step that's too small to be a large deletion by itself, so that declines decide what stays.
+type Trim = erase(FewLines) | write(FewLines) | shorten(Fifties) | lengthen(Fifties) | rest | blank
+type FewLines = Int where 1 <= it <= 7
+type Fifties = Int where 1 <= it <= 15
+
+// A draft, and a long line after it.
+data Trimmed { first: Int = 0, end: Int = 40, outline: Int = 2000 }
+
+fn Trimmed.save_after(edit self, trim: Trim) -> Text {
+  match trim {
+    :erase(count) => @first = min(@first + count, @end)
+    :write(count) => @end += count
+    :shorten(fifties) => @outline = max(@outline - 50 * fifties, 1)
+    :lengthen(fifties) => @outline += 50 * fifties
+    :rest => {}
+    :blank => return "\n"
+  }
+
+  draft(@first, @end) + "M".repeat(@outline)
+}
+
+// Returns the labels that the model gives for declines, by the position of the save.
+fn decline_labels(texts: [Text], least_lines: Int) -> Map<Int, Text> {
+  declines = samples.declines_in(texts, least_lines)
+  var labels = Map<Int, Text>()
+  for decline in declines {
+    if decline.is_going_on {
+      labels[decline.start] = "undecided: the piece has shrunk since this save"
+    }
+  }
+
+  for decline in reverse declines {
+    if not decline.is_gradual { continue }
+    depth = decline.top - decline.lowest
+    lost = if decline.is_in_bytes {
+      "{printf.format_size(depth, :decimal)} of {printf.format_size(decline.top, :decimal)}"
+    } else {
+      "{depth} of {decline.top} lines"
+    }
+
+    labels[decline.start] = "before a gradual deletion: {lost} then lost"
+  }
+
+  for at in landmarks(texts) { _ = labels.swap_remove(at) }
+  labels
+}
+
+// Returns the labels of the saves that are kept, by their numbers.
+fn labels_in(result: CommandResult) -> Map<Int, Text> {
+  Map.of(kept_in(result), row => {
+    words = row.words().list()
+    number = words[1].trim_prefix("cape.autosave").to_int() else panic("they're all numbered")
+    (number, words[4..].join(" "))
+  })
+}
+
+fn expect_declines(result: CommandResult, take expected: Map<Int, Text>, was_hampered: Bool) {
+  var labels = labels_in(result)
+
+  // The saves on either side of an unreadable one are compared, and that protection lasts.
+  if was_hampered {
+    for at, label in labels {
+      if label.starts_with("before a large deletion") or label.starts_with("abandoned") {
+        _ = expected.swap_remove(at)
+      }
+    }
+  }
+
+  labels.retain((_, label) => label.contains("gradual") or label.contains("shrunk"))
+  expect labels == expected
+}
+
+// The locked save is counted back from the newest.
+data TrimmingRun { allowance: u16, locked: samples.Amount? }
+
+test "however often it runs, and whatever can't be read for a while, it finds the model's declines" (
+  events: List<(Trim, Trim, TrimmingRun?)>,
+  least_lines: FewLines?,
+) with scenarios {
+  set_time_limit(120s)
+  with_tool(() => {
+    option = if least_lines is some(count) { " --gradual-deletion {count}" } else { "" }
+    var work = Trimmed {}, texts = List<Text>(), was_hampered = false
+    for (first, second, planned) in events {
+      for trim in [first, second] {
+        text = work.save_after(trim)
+        write_file("saves/cape.autosave{texts.size}", text)
+        texts.push(text)
+      }
+
+      run = planned else continue
+      if run.locked is some(back) {
+        locked = "saves/cape.autosave{texts.size - 1 - back % texts.size}"
+        main_host().edit_disk(disk => { disk.denied = [locked] })
+        was_hampered = true
+      }
+
+      result = run_command("saves -a {run.allowance % 16_000}B{option}")
+      main_host().edit_disk(disk => { disk.denied = [] })
+      if run.locked is none {
+        expect_declines(result, decline_labels(texts, least_lines else 20), was_hampered)
+      }
+    }
+
+    last = run_command("saves -a 0B{option}")
+    expect_declines(last, decline_labels(texts, least_lines else 20), was_hampered)
   })
 }
