@@ -10,7 +10,7 @@ fn Course.starts(
 ) -> List<(Int, Int, Bool)> {
   var history = history_of(saves.map(((minute, count)) => (minute, draft(0, count))))
   history.first_unread = unread.map(minute => Order { major: minute })
-  @follow(edit history)
+  _ = @follow(edit history)
   self = @with_marks_for(history.states, Set.of(doomed.map(minute => "{minute}")))
   history.states
     .filter(state => state.start != Start {})

@@ -1,4 +1,5 @@
 // Says what a deletion must never cost, for the claims in main. Nothing here runs.
+import ./declines { Point }
 import ./history { State }
 import ./ledger { Ledger }
 import ./plan
@@ -77,6 +78,56 @@ pub proof fn what_may_go_is_uneventful(
         ranking.is_landmark(found.history.states, at, rules)
           or is_uneventful(found, at, known, rules.large_deletion)
       }
+    }
+  }
+}
+
+// Whether any decline that starts at this point has ended, and never lost too much.
+spec fn is_passing(
+  points: [Point],
+  start: Int,
+  floor: Int,
+  rise: Int,
+  is_small: fn(Int) -> Bool,
+) -> Bool {
+  not declines.is_start(points, start, floor, rise) or every at in start + 1..points.size {
+    if declines.lasts(points, start, at, rise) {
+      at < points.size - 1 and is_small(points[start].amount - points[at].amount)
+    }
+  }
+}
+
+// Whether a state was followed, and starts no gradual deletion and no decline that's going on,
+// going by its piece's lineup and by the depths in the ledger.
+spec fn starts_nothing(found: Survey, at: Int, known: Ledger, least_lost: Int) -> Bool {
+  state = found.history.states.get(at) else return false
+  some(some(place)) = found.lineup.places.get(at) else return false
+  is_passing(found.lineup.lines, place, 0, 5, lost => is_small_loss(lost, state, least_lost))
+    and is_passing(found.lineup.bytes, place, 1000, 250, lost => is_small_drop(lost, state))
+    and every save in state.run() {
+      depths = known.course_of(found.piece).depths_of(save.name, save.digest)
+      is_small_loss(depths.lines, state, least_lost) and is_small_drop(depths.bytes, state)
+    }
+}
+
+pub spec fn loses_no_start(name: Str, surveys: [Survey], known: Ledger, least_lost: Int) -> Bool {
+  every found in surveys {
+    found.follows(known) and every at, state in found.history.states {
+      if state.save.name == name { starts_nothing(found, at, known, least_lost) }
+    }
+  }
+}
+
+pub proof fn what_may_go_starts_nothing(
+  surveys: [Survey],
+  known: Ledger,
+  rules: Rules,
+  now: Moment,
+) {
+  require every found in surveys { found.follows(known) }
+  claim every name: Text {
+    if plan.may_go(name, surveys.map(found => found.history), rules, now) {
+      loses_no_start(name, surveys, known, rules.gradual_deletion)
     }
   }
 }

@@ -119,7 +119,7 @@ pub spec fn Ledger.is_recalled(self, state: State, traced: [State], at: Int, tra
     and (at + 1 == traced.size
       or @knows_drop(state.save)
       or covers_drop(state.facts.ending, traced[at].facts.ending))
-    and (state == traced[at] or any save in state.run() { @is_noted(save) })
+    and (state.facts == traced[at].facts or any save in state.run() { @is_noted(save) })
 }
 
 // Whether the history has each loss and return that the ledger noted, and each loss and
@@ -295,6 +295,7 @@ pub fn Ledger.record(edit self, piece: Piece, recalled: History, trail: Trail, d
   claim @has_recorded(recalled.states) and identical(@trails.get(piece), some(trail))
 
   // What's known of other saves and pieces is left alone.
+  claim identical(@courses, old @courses)
   claim every name: Text {
     recalled.count_named(name) > 0 or @notes.get(name) == (old @notes).get(name)
   }
@@ -350,7 +351,7 @@ pub fn Ledger.forget(edit self, deleted: Set<Text>) {
     deleted.has(name) or @notes.get(name) == (old @notes).get(name)
   }
 
-  claim identical(@trails, old @trails)
+  claim identical(@trails, old @trails) and identical(@courses, old @courses)
 
   @notes.retain((name, _) => not deleted.has(name))
 }

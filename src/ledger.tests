@@ -18,7 +18,7 @@ fn Shelf.thin(edit self, allowance: Int) -> Map<Int, Reason> {
 
   var recalled = @ledger.recall(tracer.history, tracer.walk.trail)
   var course = @ledger.course_of(piece)
-  course.follow(edit recalled)
+  _ = course.follow(edit recalled)
   decided = plan.decide([recalled], usual, at_minute(1_000_000), allowance)
   doomed = Set.of(decided.doomed.map(ranked => ranked.save.name))
   @ledger.record(piece, recalled, tracer.walk.trail, doomed)

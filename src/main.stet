@@ -149,6 +149,18 @@ fn thin(options: Options) -> Outcome {
       and harm.loses_no_work(name, surveys, known, options.large_deletion)
   }
 
+  // Nor the start of a gradual deletion, or of a decline that's going on.
+  claim before io.Folder.remove(_, name, _) {
+    last sweep.load_ledger returned known
+      and last survey.of returned surveys
+      and harm.loses_no_start(
+        name,
+        surveys,
+        known,
+        options.gradual_deletion else options.large_deletion,
+      )
+  }
+
   // Nor any real save of a piece whose numbers are out of order.
   claim before io.Folder.remove(_, name, _) {
     last survey.of returned surveys and harm.trusts_no_wrong_order(name, surveys)
@@ -206,6 +218,7 @@ fn thin(options: Options) -> Outcome {
   now = Clock.now()
   decided = plan.decide(surveys.map(found => found.history), rules, now, allowance)
   proof harm.what_may_go_is_uneventful(surveys, known, rules, now)
+  proof harm.what_may_go_starts_nothing(surveys, known, rules, now)
   proof harm.what_may_go_is_in_sequence(surveys, rules, now)
 
   var outcome = Outcome.new(surveys, decided)

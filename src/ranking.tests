@@ -108,7 +108,7 @@ test "from the last real save before one that can't be read yet, they all stay" 
 
 fn followed(take history: History) -> History {
   var course = Course {}
-  course.follow(edit history)
+  _ = course.follow(edit history)
   history
 }
 

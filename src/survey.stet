@@ -3,7 +3,7 @@ import file_details
 import file_trees
 import io
 import unix { Metadata }
-import ./course { Course }
+import ./course { Course, Lineup }
 import ./history { Contents, History, Save, Tracer }
 import ./ledger { Ledger }
 import ./lines
@@ -20,10 +20,12 @@ pub type Survey {
   pub readonly history: History,
   pub readonly trail: Trail,
   pub readonly course: Course,
+  pub readonly lineup: ProofOnly<Lineup>,
   moves: Moves,  // of the footprints whose saves were renumbered
   pub readonly unreadable: Map<Text, Obstacle>,
 }
   claim accounts_for(@history, @unreadable, @names)
+  claim @course.remembers(@history)
 
   // The last state is that of the newest real save, and a save with work in it is never an empty.
   claim if @history.states.last() is some(newest) {
@@ -52,6 +54,8 @@ spec fn accounts_for(history: History, unreadable: Map<Text, Obstacle>, names: [
 pub spec fn Survey.follows(self, known: Ledger) -> Bool {
   known.is_faithful(@history.states, @trail)
     and history.is_trail_of(@history.states, @trail, known.trail_of(@piece).moved(@moves))
+    and known.course_of(@piece).leads_to(@history, @lineup)
+    and @course.has_depths_of(known.course_of(@piece))
 }
 
 type SaveFile = (Text, Stamp)
@@ -181,12 +185,12 @@ fn Survey.new(
 
   Traced { tracer, unreadable, first_unread } = take traced
   recalled = known.recall(tracer.history, tracer.walk.trail)
-  proof known.recall_is_faithful(recalled.states, (old traced).tracer)
   is_out_of_order = piece.is_numbered() and recalled.has_late_save()
   var history = History { ..recalled, first_unread, is_out_of_order }
   var course = known.course_of(piece)
-  course.follow(edit history)
-  Survey { piece, names, history, trail: tracer.walk.trail, course, moves, unreadable }
+  lineup = course.follow(edit history)
+  proof known.recall_is_faithful(history.states, (old traced).tracer)
+  Survey { piece, names, history, trail: tracer.walk.trail, course, lineup, moves, unreadable }
 }
 
 fn survey_piece(

@@ -103,6 +103,26 @@ spec fn has_right_trail(saved: Ledger, known: Ledger, found: Survey) -> Bool {
   }
 }
 
+// Whether `saved` has the piece's depths and a mark for each doomed state, or the course in `known`
+// if the piece is out of order.
+spec fn has_right_course(
+  saved: Ledger,
+  known: Ledger,
+  found: Survey,
+  doomed: fn(Text) -> Bool,
+) -> Bool {
+  if found.history.is_out_of_order {
+    return identical(saved.courses.get(found.piece), known.courses.get(found.piece))
+  }
+
+  saved.courses.get(found.piece) is some(course)
+    and identical(course.depths, found.course.depths)
+    and found.course.marks.is_prefix_of(course.marks)
+    and every state in found.history.states {
+      if doomed(state.save.name) { course.has_mark_for(state) }
+    }
+}
+
 spec fn count_measured(found: Survey, name: Text) -> Int {
   if found.history.is_out_of_order { 0 } else { found.history.count_named(name) }
 }
@@ -112,6 +132,10 @@ fn record_all(edit known: Ledger, surveys: [Survey], doomed: Set<Text>) {
   proved require history.have_unique_names(surveys.map(found => found.history))
   proved require surveys.all_distinct(found => found.piece)
   claim every found in surveys { has_right_trail(known, old known, found) }
+  claim every found in surveys {
+    has_right_course(known, old known, found, name => doomed.has(name))
+  }
+
   claim every found in surveys {
     found.history.is_out_of_order or known.has_recorded(found.history.states)
   }
@@ -123,6 +147,14 @@ fn record_all(edit known: Ledger, surveys: [Survey], doomed: Set<Text>) {
 
   for at, found in surveys {
     invariant every done in surveys[..at] { has_right_trail(known, old known, done) }
+    invariant every done in surveys[..at] {
+      has_right_course(known, old known, done, name => doomed.has(name))
+    }
+
+    invariant every later in surveys[at..] {
+      identical(known.courses.get(later.piece), (old known).courses.get(later.piece))
+    }
+
     invariant every later in surveys[at..] {
       identical(known.trails.get(later.piece), (old known).trails.get(later.piece))
     }
@@ -148,10 +180,16 @@ pub fn carry_out(folder: io.Folder, surveys: [Survey], plan: Plan, take known: L
   proved require history.have_unique_names(surveys.map(found => found.history))
   proved require surveys.all_distinct(found => found.piece)
 
-  // Whenever the ledger is saved, it has each piece's trail, and the facts of each real save that
-  // hasn't been deleted, unless its piece is out of order.
+  // Whenever the ledger is saved, it has each piece's trail and course, and the facts of each real
+  // save that hasn't been deleted, unless its piece is out of order.
   claim before save_ledger(_, saved) {
     every found in surveys { has_right_trail(saved, old known, found) }
+  }
+
+  claim before save_ledger(_, saved) {
+    every found in surveys {
+      has_right_course(saved, old known, found, name => plan.dooms(name))
+    }
   }
 
   claim before save_ledger(_, saved) {
