@@ -25,6 +25,12 @@ def draft(piece):
         if number % 200 == 55:
             lines = fork + new_lines(1)
             must_stay.add(name)
+        elif 100 <= number % 200 < 110:
+            lines = lines[3:]
+            if number % 200 == 100:
+                must_stay.add(name)
+        elif number % 200 == 110:
+            lines = lines + new_lines(30)
         elif number % 200 == 150:
             lines = lines[60:] + new_lines(59)
             must_stay.add(name)
