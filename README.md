@@ -39,6 +39,7 @@ These always stay, whatever the allowance:
 - the save before a large deletion: 20 lines (`--large-deletion`), or a quarter of its lines if that's at least 3
 - the save before a drop in text size of at least 1,000 bytes and a quarter of its own, whatever `--large-deletion` is. The text size is the bytes in its lines, without line ends, a byte order mark or the space around each line. A long line that's replaced by one of about its length is still a small change
 - the last save before the work went back to an earlier state, exactly or nearly
+- the start of a gradual deletion, or of a decline that's still going on (see below)
 - a save that isn't UTF-8 text, may not be read, or is still open for writing. It doesn't count against the allowance
 - while a save may not be read or is open for writing, the real save before it and all those after it, since it may show that one of them was abandoned or came before a large deletion
 - all of a piece's real saves, while its numbers are out of order
@@ -49,6 +50,20 @@ The others go in this order, until the rest fit:
 3. work in progress, from the fewest lines changed
 4. ends of work sessions, from the shortest pause. A session ends after 30 minutes without a change (`--pause`)
 
+## Gradual deletions
+Work that's taken out a little at a time makes a *decline*. One starts at a real save whose next has fewer lines, unless one is going on already. It ends at the first save that has as many lines as its start, or 5 more than its lowest save. Pauses, returns and large deletions don't end it. Its *depth* is its start's lines less its lowest save's. Declines in text size are followed separately, with 250 bytes in place of 5 lines, and only start above 1,000 bytes.
+
+A decline is a gradual deletion once its depth is any of these:
+- the lines given by `--gradual-deletion`, which is the same as `--large-deletion` unless you set it
+- at least 3 lines and a quarter of its start's
+- at least 1,000 bytes and a quarter of its start's text size
+
+Its start always stays, with a label such as `before a gradual deletion: 105 of 200 lines then lost`. The start of a shallower decline stays until that ends, labeled `undecided: the piece has shrunk since this save`. Both count against the allowance, and a save that always stays for another reason is labeled with that. Declines aren't followed past a save that can't be read yet, or learned from while a piece's numbers are out of order.
+
+The ledger remembers the deleted saves' sizes and each decline's depth, so you can run the cleaner in the middle of one. Each run applies its own `--gradual-deletion` to those depths, so a higher value can free a start. Where an older version thinned the saves, declines are measured on those that are left.
+
+**Work that's replaced by as much other work, a little at a time, makes no decline,** so the save that had it may be deleted.
+
 ## Numbers that are out of order
 Numbers have to count up. If a numbered real save was last modified more than 60 seconds after a real save of its piece that comes later by name, as when a counter starts again, the cleaner doesn't guess the true order. All of that piece's real saves stay, labeled `undecided: the numbers are out of order`, and they count against the allowance.
 
@@ -57,7 +72,7 @@ To have the piece thinned again, move the late saves away, or give them higher n
 ## The two files that it writes
 Both are in the folder, and neither counts against the allowance.
 - `thinsaves-labels.txt` gives each survivor's reason, even if the run is cut short.
-- `thinsaves.ledger` remembers what the deleted saves showed. **Keep it with the saves.** Without it, a later run may no longer see that a direction was abandoned. It takes about 15 bytes for each different line that you ever wrote, and 100 for each save in the folder.
+- `thinsaves.ledger` remembers what the deleted saves showed. **Keep it with the saves.** Without it, a later run may no longer see that a direction was abandoned, or how deep a decline was. It takes about 15 bytes for each different line that you ever wrote, and 100 for each save, even one that's been deleted.
 
 Both are written before anything is deleted, so the disk needs room for them. An older version's ledger still opens, but that version can't read one that this has written.
 
@@ -75,13 +90,16 @@ A *real* save is one that isn't empty. The numbers are those of the rules in NOT
 - (6) It writes only those two files, and a dry run writes and deletes nothing.
 - (7) Before it deletes anything, it has saved labels with a row and a reason for each save that it found. It only saves labels while every deletion is synced. A run that ends with no error leaves labels for all that are left. Once it has deleted a save, no disk error keeps it from going on to its report.
 - (8) It deletes no real save of a numbered piece in which one was written more than 60 seconds after another with a later stamp. The ledger's earlier states for that piece, and its notes on those saves, stay as they were.
+- (9) It never deletes the start of a gradual deletion, by lines or by size, or of a decline that's going on, or a save whose depth in the ledger makes it one. Of saves in a row with the same contents, that's the last. It goes by the real saves in order, up to the first that can't be read yet, and by whichever of the ledger's deleted saves were put among them.
+- (9) Each ledger that it writes forgets no depth, and has those of the saves that it followed. It also has the lines and text size of each real save that it dooms, other than a repeat. For a piece whose numbers are out of order, all that stays as it was.
 
 **Only tested:**
 - Finding the saves in the folder, reading their names, and telling which can't be judged, and which of those a later run may be able to read.
 - Turning a save's text into lines, without the space around them. The proofs start from those lines, and assume that this step returns.
-- Finding pauses, which of the lower ranks a real save gets, and that no save is taken for abandoned or for preceding a large deletion when it isn't, nor a numbered piece for out of order.
+- Finding pauses, which of the lower ranks a real save gets, and that no save is taken for abandoned or for preceding a large or gradual deletion, or for a decline's start, when it isn't, nor a numbered piece for out of order.
 - Reading an older version's ledger, and telling which saves have been renumbered. The proofs start from the ledger as it's converted, and take a renumbered save's earlier state to be at its new number.
 - That a gap which the ledger explains hides nothing, so that thinning many times keeps the same protected saves as thinning once. That's compared with a plain model, also with saves that can't be read for a while.
+- (9, 10) That each deleted save is put back at its place in the declines, so that thinning many times finds the same gradual deletions as thinning once, and that a label's depth is exact. That's compared with a plain model in the same way.
 - The wording and layout of the labels, printing the report, and the exit codes.
 - Kills, power cuts, disk errors, two runs at once, and saves that change during a run.
 
