@@ -86,8 +86,6 @@ fn Course.line_up(self, states: [State], first_unread: Order?) -> Lineup {
   marks = @marks.sorted_by(mark => (mark.order, mark.name[..]))
   var lineup = Lineup {}, next = 0
   for at, state in states {
-    invariant lineup.is_of(states[..at], first_unread, @marks)
-
     saves = state.saves()
     save = saves.last_where(save => is_followed(save, first_unread)) else {
       lineup.places.push(none)

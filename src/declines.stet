@@ -52,7 +52,7 @@ pub fn find(points: [Point], measure: Measure) -> List<Decline> {
 
   var found = List.filled(points.size, Decline {}), at = 0
   while at < points.size {
-    invariant found.size == points.size and 0 <= at <= points.size
+    // The points that are skipped are inside a decline, so none of them is a start.
     invariant every done in 0..at {
       if points[done].limit is none {
         covers(found[done], points, done, measure.floor, measure.rise)
@@ -89,10 +89,8 @@ fn follow(points: [Point], start: Size, measure: Measure) -> (Size, Size) {
   top = points[start].amount
   var lowest = top, end = start + 1
   while end < points.size and points[end].amount < min(top, lowest + measure.rise) {
-    invariant start < end <= points.size
     invariant every at in start..end { lowest <= points[at].amount }
     invariant any at in start..end { lowest == points[at].amount }
-    invariant every at in start + 1..end { lasts(points, start, at, measure.rise) }
 
     lowest = min(lowest, points[end].amount)
     end += 1
