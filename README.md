@@ -91,7 +91,7 @@ A *real* save is one that isn't empty. The numbers are those of the rules in NOT
 - (7) Before it deletes anything, it has saved labels with a row and a reason for each save that it found. It only saves labels while every deletion is synced. A run that ends with no error leaves labels for all that are left. Once it has deleted a save, no disk error keeps it from going on to its report.
 - (8) It deletes no real save of a numbered piece in which one was written more than 60 seconds after another with a later stamp. The ledger's earlier states for that piece, and its notes on those saves, stay as they were.
 - (9) It never deletes the start of a gradual deletion, by lines or by size, or of a decline that's going on, or a save whose depth in the ledger makes it one. Of saves in a row with the same contents, that's the last. It goes by the real saves in order, up to the first that can't be read yet, and by whichever of the ledger's deleted saves were put among them.
-- (9) Each ledger that it writes forgets no depth, and has those of the saves that it followed. It also has the lines and text size of each real save that it dooms, other than a repeat. For a piece whose numbers are out of order, all that stays as it was.
+- (9) For each piece that it found, each ledger that it writes forgets no depth, and has those of the saves that it followed. It also has the lines and text size of each real save that it dooms, other than a repeat. For a piece whose numbers are out of order, all that stays as it was.
 
 **Only tested:**
 - Finding the saves in the folder, reading their names, and telling which can't be judged, and which of those a later run may be able to read.
