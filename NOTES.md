@@ -1,7 +1,7 @@
 # Notes
 
 ## Open questions
-None.
+- Should an empty save be one of `--keep-last`'s COUNT? The ticket only leaves out saves that can't be read, but a few empty ones would then push out the real saves, against rule 4. So only real saves are counted, and an empty one is ranked as it is without the option, even if it's the newest.
 
 ## Rules that must always hold
 1. I never lose the newest readable save of a piece.
@@ -14,6 +14,7 @@ None.
 8. While a piece's numbers are out of order, none of its real saves is deleted.
 9. I never lose the start of a gradual deletion, however often the cleaner runs with the same options, even in the middle of the decline.
 10. Thinning many times finds the same gradual deletions as thinning once, apart from saves that were thinned before declines were followed.
+11. With `--keep-last`, I can always step back through the last saves of each piece, however small the allowance.
 
 ## Other rules
 - An edited line counts as one lost and one added, so rewriting 20 lines is a large deletion. Moving a line, or changing blank lines or the space around a line, counts as nothing. A line ends with LF, CR or both.
@@ -26,6 +27,7 @@ None.
 - Declines are followed through the saves in the folder and those that the cleaner deleted, as if it had never run. One that someone else removed is left out, but a depth that was once measured is never forgotten.
 - A save that the cleaner deleted can't start a new or a deeper decline afterward, as it might once the real start is removed by hand. The next save that's left may start one instead.
 - A deleted save no longer counts in declines once another takes its name.
+- For `--keep-last`, saves with the same contents are still in a row if only empty or unreadable ones come between them. Going back to an earlier state's contents counts as another save.
 - Saves are ordered by their stamps, and then by their names. A numbered save's time is when it was last modified.
 - While a piece's numbers are out of order, the ledger keeps what it knew of the piece, and learns nothing. A save that can't be read doesn't put them out of order.
 - A stamp without milliseconds counts as .000. If a name has "autosave" and a number twice, the last is the counter.
