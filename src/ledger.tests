@@ -4,7 +4,7 @@ import ./ranking { Reason, Rules }
 import ./samples { at_minute, draft, save_at }
 
 const piece = Piece { before: "", after: "", is_dated: false }
-const usual = Rules { pause: 30m, large_deletion: 20, gradual_deletion: 20 }
+const usual = Rules { pause: 30m, large_deletion: 20, gradual_deletion: 20, keep_last: 1 }
 
 // The saves of one piece by minute, and their ledger.
 data Shelf { saves: Map<Int, Text> = Map(), ledger: Ledger = Ledger {} }

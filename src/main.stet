@@ -16,6 +16,9 @@ import ./sweep
 // and for good if it's a gradual deletion: one that's as deep as --gradual-deletion, or takes a
 // quarter of the lines (at least 3) or of the text (at least 1,000 bytes). A decline ends when the
 // piece is back at its start, or 5 lines (250 bytes) above its lowest.
+//
+// With --keep-last, each piece's last COUNT saves stay, whatever the allowance. Saves in a row with
+// the same contents count as one, and those that are empty or can't be read aren't counted.
 data Options {
   folder: cli.File,
   allowance: Allowance,            // the room that the saves may take, such as 500K or 20M
@@ -24,7 +27,8 @@ data Options {
   large_deletion: LineCount = 20,  // losing this many lines is a large deletion
   // the depth of a gradual deletion, if not --large-deletion's
   gradual_deletion: LineCount?,
-  numbered: Bool,  // also take names such as cape.0017.txt for saves
+  keep_last: SaveCount = 1,  // always keep this many of each piece's last saves
+  numbered: Bool,            // also take names such as cape.0017.txt for saves
 }
 
 Options is cli.Cli {
@@ -33,10 +37,12 @@ Options is cli.Cli {
   dry_run as "-n --dry-run"
   large_deletion as "--large-deletion LINES"
   gradual_deletion as "--gradual-deletion LINES"
+  keep_last as "--keep-last COUNT"
 }
 
 type Pause = Duration where it > 0s, "must be longer than 0s"
 type LineCount = Int where it >= 1
+type SaveCount = Int where it >= 1
 
 data Allowance { bytes: Int }
 
@@ -85,6 +91,7 @@ spec fn rules_in(options: Options) -> Rules {
     pause: options.pause,
     large_deletion: options.large_deletion,
     gradual_deletion: options.gradual_deletion else options.large_deletion,
+    keep_last: options.keep_last,
   }
 }
 
@@ -212,6 +219,7 @@ fn thin(options: Options) -> Outcome {
     pause: options.pause,
     large_deletion: options.large_deletion,
     gradual_deletion: options.gradual_deletion else options.large_deletion,
+    keep_last: options.keep_last,
   }
 
   allowance = options.allowance.bytes

@@ -1420,3 +1420,13 @@ test "however often it runs, and whatever can't be read for a while, it finds th
     expect_declines(last, decline_labels(texts, least_lines else 20), was_hampered)
   })
 }
+
+test "--keep-last refuses anything but a whole number from 1 up" with scenarios {
+  with_tool(() => {
+    save_series("cape", [cut(0, 10), cut(0, 11)])
+    before = disk_files()
+    result = run_command("saves -a 0B --keep-last {each("0", "-1", "1.5", "three", "")}")
+    expect result is CommandResult { exit_code: 2, stdout: "", .. }
+    expect result.stderr.contains("--keep-last") and disk_files() == before
+  })
+}

@@ -1,6 +1,6 @@
 import ./samples { at_minute, draft, history_of }
 
-const usual = Rules { pause: 30m, large_deletion: 20, gradual_deletion: 20 }
+const usual = Rules { pause: 30m, large_deletion: 20, gradual_deletion: 20, keep_last: 1 }
 
 fn survivors(pieces: [List<(Int, Text)>], allowance: Int) -> List<Int> {
   plan = decide(pieces.map(saves => history_of(saves)), usual, at_minute(10_000), allowance)

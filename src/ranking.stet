@@ -6,6 +6,7 @@ pub data Rules {
   pause: Duration,        // a session has ended once the work stands still for this long
   large_deletion: Int,    // losing this many lines is a large deletion in a save of any size
   gradual_deletion: Int,  // and so is a decline that's this many lines deep
+  keep_last: Int,         // this many of a piece's last states stay
 }
 
 pub type Reason =
@@ -20,6 +21,7 @@ pub type Reason =
   | before_gradual_deletion(lost: Size, line_count: Size)
   | before_gradual_drop(bytes_lost: Size, text_size: Size)
   | shrinking
+  | recent(count: Int)
   | session_end(pause: Duration)
   | progress(lines: Int)
   | repeat
@@ -38,7 +40,7 @@ pub table tier_of(reason: Reason) -> Tier {
   :before_large_drop(_, _)                      => :protected
   :before_gradual_deletion(_, _)                => :protected
   :before_gradual_drop(_, _) or :shrinking      => :protected
-  :undecided or :out_of_order                   => :protected
+  :undecided or :out_of_order or :recent(_)     => :protected
 }
 
 pub data Ranked { save: Save, reason: Reason }
@@ -121,8 +123,8 @@ fn reason_from_start(state: State, rules: Rules) -> Reason? {
 }
 
 // These reasons give way to any other that always keeps a save.
-fn is_for_decline(reason: Reason) -> Bool {
-  reason is :before_gradual_deletion(_, _) | :before_gradual_drop(_, _) | :shrinking
+fn gives_way(reason: Reason) -> Bool {
+  reason is :before_gradual_deletion(_, _) | :before_gradual_drop(_, _) | :shrinking | :recent(_)
 }
 
 // When a save was written. Many can share one time, and then their names decide.
@@ -187,12 +189,19 @@ pub spec fn is_kept_start(state: State, rules: Rules) -> Bool {
     or (depths.bytes >= 1000 and 4 * depths.bytes >= state.text_size)
 }
 
+// Whether the last save of this state always stays, for its place in the history.
+spec fn state_must_stay(states: [State], at: Int, rules: Rules) -> Bool {
+  is_landmark(states, at, rules)
+    or is_kept_start(states[at], rules)
+    or at >= states.size - rules.keep_last
+}
+
 spec fn real_must_stay(save: Save, history: History, rules: Rules, now: Moment) -> Bool {
   history.is_out_of_order
     or is_written_last(save, history.real_saves(), now)
     or is_undecided(save, history.real_saves(), history.first_unread)
     or any at, state in history.states {
-      state.save == save and (is_landmark(history.states, at, rules) or is_kept_start(state, rules))
+      state.save == save and state_must_stay(history.states, at, rules)
     }
 }
 
@@ -212,8 +221,7 @@ fn rank_states(states: [State], rules: Rules) -> List<Ranked> {
   claim every at, ranked in result {
     ranked.save == states[at].save
       and not ranked.is_empty()
-      and ranked.is_protected()
-        == (is_landmark(states, at, rules) or is_kept_start(states[at], rules))
+      and ranked.is_protected() == state_must_stay(states, at, rules)
   }
 
   List.filled_by(states.size, at => {
@@ -221,7 +229,9 @@ fn rank_states(states: [State], rules: Rules) -> List<Ranked> {
     reason: Reason = if at == states.size - 1 { :newest } else { reason_from(state, rules) }
     ranked = Ranked { save: state.save, reason }
     if ranked.is_protected() { return ranked }
-    Ranked { ..ranked, reason: reason_from_start(state, rules) else reason }
+    if reason_from_start(state, rules) is some(start) { return Ranked { ..ranked, reason: start } }
+    if states.size - at > rules.keep_last { return ranked }
+    Ranked { ..ranked, reason: :recent(rules.keep_last) }
   })
 }
 
@@ -249,7 +259,7 @@ fn rank_real(history: History, rules: Rules, now: Moment) -> List<Ranked> {
     save: ranked.save,
     reason: if history.is_out_of_order {
       :out_of_order
-    } else if ranked.is_protected() and not is_for_decline(ranked.reason) {
+    } else if ranked.is_protected() and not gives_way(ranked.reason) {
       ranked.reason
     } else if last.has(ranked.save) {
       :last_written

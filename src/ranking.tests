@@ -1,10 +1,10 @@
 import ./course { Course }
 import ./samples { at_minute, draft, history_of }
 
-const usual = Rules { pause: 30m, large_deletion: 20, gradual_deletion: 20 }
+const usual = Rules { pause: 30m, large_deletion: 20, gradual_deletion: 20, keep_last: 1 }
 
-fn reasons_in(history: History) -> List<Reason> {
-  rank(history, usual, at_minute(10_000))
+fn reasons_in(history: History, keep_last: Int = 1) -> List<Reason> {
+  rank(history, Rules { ..usual, keep_last }, at_minute(10_000))
     .sorted_by(ranked => ranked.save.order)
     .map(ranked => ranked.reason)
 }
@@ -152,6 +152,40 @@ test "a start that always stays for another reason is labeled with that" {
   var history = history_of([(0, draft(0, 100)), (5, draft(0, 90)), (10, draft(0, each(80, 85)))])
   history.states[0].save.written = at_minute(60)
   expect reasons_in(followed(history))[0] == :last_written
+}
+
+test "the last saves stay, and those in a row with the same contents count as one" {
+  history = history_of([(0, "a"), (5, "b"), (10, "b"), (60, "c"), (65, "c")])
+  expect reasons_in(history, keep_last: 2) == [:progress(2), :repeat, :recent(2), :repeat, :newest]
+
+  count = each(3, 4, Int.max_value())
+  expect reasons_in(history, count) == [:recent(count), :repeat, :recent(count), :repeat, :newest]
+}
+
+test "an empty save isn't one of the last saves, and doesn't part two that are the same" {
+  history = history_of([(0, "a"), (5, "b"), (10, "c"), (15, ""), (20, "c"), (25, " "), (30, "")])
+  expect reasons_in(history, keep_last: 2)
+    == [:progress(2), :recent(2), :repeat, :empty, :newest, :empty, :newest_but_empty]
+}
+
+test "a return to earlier contents counts as another of the last saves" {
+  history = history_of([(0, "a"), (5, "b"), (10, "c"), (15, "b")])
+  expect reasons_in(history, keep_last: 3) == [:progress(2), :recent(3), :abandoned(1), :newest]
+}
+
+test "one of the last saves that always stays for another reason is labeled with that" {
+  var history = history_of([(0, "a"), (5, "b"), (10, "c"), (15, "d"), (25, "e")])
+  history.states[2].save.written = at_minute(60)
+  history.first_unread = Order { major: 20 }
+  expect reasons_in(history, keep_last: 4)
+    == [:progress(2), :recent(4), :last_written, :undecided, :newest]
+
+  history.is_out_of_order = true
+  expect reasons_in(history, keep_last: 4).all(reason => reason is :out_of_order)
+
+  declining = history_of([(0, draft(0, 100)), (5, draft(0, 90)), (10, draft(0, 80))])
+  expect reasons_in(followed(declining), keep_last: 3)
+    == [:before_gradual_deletion(20, 100), :recent(3), :newest]
 }
 
 test "reasons rank from empty saves up to those that always stay" {

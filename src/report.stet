@@ -40,6 +40,7 @@ fn label(reason: Reason) -> Text {
     :before_gradual_drop(lost, size) =>
       "before a gradual deletion: {size_text(lost)} of {size_text(size)} then lost"
     :shrinking => "undecided: the piece has shrunk since this save"
+    :recent(count) => "one of the last {count} saves"
     :session_end(pause) => "end of a work session: a pause of {pause_text(pause)}"
     :progress(lines) => "work in progress: {lines_text(lines)} changed"
     :repeat => "same as the next save"
