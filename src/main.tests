@@ -1430,3 +1430,168 @@ test "--keep-last refuses anything but a whole number from 1 up" with scenarios 
     expect result.stderr.contains("--keep-last") and disk_files() == before
   })
 }
+
+// Returns a draft of this many lines, each of 6 bytes.
+fn seam(count: Int) -> Text { cut(10, 10 + count) }
+
+test "other saves go to make room for the last ones" with scenarios {
+  with_tool(() => {
+    save_series("cape", [seam(10), seam(16), seam(20)])
+    for at, time in ["14-00", "14-05", "14-10", "14-15"] {
+      write_file("saves/cape_2027-01-06_{time}.txt", seam(24 + at))
+    }
+
+    expect run_command("saves -a 600B -n --keep-last 3") == CommandResult {
+      stdout: """
+        cape_*.txt
+          delete  cape_2027-01-05_14-00.txt   60 B  work in progress: 10 lines changed
+          delete  cape_2027-01-05_14-05.txt   96 B  work in progress: 6 lines changed
+          keep    cape_2027-01-05_14-10.txt  120 B  end of a work session: a pause of 23 hours
+          delete  cape_2027-01-06_14-00.txt  144 B  work in progress: 4 lines changed
+          keep    cape_2027-01-06_14-05.txt  150 B  one of the last 3 saves
+          keep    cape_2027-01-06_14-10.txt  156 B  one of the last 3 saves
+          keep    cape_2027-01-06_14-15.txt  162 B  newest readable save
+
+        Would delete 3 saves (300 B) and keep 4 (588 B). The allowance is 600 B.
+
+        """,
+    }
+  })
+}
+
+test "each piece keeps its own last saves, or all that it has, and repeats count as one"
+    with scenarios {
+  with_tool(() => {
+    save_series("cape", [10, 11, 12, 12, 13, 13].map(count => seam(count)))
+    write_file("saves/hood_2027-01-05_14-01.txt", seam(4).replace("pt", "arc"))
+    write_file("saves/hood_2027-01-05_15-01.txt", seam(5).replace("pt", "arc"))
+    expect run_command("saves -a 0B -n --keep-last 3") == CommandResult {
+      exit_code: 1,
+      stdout: """
+        cape_*.txt
+          delete  cape_2027-01-05_14-00.txt  60 B  work in progress: 10 lines changed
+          keep    cape_2027-01-05_14-05.txt  66 B  one of the last 3 saves
+          delete  cape_2027-01-05_14-10.txt  72 B  same as the next save
+          keep    cape_2027-01-05_14-15.txt  72 B  one of the last 3 saves
+          delete  cape_2027-01-05_14-20.txt  78 B  same as the next save
+          keep    cape_2027-01-05_14-25.txt  78 B  newest readable save
+
+        hood_*.txt
+          keep  hood_2027-01-05_14-01.txt  28 B  one of the last 3 saves
+          keep  hood_2027-01-05_15-01.txt  35 B  newest readable save
+
+        Would delete 3 saves (210 B) and keep 5 (279 B). The allowance is 0 B.
+        The saves that always stay exceed the allowance by 279 B.
+
+        """,
+    }
+  })
+}
+
+test "a save that stays for another reason keeps its label, and is one of the last saves"
+    with scenarios {
+  with_tool(() => {
+    save_series("cape", [
+      seam(10),
+      seam(11),
+      seam(12),
+      cut(14, 22),
+      cut(14, 28),
+      cut(15, 28),
+      cut(16, 28),
+    ])
+    expect run_command("saves -a 0B -n --keep-last 5") == CommandResult {
+      exit_code: 1,
+      stdout: """
+        cape_*.txt
+          delete  cape_2027-01-05_14-00.txt  60 B  work in progress: 10 lines changed
+          delete  cape_2027-01-05_14-05.txt  66 B  work in progress: 1 line changed
+          keep    cape_2027-01-05_14-10.txt  72 B  before a large deletion: 4 of 12 lines then lost
+          keep    cape_2027-01-05_14-15.txt  48 B  one of the last 5 saves
+          keep    cape_2027-01-05_14-20.txt  84 B  undecided: the piece has shrunk since this save
+          keep    cape_2027-01-05_14-25.txt  78 B  one of the last 5 saves
+          keep    cape_2027-01-05_14-30.txt  72 B  newest readable save
+
+        Would delete 2 saves (126 B) and keep 5 (354 B). The allowance is 0 B.
+        The saves that always stay exceed the allowance by 354 B.
+
+        """,
+    }
+  })
+}
+
+test "being one of the last saves isn't remembered" with scenarios {
+  with_tool(() => {
+    save_series("cape", List.filled_by(5, at => seam(10 + at)))
+    expect run_command("saves -a 250B --keep-last 3") == CommandResult {
+      stdout: """
+        cape_*.txt
+          keep  cape_2027-01-05_14-10.txt  72 B  one of the last 3 saves
+          keep  cape_2027-01-05_14-15.txt  78 B  one of the last 3 saves
+          keep  cape_2027-01-05_14-20.txt  84 B  newest readable save
+
+        Deleted 2 saves (126 B) and kept 3 (234 B). The allowance is 250 B.
+
+        """,
+    }
+
+    save("14-25", seam(15))
+    save("14-30", seam(16))
+    expect run_command("saves -a 0B --keep-last 3") == CommandResult {
+      exit_code: 1,
+      stdout: """
+        cape_*.txt
+          keep  cape_2027-01-05_14-20.txt  84 B  one of the last 3 saves
+          keep  cape_2027-01-05_14-25.txt  90 B  one of the last 3 saves
+          keep  cape_2027-01-05_14-30.txt  96 B  newest readable save
+
+        Deleted 2 saves (150 B) and kept 3 (270 B). The allowance is 0 B.
+        The saves that always stay exceed the allowance by 270 B.
+
+        """,
+    }
+
+    expect run_command("saves -a 0B") == CommandResult {
+      exit_code: 1,
+      stdout: """
+        cape_*.txt
+          keep  cape_2027-01-05_14-30.txt  96 B  newest readable save
+
+        Deleted 2 saves (174 B) and kept 1 (96 B). The allowance is 0 B.
+        The saves that always stay exceed the allowance by 96 B.
+
+        """,
+    }
+  })
+}
+
+test "a save that can't be read isn't one of the last saves" with scenarios {
+  with_tool(() => {
+    save_series("cape", [seam(10), seam(11), "a\0b", seam(13)])
+    expect run_command("saves -a 0B -n --keep-last 2") == CommandResult {
+      exit_code: 1,
+      stdout: """
+        cape_*.txt
+          delete  cape_2027-01-05_14-00.txt  60 B  work in progress: 10 lines changed
+          keep    cape_2027-01-05_14-05.txt  66 B  one of the last 2 saves
+          leave   cape_2027-01-05_14-10.txt        not readable as text
+          keep    cape_2027-01-05_14-15.txt  78 B  newest readable save
+
+        Would delete 1 save (60 B) and keep 2 (144 B). The allowance is 0 B.
+        That leaves out 1 save that couldn't be read.
+        The saves that always stay exceed the allowance by 144 B.
+
+        """,
+    }
+  })
+}
+
+test "empty saves neither push out the last real ones nor take their room" with scenarios {
+  with_tool(() => {
+    save_series("cape", [seam(10), seam(11), " ".repeat(100), seam(12), "", "\n"])
+    expect run_command("saves -a 198B --keep-last 2").exit_code == 0
+    expect survivors() == ["14-00", "14-05", "14-15", "14-20", "14-25"]
+    expect run_command("saves -a 0B --keep-last 2").exit_code == 1
+    expect survivors() == ["14-05", "14-15", "14-25"]
+  })
+}
