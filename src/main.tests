@@ -1595,3 +1595,55 @@ test "empty saves neither push out the last real ones nor take their room" with 
     expect survivors() == ["14-05", "14-15", "14-25"]
   })
 }
+
+// A plain model of --keep-last, which counts back through the saves that are in the folder.
+fn last_saves(save_count: Int, locked: Int?, count: Int) -> List<Int> {
+  var found = List<Int>(), later: Text? = none
+  for at in reverse 0..save_count {
+    text = read_file("saves/cape.autosave{at}") else continue
+    if at == locked or text.is_blank() or text == later { continue }
+    if found.size < count { found.push(at) }
+    later = text
+  }
+
+  found
+}
+
+// The locked save is counted back from the newest.
+data KeepingRun { allowance: u8, count: FewSaves, locked: samples.Amount? }
+type FewSaves = Int where 1 <= it <= 6
+
+test "from run to run, the model's last saves stay, and the others are ranked as without the option" (
+  events: List<(samples.Edit, samples.Edit, KeepingRun?)>,
+) with scenarios {
+  set_time_limit(120s)
+  with_tool(() => {
+    var work = samples.Work {}, texts = List<Text>()
+    for (first, second, planned) in events {
+      for change in [first, second] {
+        text = work.save_after(change)
+        write_file("saves/cape.autosave{texts.size}", text)
+        texts.push(text)
+      }
+
+      run = planned else continue
+      locked = run.locked.map(back => texts.size - 1 - back % texts.size)
+      last = last_saves(texts.size, locked, run.count)
+      if locked is some(at) {
+        main_host().edit_disk(disk => { disk.denied = ["saves/cape.autosave{at}"] })
+      }
+
+      var expected = labels_in(run_command("saves -n -a 1G"))
+      protected = labels_in(run_command("saves -n -a 0B"))
+      for at in last {
+        expected[at] = protected.get(at) else "one of the last {run.count} saves"
+      }
+
+      expect labels_in(run_command("saves -n -a 1G --keep-last {run.count}")) == expected
+
+      expect run_command("saves -a {run.allowance}B --keep-last {run.count}").exit_code is 0 | 1
+      main_host().edit_disk(disk => { disk.denied = [] })
+      for at in last { expect read_file("saves/cape.autosave{at}") == texts[at] }
+    }
+  })
+}

@@ -6,10 +6,10 @@ import random
 import subprocess
 
 PIECES, SAVES_EACH, LINES = ["bodice", "sleeve"], 5000, 500
-ALLOWANCE = 10_000_000
+ALLOWANCE, KEEP_LAST = 10_000_000, 120
 
 rng = random.Random(1)
-must_stay = set()
+must_stay, last_saves = set(), set()
 
 
 def new_lines(count):
@@ -42,11 +42,14 @@ def draft(piece):
         with open(f"saves/{name}", "w") as file:
             file.write("\n".join(lines))
 
+        if number >= SAVES_EACH - KEEP_LAST:
+            last_saves.add(name)
+
     must_stay.add(name)
 
 
-def thin(allowance, expected_code):
-    command = [os.environ["PROGRAM"], "saves", "--allowance", f"{allowance}B"]
+def thin(allowance, expected_code, *options):
+    command = [os.environ["PROGRAM"], "saves", "--allowance", f"{allowance}B", *options]
     assert subprocess.run(command, stdout=subprocess.DEVNULL).returncode == expected_code
     return {name for name in os.listdir("saves") if not name.startswith("thinsaves")}
 
@@ -55,11 +58,14 @@ os.mkdir("saves")
 for piece in PIECES:
     draft(piece)
 
-left = thin(ALLOWANCE, 0)
+left = thin(ALLOWANCE, 0, f"--keep-last={KEEP_LAST}")
 sizes = [os.path.getsize(f"saves/{name}") for name in left]
 assert ALLOWANCE - 2 * max(sizes) < sum(sizes) <= ALLOWANCE, sum(sizes)
 assert must_stay <= left, must_stay - left
 
-# The gaps from the first run must not pass for deletions in the second.
+# The gaps from earlier runs must not pass for deletions in later ones.
+left = thin(0, 1, f"--keep-last={KEEP_LAST}")
+assert left == must_stay | last_saves, left ^ (must_stay | last_saves)
+
 left = thin(0, 1)
 assert left == must_stay, left ^ must_stay
