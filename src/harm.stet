@@ -132,6 +132,24 @@ pub proof fn what_may_go_starts_nothing(
   }
 }
 
+// Whether each piece's last `count` steps can be retraced without this save. Neither an empty save
+// nor a repeat takes up a step.
+pub spec fn loses_no_step_back(name: Str, surveys: [Survey], count: Int) -> Bool {
+  every found in surveys {
+    history.are_runs(found.history.states) and every at, state in found.history.states {
+      if state.save.name == name { found.history.states[at + 1..].size >= count }
+    }
+  }
+}
+
+pub proof fn what_may_go_is_not_recent(surveys: [Survey], rules: Rules, now: Moment) {
+  claim every name: Text {
+    if plan.may_go(name, surveys.map(found => found.history), rules, now) {
+      loses_no_step_back(name, surveys, rules.keep_last)
+    }
+  }
+}
+
 // Whether no real save of a numbered piece was written over a minute after one with a later stamp.
 spec fn is_in_sequence(found: Survey) -> Bool {
   not found.piece.is_numbered() or every save in found.history.real_saves() {

@@ -210,6 +210,19 @@ pub spec fn is_traced(history: History) -> Bool {
     })
 }
 
+// Whether each state is a whole run of real saves with the same contents, and they're in order.
+pub spec fn are_runs(states: [State]) -> Bool {
+  (every state in states {
+    state.lines().size > 0 and every save in state.repeats {
+      save.digest == state.save.digest and save.order <= state.save.order
+    }
+  })
+    and every at in 1..states.size {
+      states[at - 1].save.digest != states[at].save.digest
+        and states[at - 1].save.order <= states[at].first_save().order
+    }
+}
+
 // The lines that were lost in the step to `states[at]`.
 pub spec fn lines_lost_at(states: [State], at: Int) -> Int {
   require 0 < at < states.size

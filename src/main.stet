@@ -168,6 +168,11 @@ fn thin(options: Options) -> Outcome {
       )
   }
 
+  // Nor one of a piece's last saves.
+  claim before io.Folder.remove(_, name, _) {
+    last survey.of returned surveys and harm.loses_no_step_back(name, surveys, options.keep_last)
+  }
+
   // Nor any real save of a piece whose numbers are out of order.
   claim before io.Folder.remove(_, name, _) {
     last survey.of returned surveys and harm.trusts_no_wrong_order(name, surveys)
@@ -227,6 +232,7 @@ fn thin(options: Options) -> Outcome {
   decided = plan.decide(surveys.map(found => found.history), rules, now, allowance)
   proof harm.what_may_go_is_uneventful(surveys, known, rules, now)
   proof harm.what_may_go_starts_nothing(surveys, known, rules, now)
+  proof harm.what_may_go_is_not_recent(surveys, rules, now)
   proof harm.what_may_go_is_in_sequence(surveys, rules, now)
 
   var outcome = Outcome.new(surveys, decided)

@@ -26,6 +26,7 @@ pub type Survey {
 }
   claim accounts_for(@history, @unreadable, @names)
   claim @course.remembers(@history)
+  claim history.are_runs(@history.states)
 
   // The last state is that of the newest real save, and a save with work in it is never an empty.
   claim if @history.states.last() is some(newest) {
