@@ -154,10 +154,12 @@ fn trace_files(folder: io.Folder, files: [SaveFile], trail: Trail) -> Traced {
   var tracer = Tracer.new(trail), unreadable = Map<Text, Obstacle>()
   var first_unread: Order? = none
   for at, (name, stamp) in files {
+    // The tracer needs the saves in order.
     invariant every state in tracer.history.states {
       every later in at..files.size { state.save.order <= files[later].1.order }
     }
 
+    // It holds nothing but these files, as they were read.
     invariant every save in tracer.history.saves() { was_read(save) and is_listed(save, files) }
 
     reading = read_save(folder, name) catch Obstacle(obstacle) {
