@@ -43,12 +43,27 @@ These always stay, whatever the allowance:
 - a save that isn't UTF-8 text, may not be read, or is still open for writing. It doesn't count against the allowance
 - while a save may not be read or is open for writing, the real save before it and all those after it, since it may show that one of them was abandoned or came before a large deletion
 - all of a piece's real saves, while its numbers are out of order
+- with `--keep-last COUNT`, each piece's last COUNT saves (see below)
 
 The others go in this order, until the rest fit:
 1. empty saves
 2. saves that are the same as the next one
 3. work in progress, from the fewest lines changed
 4. ends of work sessions, from the shortest pause. A session ends after 30 minutes without a change (`--pause`)
+
+## Keeping the last few saves
+Your latest saves are often small changes, so they're among the first to go. To be able to step back through them, give `--keep-last` a whole number of at least 1:
+
+    out/thinsaves saves --allowance 4K --keep-last 3
+
+Each piece's last 3 saves then stay, or all that it has if that's fewer, labeled `one of the last 3 saves`. They're counted back through the saves in the folder, in their usual order.
+- Saves in a row with the same contents count as one, and the last of them is kept.
+- A save that's empty or can't be read isn't counted, so it never pushes out a real one.
+- A save that always stays for another reason keeps that label, and is still one of the 3. That includes the newest, so `--keep-last 1` changes nothing.
+
+They count against the allowance, so other saves go to make room. If that isn't enough, the run says so and exits with 1.
+
+**The option isn't remembered, so give it on every run.** Without it, with a lower count, or once newer saves have taken its place, a save is ranked as any other.
 
 ## Gradual deletions
 Work that's taken out a little at a time makes a *decline*. One starts at a real save whose next has fewer lines, unless one is going on already. It ends at the first save that has as many lines as its start, or 5 more than its lowest save. Pauses, returns and large deletions don't end it. Its *depth* is its start's lines less its lowest save's. Declines in text size are followed separately, with 250 bytes in place of 5 lines, and only start above 1,000 bytes.
@@ -92,6 +107,7 @@ A *real* save is one that isn't empty. The numbers are those of the rules in NOT
 - (8) It deletes no real save of a numbered piece in which one was written more than 60 seconds after another with a later stamp. The ledger's earlier states for that piece, and its notes on those saves, stay as they were.
 - (9) It never deletes the start of a gradual deletion, by lines or by size, or of a decline that's going on, or a save whose depth in the ledger makes it one. Of saves in a row with the same contents, that's the last. It goes by the real saves in order, up to the first that can't be read yet, and by whichever of the ledger's deleted saves were put among them.
 - (9) For each piece that it found, each ledger that it writes forgets no depth, and has those of the saves that it followed. It also has the lines and text size of each real save that it dooms, other than a repeat. For a piece whose numbers are out of order, all that stays as it was.
+- (11) It never deletes one of a piece's last `--keep-last` real saves, where those in a row with the same contents count as one, and the last of them stays.
 
 **Only tested:**
 - Finding the saves in the folder, reading their names, and telling which can't be judged, and which of those a later run may be able to read.
@@ -100,6 +116,7 @@ A *real* save is one that isn't empty. The numbers are those of the rules in NOT
 - Reading an older version's ledger, and telling which saves have been renumbered. The proofs start from the ledger as it's converted, and take a renumbered save's earlier state to be at its new number.
 - That a gap which the ledger explains hides nothing, so that thinning many times keeps the same protected saves as thinning once. That's compared with a plain model, also with saves that can't be read for a while.
 - (9, 10) That each deleted save is put back at its place in the declines, so that thinning many times finds the same gradual deletions as thinning once, and that a label's depth is exact. That's compared with a plain model in the same way.
+- Which label a save gets when it stays for several reasons, and that `--keep-last` leaves the other saves' ranks alone.
 - The wording and layout of the labels, printing the report, and the exit codes.
 - Kills, power cuts, disk errors, two runs at once, and saves that change during a run.
 
