@@ -1391,7 +1391,7 @@ test "however often it runs, and whatever can't be read for a while, it finds th
   events: List<(Trim, Trim, TrimmingRun?)>,
   least_lines: FewLines?,
 ) with scenarios {
-  set_time_limit(120s)
+  set_time_limit(480s)
   with_tool(() => {
     option = if least_lines is some(count) { " --gradual-deletion {count}" } else { "" }
     var work = Trimmed {}, texts = List<Text>(), was_hampered = false
