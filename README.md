@@ -94,30 +94,39 @@ Both are written before anything is deleted, so the disk needs room for them. An
 ## How sure this is
 A *real* save is one that isn't empty. The numbers are those of the rules in NOTES.md.
 
-**Proved,** of the files that a run deletes, for the options that it was given and the saves that it judged:
-- (1) It never deletes a piece's newest real save, the save written last, or a newest save that's empty.
-- (2, 3) It never deletes the last save before a large deletion, by lines or by size, or before a return, exact or near, even a return to a state whose saves are gone. That goes by the saves' own lines and by the ledger's notes. It leaves out one case: where the ledger shows that there was another state between two neighbors, and that the first has been measured already, only the notes count, since thinning may have left that gap. A drop in size is only left to a note that has one.
-- (2, 3) Given the first save of a piece that can't be read yet, it deletes neither the real save before that nor any real save after it.
-- (2, 3) Each ledger that it writes has the measurements of every real save that it judged and hasn't deleted, and the earlier states of their pieces, unless the piece's numbers are out of order. A ledger reads back as it was written, and the next run forgets none of the losses and returns that it has for a save that's unchanged.
-- (4) It deletes no real save unless the real saves are too large by themselves. Only a blank save counts as empty.
-- (5) It dooms saves in the order that's given above, and none while one of lower rank is kept. What's kept wouldn't have fitted without the last of them. It does fit, unless it's only saves that always stay. Each doomed save is deleted, or else has a reason for being left.
-- (6) It deletes only a save that it has read and its plan dooms, and no name is both doomed and kept. By then the ledger has been saved, the real survivors have been synced and read again, and the file itself has been read again, all with their contents unchanged.
-- (6) It writes only those two files, and a dry run writes and deletes nothing.
-- (7) Before it deletes anything, it has saved labels with a row and a reason for each save that it found. It only saves labels while every deletion is synced. A run that ends with no error leaves labels for all that are left. Once it has deleted a save, no disk error keeps it from going on to its report.
-- (8) It deletes no real save of a numbered piece in which one was written more than 60 seconds after another with a later stamp. The ledger's earlier states for that piece, and its notes on those saves, stay as they were.
-- (9) It never deletes the start of a gradual deletion, by lines or by size, or of a decline that's going on, or a save whose depth in the ledger makes it one. Of saves in a row with the same contents, that's the last. It goes by the real saves in order, up to the first that can't be read yet, and by whichever of the ledger's deleted saves were put among them.
-- (9) For each piece that it found, each ledger that it writes forgets no depth, and has those of the saves that it followed. It also has the lines and text size of each real save that it dooms, other than a repeat. For a piece whose numbers are out of order, all that stays as it was.
-- (11) It never deletes one of a piece's last `--keep-last` real saves, where those in a row with the same contents count as one, and the last of them stays.
+**The proofs start once the names have been read.** Which files are saves, which piece each belongs to and where it comes in that piece are only tested. If two pieces are taken for one, either may lose its newest save, so check the pieces in a dry run. Below, "newest", "last" and "before" go by the stamps in the names, even where the clock was wrong.
+
+**Proved,** for the options that a run was given and the saves that it could read:
+
+It never deletes:
+- (1) a piece's newest real save, the save written last, or a newest save that's empty.
+- (2, 3) the last save before a large deletion, by lines or by size, or before a return, exact or near, even a return to a state whose saves are gone. Where saves are missing between two others, and the ledger has already measured the first, it may go by that measurement alone.
+- (2, 3) the real save before one that can't be read yet, or any real save after it.
+- (4) any real save, unless the real saves are too large by themselves. Only a blank save counts as empty.
+- (8) any real save of a numbered piece in which one was written more than 60 seconds after another with a later stamp.
+- (9) the start of a gradual deletion, by lines or by size, or of a decline that's going on, or a save whose depth in the ledger makes it one. Once saves have been deleted, this depends on putting them back in their places, which is only tested.
+- (11) one of a piece's last `--keep-last` real saves. Saves in a row with the same contents count as one, and the last of them stays.
+
+When it deletes:
+- (5) It picks saves from the lowest rank up, in the order that's given above, and stops as soon as the rest fit, or only those that always stay are left. Each one that it picks is deleted, or else has a reason for being left.
+- (6) It deletes only saves that it has read and picked. First it saves the ledger, syncs the real survivors, and reads them and the save itself again to see that they're unchanged.
+- (6) It writes only its own two files, and a dry run writes and deletes nothing.
+- (7) Before it deletes anything, it has saved a label for each save that it found. A save only loses its label once its deletion is on the disk, and a run that ends with no error leaves a label for each that's left.
+- (7) Once it has deleted a save, no disk error keeps it from going on to its report.
+
+For each piece that it found, the ledger that it writes:
+- (2, 3) has the piece's earlier states, and the measurements of each real save that's left. It reads back as it was written, and the next run forgets none of an unchanged save's losses and returns.
+- (9) has the depth of each decline that the run followed, and forgets no earlier one. It also has the lines and text size of each real save that's deleted, other than a repeat.
+- (8) stays as it was instead, if the piece's numbers are out of order.
 
 **Only tested:**
-- Finding the saves in the folder, reading their names, and telling which can't be judged, and which of those a later run may be able to read.
+- Telling which saves can't be read, and which of those a later run may be able to read.
 - Turning a save's text into lines, without the space around them. The proofs start from those lines, and assume that this step returns.
-- Finding pauses, which of the lower ranks a real save gets, and that no save is taken for abandoned or for preceding a large or gradual deletion, or for a decline's start, when it isn't, nor a numbered piece for out of order.
-- Reading an older version's ledger, and telling which saves have been renumbered. The proofs start from the ledger as it's converted, and take a renumbered save's earlier state to be at its new number.
-- That a gap which the ledger explains hides nothing, so that thinning many times keeps the same protected saves as thinning once. That's compared with a plain model, also with saves that can't be read for a while.
-- (9, 10) That each deleted save is put back at its place in the declines, so that thinning many times finds the same gradual deletions as thinning once, and that a label's depth is exact. That's compared with a plain model in the same way.
-- Which label a save gets when it stays for several reasons, and that `--keep-last` leaves the other saves' ranks alone.
-- The wording and layout of the labels, printing the report, and the exit codes.
+- Finding pauses, and which of the lower ranks a real save gets, with or without `--keep-last`.
+- That no save is protected without cause: taken for abandoned, say, or for a decline's start, or for out of order, when it isn't.
+- Reading an older version's ledger, and telling which saves have been renumbered.
+- (2, 3, 9, 10) That thinning many times loses no protected save that thinning once would keep, and finds the same gradual deletions. That's compared with a plain model, also with saves that can't be read for a while.
+- That a label gives the right reason and the right numbers. The same goes for the printed report and the exit codes.
 - Kills, power cuts, disk errors, two runs at once, and saves that change during a run.
 
 **Checked at run time:** the ledger's checksum, and that each save is unchanged, as above.
