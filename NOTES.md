@@ -1,8 +1,5 @@
 # Notes
 
-## Open questions
-- Should an empty save be one of `--keep-last`'s COUNT? The ticket only leaves out saves that can't be read, but a few empty ones would then push out the real saves, against rule 4. So only real saves are counted, and an empty one is ranked as it is without the option, even if it's the newest.
-
 ## Rules that must always hold
 1. I never lose the newest readable save of a piece.
 2. I never lose the save from just before a large deletion, by lines or by size, however often the cleaner runs.
