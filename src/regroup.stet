@@ -1,5 +1,6 @@
 // Brings a ledger up to date from when a stamp's milliseconds, or a counter beside its date, were
 // taken for part of the piece's name. That split one piece into many.
+import ./former_names
 import ./ledger { Ledger }
 import ./names { Piece, Stamp }
 import ./returns { Trail }
@@ -9,7 +10,7 @@ pub fn join_pieces(take split: Ledger) -> Ledger {
   claim terminates
 
   // Each piece has a note on its newest save, so this shows which of them are still pieces.
-  current = Set.of(split.notes.filter_map((name, _) => names.parse(name, true)?.piece))
+  current = Set.of(split.notes.filter_map((name, _) => former_names.parse(name)?.piece))
   var joined = Ledger { notes: split.notes }, mixed = Set<Piece>()
   for piece, trail in split.trails {
     stamp = rest_of_stamp(piece, current)
@@ -18,7 +19,7 @@ pub fn join_pieces(take split: Ledger) -> Ledger {
   }
 
   for name, edit note in joined.notes {
-    if names.parse(name, true) is some(stamp) and mixed.has(stamp.piece) {
+    if former_names.parse(name) is some(stamp) and mixed.has(stamp.piece) {
       note.had_other_neighbors = true
       note.next_kept = none
     }
@@ -31,5 +32,5 @@ pub fn join_pieces(take split: Ledger) -> Ledger {
 fn rest_of_stamp(piece: Piece, current: Set<Piece>) -> Stamp {
   unchanged = Stamp { piece, order: names.Order { major: 0 }, dated: none }
   if current.has(piece) or not piece.is_dated { return unchanged }
-  names.parse("{piece.before}1970-01-01T00:00:00{piece.after}", false) else unchanged
+  former_names.parse("{piece.before}1970-01-01T00:00:00{piece.after}") else unchanged
 }
