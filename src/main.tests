@@ -1647,3 +1647,66 @@ test "from run to run, the model's last saves stay, and the others are ranked as
     }
   })
 }
+
+// Returns a draft whose lines are "p 1", "p 2" and so on.
+fn pins(count: Int) -> Text { draft(1, count + 1).replace("point", "p") }
+
+test "a date in a piece's name doesn't cost it its saves" with scenarios {
+  with_tool(() => {
+    pieces = ["bodice-8941-06-08", "bodice-8941-10-12", "gown_2027-02-14", "gown_2027-03-20"]
+    for at, piece in pieces {
+      save_series(piece, [20, 25].map(count => pins(count) + "hem {at}\n"))
+    }
+
+    expect run_command("saves -a 500B") == CommandResult {
+      stdout: """
+        bodice-8941-06-08_*.txt
+          keep  bodice-8941-06-08_2027-01-05_14-05.txt  122 B  newest readable save
+
+        bodice-8941-10-12_*.txt
+          keep  bodice-8941-10-12_2027-01-05_14-05.txt  122 B  newest readable save
+
+        gown_2027-02-14_*.txt
+          keep  gown_2027-02-14_2027-01-05_14-05.txt  122 B  newest readable save
+
+        gown_2027-03-20_*.txt
+          keep  gown_2027-03-20_2027-01-05_14-05.txt  122 B  newest readable save
+
+        Deleted 4 saves (388 B) and kept 4 (488 B). The allowance is 500 B.
+
+        """,
+    }
+  })
+}
+
+test "a file with no time, or with two, is left alone and takes none of the allowance"
+    with scenarios {
+  with_tool(() => {
+    others = [
+      ("fitting_2026-12-01_2026-12-31.txt", "waist 70\nhip 92\n"),
+      ("fitting_2026-12-15_2026-12-31.txt", "waist 70\nhip 93\n"),
+      ("cape_2027-01-04_14-00_2027-01-05_10-00.txt", pins(20)),
+      ("cape_2027-01-04_15-00_2027-01-05_10-00.txt", pins(20)),
+    ]
+
+    for (name, text) in others { write_file("saves/{name}", text) }
+    for minute in 0..3 {
+      write_file("saves/gown_2027-02-14_2027-01-05_14-0{minute}.txt", pins(20))
+    }
+
+    expect run_command("saves -a 100B -n") == CommandResult {
+      stdout: """
+        gown_2027-02-14_*.txt
+          delete  gown_2027-02-14_2027-01-05_14-00.txt  91 B  same as the next save
+          delete  gown_2027-02-14_2027-01-05_14-01.txt  91 B  same as the next save
+          keep    gown_2027-02-14_2027-01-05_14-02.txt  91 B  newest readable save
+
+        Would delete 2 saves (182 B) and keep 1 (91 B). The allowance is 100 B.
+
+        """,
+    }
+
+    expect run_command("saves -a 0B").exit_code == 1
+    for (name, text) in others { expect read_file("saves/{name}") == text }
+  })
+}
