@@ -106,3 +106,76 @@ test "names that differ only in their seconds and milliseconds are one piece, in
   expect first.piece == second.piece and first.piece.title() == "cape_*Z.txt"
   expect (first.order < second.order) == (a.ms() < b.ms())
 }
+
+type Year = Int where 1000 <= it <= 9999
+type Month = Int where 1 <= it <= 12
+type DayOfMonth = Int where 1 <= it <= 28
+type Hour = Int where 0 <= it <= 23
+type Minute = Int where 0 <= it <= 59
+
+table Separator | text: Str {
+  hyphen        | "-"
+  underscore    | "_"
+  dot           | "."
+  space         | " "
+}
+
+// Writes each number with at least two digits.
+fn joined(numbers: [Int], separator: Separator?) -> Text {
+  numbers.map(number => number.zero_pad(2)).join(separator?.text else "")
+}
+
+data Day { year: Year, month: Month, day: DayOfMonth, separator: Separator? }
+
+fn Day.text(self) -> Text { joined([@year, @month, @day], @separator) }
+
+// A date and a time, as some drafting program might write them.
+data Taken {
+  day: Day,
+  gap: Separator,
+  hour: Hour,
+  minute: Minute,
+  second: Minute?,
+  mark: Separator?,
+}
+
+fn Taken.text(self) -> Text {
+  numbers: List<Int> = if @second is some(second) {
+    [@hour, @minute, second]
+  } else {
+    [@hour, @minute]
+  }
+
+  "{@day.text()}{@gap.text}{joined(numbers, @mark)}"
+}
+
+fn Taken.moment(self) -> Moment? {
+  date = try time.Date.of(@day.year, @day.month, @day.day)
+  date.at(try time.TimeOfDay.of(@hour, @minute, @second else 0))
+}
+
+// `form` is a piece's title, with * where the stamp goes.
+fn expect_save_of(form: Str, taken: Taken) {
+  stamp = parse(form.replace("*", taken.text()), each(false, true))
+  expect stamp?.piece.title() == form and stamp?.dated == taken.moment()
+}
+
+test "whatever dates a piece's name has, its saves are read as its own, with their true times" (
+  before: Day,
+  taken: Taken,
+  after: Day,
+  gap: Separator,
+) {
+  expect_save_of("gown_{before.text()}{gap.text}*.txt", taken)
+  expect_save_of("gown_*_for{gap.text}{after.text()}{gap.text}{before.text()}.txt", taken)
+}
+
+test "dates with no time make no save" (days: List<(Separator, Day)>) {
+  dates = days.map(((gap, day)) => gap.text + day.text())
+  expect title("fitting{dates.join("")}.txt") is none
+}
+
+test "a name with two dates and times isn't a save" (first: Taken, gap: Separator, second: Taken) {
+  name = "cape_{first.text()}{gap.text}{second.text()}{each(".txt", ".autosave3")}"
+  expect title(name, each(false, true)) is none
+}
