@@ -39,9 +39,11 @@ const separators = ascii_set("-_.: ")
 // it may as well be what tells two pieces apart.
 pub fn parse(name: Str, is_numbered: Bool) -> Stamp? {
   starts = number_starts(name)
-  for start in starts {
-    if date_stamp(name, start) is some(stamp) { return with_counter(stamp) else stamp }
-  }
+  dated = starts.filter_map(start => date_stamp(name, start))
+
+  // Either could be the one that tells the pieces apart.
+  if dated.size > 1 { return none }
+  if dated.first() is some(stamp) { return with_counter(stamp) else stamp }
 
   if counter_start(name) is some(start) { return number_stamp(name, start) }
   if not is_numbered { return none }
@@ -96,20 +98,18 @@ fn with_counter(date: Stamp) -> Stamp? {
 // Reads a stamp such as 2027-01-08_14-05, 2027-01-08T14:05:30.137 or 20270108-140530.
 fn date_stamp(name: Str, start: Size) -> Stamp? {
   var scanner = scan.new(name[start..])
-  year = try eat_number(edit scanner, 4)
-  date_separator = scanner.eat_while(separators)
-  month = try eat_number(edit scanner, 2)
-  if not scanner.eat(date_separator) { return none }
-  date = try time.Date.of(year, month, try eat_number(edit scanner, 2))
-
+  date = try eat_date(edit scanner)
   if not scanner.eat("T") { scanner.skip_while(separators) }
+  if begins_date(scanner.rest) { return none }
   hour = try eat_number(edit scanner, 2)
   time_separator = scanner.eat_while(separators)
   minute = try eat_number(edit scanner, 2)
 
   // After any other separator, two digits belong to the piece's name.
   var second = 0, millisecond = 0, after = scanner.rest
-  if scanner.eat(time_separator) and eat_number(edit scanner, 2) is some(number) {
+  if scanner.eat(time_separator)
+      and not begins_date(scanner.rest)
+      and eat_number(edit scanner, 2) is some(number) {
     (second, after) = (number, scanner.rest)
     if scanner.eat(".") and scanner.rest.skip(0, digits) == 3 {
       millisecond = try eat_number(edit scanner, 3)
@@ -122,6 +122,19 @@ fn date_stamp(name: Str, start: Size) -> Stamp? {
   piece = Piece { before: name[..start], after, is_dated: true }
   order = Order { major: whole.seconds(), millisecond }
   Stamp { piece, order, dated: whole + Duration.from_ms(millisecond) }
+}
+
+fn begins_date(text: Str) -> Bool {
+  var scanner = scan.new(text)
+  eat_date(edit scanner) is not none
+}
+
+fn eat_date(edit scanner: scan.Scanner) -> time.Date? {
+  year = try eat_number(edit scanner, 4)
+  separator = scanner.eat_while(separators)
+  month = try eat_number(edit scanner, 2)
+  if not scanner.eat(separator) { return none }
+  time.Date.of(year, month, try eat_number(edit scanner, 2))
 }
 
 fn eat_number(edit scanner: scan.Scanner, width: Size) -> Int? {

@@ -51,14 +51,24 @@ test "other files aren't saves" {
     "bodice-2027-01-08_24-05.txt",
     "bodice-20270108-14053.txt",
     "bodice.autosave-99999999999999999999",
+    "é2027-01-08_14-05é2027-01-081405",
     "",
   )
 
   expect title(name) is none
 }
 
+fn has_time(text: Str) -> Bool {
+  number_starts(text).any(start => date_stamp(text, start) is not none)
+}
+
 test "a stamp is cut out of any name without harm to the rest" (before: Text, after: Text) {
   name = "{before}é2027-01-08_14-05é{after}"
+  if has_time(before) or has_time(after) {
+    expect parse(name, true) is none
+    return
+  }
+
   stamp = parse(name, true) else panic("it has a stamp")
   expect name.starts_with(stamp.piece.before) and name.ends_with(stamp.piece.after)
 }
