@@ -1710,3 +1710,35 @@ test "a file with no time, or with two, is left alone and takes none of the allo
     for (name, text) in others { expect read_file("saves/{name}") == text }
   })
 }
+
+// The system only tells a file's owner whether it's open.
+fn run_as_another_user(arguments: Str) -> CommandResult {
+  main_host().edit_disk(disk => { disk.user = 1234 })
+  result = run_command(arguments)
+  main_host().edit_disk(disk => { disk.user = 0 })
+  result
+}
+
+test "another user's run leaves the saves that may be open" with scenarios {
+  with_tool(() => {
+    for at, time in ["14-00", "14-05", "14-10"] {
+      _ = tasks.sleep(6m)
+      save(time, pins(100 + at))
+    }
+
+    expect run_as_another_user("saves -a 1K") == CommandResult {
+      stdout: """
+        cape_*.txt
+          keep   cape_2027-01-05_14-00.txt  492 B  newest readable save
+          leave  cape_2027-01-05_14-05.txt         may still be open for writing
+          leave  cape_2027-01-05_14-10.txt         may still be open for writing
+
+        Deleted 0 saves (0 B) and kept 1 (492 B). The allowance is 1.0 kB.
+        That leaves out 2 saves that couldn't be read.
+
+        """,
+    }
+
+    expect survivors() == ["14-00", "14-05", "14-10"]
+  })
+}
