@@ -69,10 +69,24 @@ spec fn count_named(files: [SaveFile], name: Text) -> Int { files.count(file => 
 
 pub data Reading { text: Text, metadata: Metadata }
 
+// Whether the system said that the save was closed, or else couldn't tell, and the save was last
+// modified over 10 minutes from now.
+spec fn was_closed(name: Str, reading: Reading) -> Bool {
+  modified = reading.metadata.modified.moment()
+  last io.Folder.is_open_for_writing(_, asked) returned is_open
+    and asked == name
+    and (is_open == false
+      or (is_open is none
+        and last Clock.now returned now
+        and (modified < now - 10m or modified > now + 10m)))
+}
+
 // Reads a save that's complete, or fails with an Obstacle. A half-written one would look like a
 // large deletion. Any other error isn't set aside, since the next run might not meet it, and a
 // history with a hole in it would by then have been misjudged for good.
 pub fn read_save(folder: io.Folder, name: Str) -> Reading {
+  claim if succeeds { was_closed(name, result) }
+
   read_whole(folder, name) catch io.Error(e) {
     match e.reason {
       :denied => fail Obstacle.denied
