@@ -95,13 +95,20 @@ spec fn rules_in(options: Options) -> Rules {
   }
 }
 
+// Reading a save may look at the clock too, so the claims need a name for the plan's own time.
+fn planning_time() -> Moment {
+  claim Clock.now returned result
+
+  Clock.now()
+}
+
 // Whether the plan was made from the folder and its ledger, as the options say.
 spec fn is_plan_for(options: Options, decided: Plan) -> Bool {
   last sweep.load_ledger returned loaded
     and last survey.of(_, known, is_numbered) returned surveys
     and identical(known, loaded)
     and is_numbered == options.numbered
-    and last Clock.now returned now
+    and last planning_time returned now
     and last plan.decide(histories, rules, at, allowance) returned made
     and histories == surveys.map(found => found.history)
     and rules == rules_in(options)
@@ -144,7 +151,7 @@ fn thin(options: Options) -> Outcome {
   // It never deletes a save that must stay, or one that there was room for.
   claim before io.Folder.remove(_, name, _) {
     last survey.of returned surveys
-      and last Clock.now returned now
+      and last planning_time returned now
       and plan.may_go(name, surveys.map(found => found.history), rules_in(options), now)
       and plan.is_short_of_room(name, surveys.map(found => found.history), options.allowance.bytes)
   }
@@ -228,7 +235,7 @@ fn thin(options: Options) -> Outcome {
   }
 
   allowance = options.allowance.bytes
-  now = Clock.now()
+  now = planning_time()
   decided = plan.decide(surveys.map(found => found.history), rules, now, allowance)
   proof harm.what_may_go_is_uneventful(surveys, known, rules, now)
   proof harm.what_may_go_starts_nothing(surveys, known, rules, now)

@@ -1742,3 +1742,29 @@ test "another user's run leaves the saves that may be open" with scenarios {
     expect survivors() == ["14-00", "14-05", "14-10"]
   })
 }
+
+test "a save that may be half written isn't judged until it has stood for 10 minutes"
+    with scenarios {
+  with_tool(() => {
+    save_series("cape", [pins(100), pins(101), pins(102)])
+    _ = tasks.sleep(1h)
+    save("14-15", pins(50))
+    _ = run_as_another_user("saves -a 0B --keep-last 3")
+    expect survivors() == ["14-00", "14-05", "14-10", "14-15"]
+
+    save("14-15", pins(103))
+    _ = tasks.sleep(11m)
+    expect kept_in(run_as_another_user("saves -a 0B"))
+      == ["keep {cape("14-15")} 510 B newest readable save"]
+  })
+}
+
+test "the saves around one that may be open stay, as they do around one that is" with scenarios {
+  with_tool(() => {
+    save_series("cape", List.filled_by(5, at => pins(100 + at)))
+    _ = tasks.sleep(1h)
+    save("14-10", pins(102))
+    expect run_as_another_user("saves -a 0B").stdout.count("a save that can't be read yet") == 2
+    expect survivors() == ["14-05", "14-10", "14-15", "14-20"]
+  })
+}

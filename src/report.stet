@@ -52,6 +52,7 @@ fn obstacle_text(obstacle: Obstacle) -> Text {
   match obstacle {
     :not_text => "not readable as text"
     :being_written => "still being written"
+    :may_be_open => "may still be open for writing"
     :denied => "no permission to read it"
     :gone => "removed while the cleaner was running"
   }

@@ -12,7 +12,7 @@ import ./renumbering { FormerNames }
 import ./returns { Moves, Trail }
 
 // Why a save can't be judged. Such a save is in no history, so no plan can delete it.
-pub type Obstacle = not_text | being_written | denied | gone
+pub type Obstacle = not_text | being_written | may_be_open | denied | gone
 
 pub type Survey {
   pub readonly piece: Piece,
@@ -97,10 +97,16 @@ pub fn read_save(folder: io.Folder, name: Str) -> Reading {
   }
 }
 
+// The clock of another machine that shares the folder may be ahead.
+fn is_fresh(modified: Moment, now: Moment) -> Bool { (modified - now).abs() <= 10m }
+
 fn read_whole(folder: io.Folder, name: Str) -> Reading {
   file = folder.open(name)
   metadata = file_details.metadata_of(file)
-  if folder.is_open_for_writing(name) == true { fail Obstacle.being_written }
+  match folder.is_open_for_writing(name) {
+    some(is_open) => if is_open { fail Obstacle.being_written }
+    none => if is_fresh(metadata.modified.moment(), Clock.now()) { fail Obstacle.may_be_open }
+  }
 
   // Videos have dates in their names too, so give up at the first sign of one.
   var contents = List<u8>()
@@ -178,7 +184,10 @@ fn trace_files(folder: io.Folder, files: [SaveFile], trail: Trail) -> Traced {
 
     reading = read_save(folder, name) catch Obstacle(obstacle) {
       unreadable[name] = obstacle
-      if obstacle is :being_written | :denied { first_unread = first_unread else stamp.order }
+      if obstacle is :being_written | :may_be_open | :denied {
+        first_unread = first_unread else stamp.order
+      }
+
       continue
     }
 

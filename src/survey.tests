@@ -1,5 +1,6 @@
 import io
-import system { FakeDisk }
+import sim
+import system { FakeDisk, FileTime }
 
 with Fs, Disk, FileInfo, FileControl = FakeDisk.new()
 
@@ -56,4 +57,22 @@ test "a name that's listed twice is one save" {
   put("cape.autosave1", "a")
   Fs.list.answer_next(:ok(["cape.autosave1", "cape.autosave1"]))
   expect look().map(found => found.names) == [["cape.autosave1"]]
+}
+
+test "only where it can't be told is a save taken for open, within 10 minutes of now" {
+  sim.set_max_delay(0ms)  // The clock has to stand still, to try the very edges.
+  seconds_ahead = each(-601, -600, 0, 600, 601)
+  is_owner = each(false, true)
+  put("cape.autosave1", "a")
+  modified = FileTime.of(Clock.now() + Duration.from_seconds(seconds_ahead))
+  file_details.set_times("saves/cape.autosave1", modified, modified)
+  if not is_owner { Fs.user = 1234 }
+
+  [found] = look() else panic("there's one piece")
+  if is_owner or seconds_ahead.abs() > 600 {
+    expect found.history.states.size == 1 and found.unreadable.is_empty()
+  } else {
+    expect found.history.states.is_empty() and found.unreadable.values() == [:may_be_open]
+    expect found.history.first_unread == Order { major: 1 }
+  }
 }
