@@ -1768,3 +1768,65 @@ test "the saves around one that may be open stay, as they do around one that is"
     expect survivors() == ["14-05", "14-10", "14-15", "14-20"]
   })
 }
+
+test "pieces whose names begin with different numbers each keep their only save" with scenarios {
+  with_tool(() => {
+    write_file("saves/2027-01-05-14-00-18th-century-stays.txt", pins(20))
+    write_file("saves/2027-01-05-14-00-19th-century-stays.txt", pins(21))
+    write_file("saves/autosave_1920s-dress_2027-01-05_14-00.txt", pins(20))
+    write_file("saves/autosave_1950s-dress_2027-01-05_14-05.txt", pins(21))
+    expect run_command("saves -a 0B -n") == CommandResult {
+      exit_code: 1,
+      stdout: """
+        *-18th-century-stays.txt
+          keep  2027-01-05-14-00-18th-century-stays.txt  91 B  newest readable save
+
+        *-19th-century-stays.txt
+          keep  2027-01-05-14-00-19th-century-stays.txt  96 B  newest readable save
+
+        autosave_1920s-dress_*.txt
+          keep  autosave_1920s-dress_2027-01-05_14-00.txt  91 B  newest readable save
+
+        autosave_1950s-dress_*.txt
+          keep  autosave_1950s-dress_2027-01-05_14-05.txt  96 B  newest readable save
+
+        Would delete 0 saves (0 B) and keep 4 (374 B). The allowance is 0 B.
+        The saves that always stay exceed the allowance by 374 B.
+
+        """,
+    }
+  })
+}
+
+test "saves are found though a number follows their minutes" with scenarios {
+  with_tool(() => {
+    for at, piece in ["10-gore-skirt", "1920s-dress", "70s-dress", "8941-bodice"] {
+      for time in ["14-00", "14-05"] {
+        write_file("saves/2027-01-05-{time}-{piece}.txt", pins(20 + at))
+      }
+    }
+
+    expect run_command("saves -a 400B -n") == CommandResult {
+      stdout: """
+        *-gore-skirt.txt
+          delete  2027-01-05-14-00-10-gore-skirt.txt  91 B  same as the next save
+          keep    2027-01-05-14-05-10-gore-skirt.txt  91 B  newest readable save
+
+        *-1920s-dress.txt
+          delete  2027-01-05-14-00-1920s-dress.txt  96 B  same as the next save
+          keep    2027-01-05-14-05-1920s-dress.txt  96 B  newest readable save
+
+        *-70s-dress.txt
+          delete  2027-01-05-14-00-70s-dress.txt  101 B  same as the next save
+          keep    2027-01-05-14-05-70s-dress.txt  101 B  newest readable save
+
+        *-8941-bodice.txt
+          delete  2027-01-05-14-00-8941-bodice.txt  106 B  same as the next save
+          keep    2027-01-05-14-05-8941-bodice.txt  106 B  newest readable save
+
+        Would delete 4 saves (394 B) and keep 4 (394 B). The allowance is 400 B.
+
+        """,
+    }
+  })
+}
