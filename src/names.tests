@@ -189,3 +189,28 @@ test "a name with two dates and times isn't a save" (first: Taken, gap: Separato
   name = "cape_{first.text()}{gap.text}{second.text()}{each(".txt", ".autosave3")}"
   expect title(name, each(false, true)) is none
 }
+
+test "a number that runs into a lowercase word is part of the piece's name, wherever it is" (
+  taken: Taken,
+  day: Day,
+  gap: Separator,
+  number: u16,
+) {
+  piece = "{gap.text}{number}{each("s-dress", "th-century", "ème", "amber")}"
+  expect_save_of("*{piece}.txt", taken)
+  expect_save_of("autosave{piece}_*.txt", taken)
+  expect_save_of("*.autosave{piece}", taken)
+  expect_save_of("{day.text()}{piece}_*.txt", taken)
+  expect title("autosave{piece}.txt", each(false, true)) is none
+  expect title("autosave7.autosave{piece}.txt") == "autosave#.autosave{piece}.txt"
+}
+
+type PatternNumber = Int where 100 <= it <= 999_999
+
+test "a longer number after the minutes is part of the piece's name" (
+  taken: Taken,
+  gap: Separator,
+  number: PatternNumber,
+) {
+  expect_save_of("*{gap.text}{number}-bodice.txt", Taken { ..taken, second: none })
+}
