@@ -2,6 +2,7 @@
 // that piece's history.
 import scan
 import time
+import unicode
 
 // What the saves of one pattern piece have in common: all of their name but the stamp.
 pub data Piece {
@@ -47,7 +48,10 @@ pub fn parse(name: Str, is_numbered: Bool) -> Stamp? {
 
   if counter_start(name) is some(start) { return number_stamp(name, start) }
   if not is_numbered { return none }
-  number_stamp(name, try starts.last_where(start => stands_alone(name, start)))
+  number_stamp(
+    name,
+    try starts.last_where(start => stands_alone(name, start) and not begins_word(name, start)),
+  )
 }
 
 // Returns where each run of digits begins.
@@ -61,7 +65,14 @@ fn number_starts(name: Str) -> List<Size> {
 }
 
 fn counter_start(name: Str) -> Size? {
-  number_starts(name).last_where(start => follows_autosave(name[..start]))
+  number_starts(name)
+    .last_where(start => follows_autosave(name[..start]) and not begins_word(name, start))
+}
+
+// Whether the number follows a separator and runs into a lowercase letter, as in "-1920s".
+fn begins_word(name: Str, start: Size) -> Bool {
+  next = name[name.skip(start, digits)..].chars.first() else return false
+  start > 0 and separators.has(name[start - 1]) and unicode.is_lower(next)
 }
 
 fn follows_autosave(before: Str) -> Bool {
@@ -100,18 +111,19 @@ fn date_stamp(name: Str, start: Size) -> Stamp? {
   var scanner = scan.new(name[start..])
   date = try eat_date(edit scanner)
   if not scanner.eat("T") { scanner.skip_while(separators) }
-  if begins_date(scanner.rest) { return none }
+
+  // Neither the year of another date nor the 1920 of "1920s" is a time.
+  if begins_date(scanner.rest) or (has_digits(scanner, 4) and is_word(scanner)) { return none }
   hour = try eat_number(edit scanner, 2)
   time_separator = scanner.eat_while(separators)
   minute = try eat_number(edit scanner, 2)
 
   // After any other separator, two digits belong to the piece's name.
   var second = 0, millisecond = 0, after = scanner.rest
-  if scanner.eat(time_separator)
-      and not begins_date(scanner.rest)
-      and eat_number(edit scanner, 2) is some(number) {
-    (second, after) = (number, scanner.rest)
-    if scanner.eat(".") and scanner.rest.skip(0, digits) == 3 {
+  if scanner.eat(time_separator) and has_digits(scanner, 2) and not is_word(scanner) {
+    second = try eat_number(edit scanner, 2)
+    after = scanner.rest
+    if scanner.eat(".") and has_digits(scanner, 3) and not is_word(scanner) {
       millisecond = try eat_number(edit scanner, 3)
       after = scanner.rest
     }
@@ -123,6 +135,12 @@ fn date_stamp(name: Str, start: Size) -> Stamp? {
   order = Order { major: whole.seconds(), millisecond }
   Stamp { piece, order, dated: whole + Duration.from_ms(millisecond) }
 }
+
+// Whether just this many digits come next.
+fn has_digits(scanner: scan.Scanner, count: Size) -> Bool { scanner.rest.skip(0, digits) == count }
+
+// Whether the digits that come next are the start of a word in the piece's name.
+fn is_word(scanner: scan.Scanner) -> Bool { begins_word(scanner.text, scanner.offset()) }
 
 fn begins_date(text: Str) -> Bool {
   var scanner = scan.new(text)

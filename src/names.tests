@@ -214,3 +214,11 @@ test "a longer number after the minutes is part of the piece's name" (
 ) {
   expect_save_of("*{gap.text}{number}-bodice.txt", Taken { ..taken, second: none })
 }
+
+test "other digits that run into a word are still a stamp's" {
+  expect title("cape_2027-01-05_14-00amber.txt") == "cape_*amber.txt"
+  expect title("cape_20270105-140030utc.txt") == "cape_*utc.txt"
+  expect title("cape_20270105T1400z.txt") == "cape_*z.txt"
+  expect title("cape_2027-01-05_14-00-30Z.txt") == "cape_*Z.txt"
+  expect title("cape.autosave17b") == "cape.autosave#b"
+}
