@@ -1830,3 +1830,55 @@ test "saves are found though a number follows their minutes" with scenarios {
     }
   })
 }
+
+test "milliseconds after a hyphen don't split a piece" with scenarios {
+  with_tool(() => {
+    cuffs = draft(1, 8).replace("point", "q")
+    write_file("saves/cape_2027-01-05T14-00-00-137Z.txt", pins(40))
+    write_file("saves/cape_2027-01-05T14-05-00-139Z.txt", pins(46))
+    write_file("saves/cape_2027-01-05T14-10-00-412Z.txt", pins(40))
+    write_file("saves/cape_2027-01-05T14-10-00-900Z.txt", pins(40) + "q 1\n")
+    write_file("saves/cape_2027-01-05T14-15-00-139Z.txt", pins(40) + cuffs)
+    expect run_command("saves -a 500B -n") == CommandResult {
+      stdout: """
+        cape_*Z.txt
+          delete  cape_2027-01-05T14-00-00-137Z.txt  191 B  work in progress: 40 lines changed
+          keep    cape_2027-01-05T14-05-00-139Z.txt  221 B  abandoned direction: 6 lines then given up
+          delete  cape_2027-01-05T14-10-00-412Z.txt  191 B  work in progress: 6 lines changed
+          delete  cape_2027-01-05T14-10-00-900Z.txt  195 B  work in progress: 1 line changed
+          keep    cape_2027-01-05T14-15-00-139Z.txt  219 B  newest readable save
+
+        Would delete 3 saves (577 B) and keep 2 (440 B). The allowance is 500 B.
+
+        """,
+    }
+  })
+}
+
+test "files with a 12-hour time, or with the year last, are left alone" with scenarios {
+  with_tool(() => {
+    names = [
+      "cape_2027-01-05_11-50_AM",
+      "cape_2027-01-05_11-55_AM",
+      "cape_2027-01-05_12-50-00pm",
+      "cape_2027-01-05_01-05 PM",
+      "hood.autosave-05-01-2027_14-00",
+      "hood.autosave-06-01-2027_14-00",
+      "yoke_2027-01-04_14-00_2027-01-05_10-00",
+      "cuff_2027-01-05_14-00_amber",
+      "cuff_2027-01-05_14-05_amber",
+    ]
+
+    for name in names { write_file("saves/{name}.txt", pins(20)) }
+    expect run_command("saves -a 100B -n --numbered") == CommandResult {
+      stdout: """
+        cuff_*_amber.txt
+          delete  cuff_2027-01-05_14-00_amber.txt  91 B  same as the next save
+          keep    cuff_2027-01-05_14-05_amber.txt  91 B  newest readable save
+
+        Would delete 1 save (91 B) and keep 1 (91 B). The allowance is 100 B.
+
+        """,
+    }
+  })
+}
