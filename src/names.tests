@@ -222,3 +222,33 @@ test "other digits that run into a word are still a stamp's" {
   expect title("cape_2027-01-05_14-00-30Z.txt") == "cape_*Z.txt"
   expect title("cape.autosave17b") == "cape.autosave#b"
 }
+
+test "a stamp's milliseconds never end up in its piece's name" (
+  taken: Taken,
+  second: Minute,
+  millisecond: Millisecond,
+) {
+  whole = Taken { ..taken, second }
+  stamp = parse("cape_{whole.text()}{each(".", "-")}{millisecond.zero_pad(3)}Z.txt", false)
+  expect stamp?.piece.title() == "cape_*Z.txt"
+  expect stamp?.dated == whole.moment().map(moment => moment + Duration.from_ms(millisecond))
+}
+
+test "no time with AM or PM makes a save" (taken: Taken, gap: Separator?, is_numbered: Bool) {
+  fraction = if taken.second is none { "" } else { each("", ".137") }
+  half = "{gap?.text else ""}{each("AM", "PM", "am", "pm", "Pm")}"
+  rest = each("", ".txt", ".autosave3")
+  expect title("cape_{taken.text()}{fraction}{half}{rest}", is_numbered) is none
+}
+
+test "no date with its year last is taken for a counter" (
+  day: Day,
+  gap: Separator?,
+  mark: Separator,
+) {
+  (first, second) = each((Int(day.day), Int(day.month)), (Int(day.month), Int(day.day)))
+  width = each(1, 2)
+  date = [first.zero_pad(width), second.zero_pad(width), "{day.year}"].join(mark.text)
+  piece = each("cape", "cape_2027-01-05_14-00")
+  expect title("{piece}.Autosave{gap?.text else ""}{date}_14-00.txt", each(false, true)) is none
+}
