@@ -39,19 +39,22 @@ const separators = ascii_set("-_.: ")
 // Returns none if the name isn't a save's. A bare number is a stamp only if `is_numbered`, because
 // it may as well be what tells two pieces apart.
 pub fn parse(name: Str, is_numbered: Bool) -> Stamp? {
+  if has_backward_date(name) { return none }
   starts = number_starts(name)
   dated = starts.filter_map(start => date_stamp(name, start))
 
   // Either could be the one that tells the pieces apart.
   if dated.size > 1 { return none }
-  if dated.first() is some(stamp) { return with_counter(stamp) else stamp }
+  if dated.first() is some(stamp) {
+    if begins_am_or_pm(stamp.piece.after) { return none }
+    return with_counter(stamp) else stamp
+  }
 
+  if starts.any(start => begins_short_twelve_hour_stamp(name[start..])) { return none }
   if counter_start(name) is some(start) { return number_stamp(name, start) }
   if not is_numbered { return none }
-  number_stamp(
-    name,
-    try starts.last_where(start => stands_alone(name, start) and not begins_word(name, start)),
-  )
+  bare = try starts.last_where(start => stands_alone(name, start) and not begins_word(name, start))
+  number_stamp(name, bare)
 }
 
 // Returns where each run of digits begins.
@@ -123,7 +126,7 @@ fn date_stamp(name: Str, start: Size) -> Stamp? {
   if scanner.eat(time_separator) and has_digits(scanner, 2) and not is_word(scanner) {
     second = try eat_number(edit scanner, 2)
     after = scanner.rest
-    if scanner.eat(".") and has_digits(scanner, 3) and not is_word(scanner) {
+    if eat_millisecond_mark(edit scanner) {
       millisecond = try eat_number(edit scanner, 3)
       after = scanner.rest
     }
@@ -136,15 +139,62 @@ fn date_stamp(name: Str, start: Size) -> Stamp? {
   Stamp { piece, order, dated: whole + Duration.from_ms(millisecond) }
 }
 
+// Returns whether milliseconds follow. After a hyphen, only a Z tells them from a pattern's number.
+fn eat_millisecond_mark(edit scanner: scan.Scanner) -> Bool {
+  if scanner.eat(".") { return has_digits(scanner, 3) and not is_word(scanner) }
+  scanner.eat("-") and has_digits(scanner, 3) and scanner.rest.get(3) == 'Z'
+}
+
+// Whether the first word is AM or PM, whatever spaces or punctuation come before it.
+fn begins_am_or_pm(text: Str) -> Bool {
+  (_, rest) = unicode.split_prefix_where(text, c => not unicode.is_letter(c) and not c.is_digit())
+  (word, _) = unicode.split_prefix_where(rest, c => unicode.is_letter(c))
+  word.equals_no_case_ascii("am") or word.equals_no_case_ascii("pm")
+}
+
+// A 12-hour clock often writes its hours with one digit, as in 2027-01-08_1-05_PM.
+fn begins_short_twelve_hour_stamp(text: Str) -> Bool {
+  var scanner = scan.new(text)
+  if eat_date(edit scanner) is none { return false }
+  if not scanner.eat("T") { scanner.skip_while(separators) }
+  if not has_digits(scanner, 1) { return false }
+  while not scanner.eat_while(digits).is_empty() { scanner.skip_while(separators) }
+  begins_am_or_pm(scanner.rest)
+}
+
 // Whether just this many digits come next.
 fn has_digits(scanner: scan.Scanner, count: Size) -> Bool { scanner.rest.skip(0, digits) == count }
 
 // Whether the digits that come next are the start of a word in the piece's name.
-fn is_word(scanner: scan.Scanner) -> Bool { begins_word(scanner.text, scanner.offset()) }
+fn is_word(scanner: scan.Scanner) -> Bool {
+  begins_word(scanner.text, scanner.offset())
+    and not begins_am_or_pm(scanner.rest.trim_chars(digits))
+}
 
 fn begins_date(text: Str) -> Bool {
   var scanner = scan.new(text)
   eat_date(edit scanner) is not none
+}
+
+// Whether "autosave" is followed by a date such as 05-01-2027, with the day or the month first.
+fn has_backward_date(name: Str) -> Bool {
+  number_starts(name)
+    .any(start => follows_autosave(name[..start]) and backward_date(name[start..]) is not none)
+}
+
+fn backward_date(text: Str) -> time.Date? {
+  var scanner = scan.new(text)
+  first = try eat_day_or_month(edit scanner)
+  separator = scanner.eat_while(separators)
+  second = try eat_day_or_month(edit scanner)
+  if not (scanner.eat(separator) and has_digits(scanner, 4)) { return none }
+  year = try eat_number(edit scanner, 4)
+  time.Date.of(year, second, first) else time.Date.of(year, first, second)
+}
+
+fn eat_day_or_month(edit scanner: scan.Scanner) -> Int? {
+  number = scanner.eat_while(digits)
+  if number.size <= 2 { number.to_int() } else { none }
 }
 
 fn eat_date(edit scanner: scan.Scanner) -> time.Date? {

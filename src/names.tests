@@ -16,11 +16,11 @@ test "the seconds may be left out" {
   expect title("2027-01-08_14-05_12.txt") == "*_12.txt"
 }
 
-test "only a dot and three digits, straight after the seconds, are milliseconds" {
+test "only three digits straight after the seconds, with a dot or else a Z, are milliseconds" {
   expect date_in("2027-01-08_14-05-30.137.txt") == "2027-01-08T14:05:30.137Z"
   expect title("2027-01-08_14-05-30.137.autosave2") == "*.autosave#"
   expect title("2027-01-08_14-05.137.txt") == "*.137.txt"
-  rest = each(".13", ".1370", ",137", "-137", "Z.137")
+  rest = each(".13", ".1370", ",137", "-137", "Z.137", "-137z", "-1370Z", "_137Z", ".100th")
   expect title("2027-01-08_14-05-30{rest}") == "*{rest}"
 }
 
@@ -64,7 +64,7 @@ fn has_time(text: Str) -> Bool {
 
 test "a stamp is cut out of any name without harm to the rest" (before: Text, after: Text) {
   name = "{before}é2027-01-08_14-05é{after}"
-  if has_time(before) or has_time(after) {
+  if [before, after].any(rest => has_time(rest) or has_backward_date(rest)) {
     expect parse(name, true) is none
     return
   }
@@ -251,4 +251,21 @@ test "no date with its year last is taken for a counter" (
   date = [first.zero_pad(width), second.zero_pad(width), "{day.year}"].join(mark.text)
   piece = each("cape", "cape_2027-01-05_14-00")
   expect title("{piece}.Autosave{gap?.text else ""}{date}_14-00.txt", each(false, true)) is none
+}
+
+test "AM or PM has to be the whole of the next word" {
+  rest = each("_amber", "_amélie", "pmx", "_sam", "_hem_PM", "_2_PM")
+  expect title("cape_2027-01-05_14-00{rest}.txt") == "cape_*{rest}.txt"
+  expect title("cape_2027-01-05_01-05{each("\u{202f}PM", " (pm)")}.txt") is none
+}
+
+test "an hour of one digit with AM or PM makes no save either" {
+  clock = each("1-05_PM", "9.05.30 am", "3pm")
+  expect title("cape_2027-01-05_{clock}{each(".txt", ".autosave3")}", true) is none
+  expect title("fitting_2027-01-05_AM.autosave3") == "fitting_2027-01-05_AM.autosave#"
+}
+
+test "a counter is still one if the numbers after it make no date" {
+  rest = each("-13-2027", "-01-27", "-01_2027", "-01-20275", "-001-2027", "-2027")
+  expect title("cape.autosave-17{rest}.txt") == "cape.autosave-#{rest}.txt"
 }
