@@ -1882,3 +1882,31 @@ test "files with a 12-hour time, or with the year last, are left alone" with sce
     }
   })
 }
+
+// Returns a draft whose lines are the numbers from 0 up.
+fn numerals(count: Int) -> Text { draft(0, count).replace("point ", "") }
+
+test "a label groups the digits of both its counts" with scenarios {
+  with_tool(() => {
+    save_series("cape", [1200, 11].map(count => numerals(count)))
+    save_series("hood", [2000, 1600, 1260, 1000].map(count => numerals(count)))
+    expect run_command("saves -a 0B -n --large-deletion 2000 --keep-last 1000") == CommandResult {
+      exit_code: 1,
+      stdout: """
+        cape_*.txt
+          keep  cape_2027-01-05_14-00.txt  4.9 kB  before a large deletion: 1,189 of 1,200 lines then lost
+          keep  cape_2027-01-05_14-05.txt    23 B  newest readable save
+
+        hood_*.txt
+          keep  hood_2027-01-05_14-00.txt  8.9 kB  before a gradual deletion: 1,000 of 2,000 lines then lost
+          keep  hood_2027-01-05_14-05.txt  6.9 kB  before a large deletion: 1.4 kB of 5.3 kB then lost
+          keep  hood_2027-01-05_14-10.txt  5.2 kB  before a large deletion: 1.0 kB of 3.9 kB then lost
+          keep  hood_2027-01-05_14-15.txt  3.9 kB  newest readable save
+
+        Would delete 0 saves (0 B) and keep 6 (29.8 kB). The allowance is 0 B.
+        The saves that always stay exceed the allowance by 29.8 kB.
+
+        """,
+    }
+  })
+}
