@@ -1910,3 +1910,15 @@ test "a label groups the digits of both its counts" with scenarios {
     }
   })
 }
+
+test "the totals are grouped too" with scenarios {
+  with_tool(() => {
+    main_host().edit_disk(disk => {
+      for number in 0..2000 { disk.files["saves/cape.autosave{number}"] = ['a'] }
+    })
+
+    expect run_command("saves -a 1K -n").stdout.ends_with(
+      "Would delete 1,000 saves (1.0 kB) and keep 1,000 (1.0 kB). The allowance is 1.0 kB.\n"
+    )
+  })
+}
