@@ -1349,7 +1349,7 @@ fn decline_labels(texts: [Text], least_lines: Int) -> Map<Int, Text> {
     lost = if decline.is_in_bytes {
       "{printf.format_size(depth, :decimal)} of {printf.format_size(decline.top, :decimal)}"
     } else {
-      "{depth} of {decline.top} lines"
+      "{depth.with_commas()} of {decline.top.with_commas()} lines"
     }
 
     labels[decline.start] = "before a gradual deletion: {lost} then lost"

@@ -16,7 +16,7 @@ fn lines_text(count: Int) -> Text { count.with_noun("line", "lines") }
 
 fn pause_text(pause: Duration) -> Text {
   seconds = pause.seconds()
-  if pause >= 48h { return "{seconds / 86_400} days" }
+  if pause >= 48h { return (seconds / 86_400).with_noun("day") }
   if pause >= 2h { return "{seconds / 3600} hours" }
   if pause >= 2m { return "{seconds / 60} minutes" }
   seconds.with_noun("second", "seconds")
@@ -32,15 +32,15 @@ fn label(reason: Reason) -> Text {
     :abandoned(0) => "abandoned direction: the work then went back to an earlier state"
     :abandoned(lost) => "abandoned direction: {lines_text(lost)} then given up"
     :before_large_deletion(lost, count) =>
-      "before a large deletion: {lost} of {lines_text(count)} then lost"
+      "before a large deletion: {lost.with_commas()} of {lines_text(count)} then lost"
     :before_large_drop(lost, size) =>
       "before a large deletion: {size_text(lost)} of {size_text(size)} then lost"
     :before_gradual_deletion(lost, count) =>
-      "before a gradual deletion: {lost} of {lines_text(count)} then lost"
+      "before a gradual deletion: {lost.with_commas()} of {lines_text(count)} then lost"
     :before_gradual_drop(lost, size) =>
       "before a gradual deletion: {size_text(lost)} of {size_text(size)} then lost"
     :shrinking => "undecided: the piece has shrunk since this save"
-    :recent(count) => "one of the last {count} saves"
+    :recent(count) => "one of the last {count.with_commas()} saves"
     :session_end(pause) => "end of a work session: a pause of {pause_text(pause)}"
     :progress(lines) => "work in progress: {lines_text(lines)} changed"
     :repeat => "same as the next save"
@@ -271,7 +271,8 @@ pub fn Outcome.summary(self) -> Text {
   deleted = @plan.doomed.filter(ranked => @reprieve_for(ranked.save) is none)
   freed = size_text(deleted.sum(ranked => ranked.save.size))
   (delete, keep) = if @swept is none { ("Would delete", "keep") } else { ("Deleted", "kept") }
-  var text = "{delete} {saves_text(deleted.size)} ({freed}) and {keep} {@plan.kept.size} "
+  kept = @plan.kept.size.with_commas()
+  var text = "{delete} {saves_text(deleted.size)} ({freed}) and {keep} {kept} "
   text.add("({size_text(@plan.kept_size())}). The allowance is {size_text(@plan.allowance)}.\n")
 
   unreadable = @surveys.sum(found => found.unreadable.size)
