@@ -8,6 +8,7 @@ import ./history { Ending, Facts, History, Save, State, Tracer }
 import ./lines { Digest }
 import ./names { Piece }
 import ./regroup
+import ./reread
 import ./returns { Trail }
 
 pub data Note {
@@ -27,10 +28,25 @@ pub data Ledger {
 
 Ledger is Bytes {
   is_saved = true
+  version = 3
+
+  fn upgrade(take old: LedgerV2) -> Ledger {
+    reread.move_pieces(Ledger { notes: old.notes, trails: old.trails, courses: old.courses })
+  }
+}
+
+data LedgerV2 {
+  notes: Map<Text, Note> = Map(),
+  trails: Map<Piece, Trail> = Map(),
+  courses: Map<Piece, Course> = Map(),
+}
+
+LedgerV2 is Bytes {
   version = 2
 
-  fn upgrade(take old: LedgerV1) -> Ledger {
-    regroup.join_pieces(Ledger { notes: old.notes, trails: old.trails })
+  fn upgrade(take old: LedgerV1) -> LedgerV2 {
+    joined = regroup.join_pieces(Ledger { notes: old.notes, trails: old.trails })
+    LedgerV2 { notes: joined.notes, trails: joined.trails }
   }
 }
 

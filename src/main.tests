@@ -1922,3 +1922,60 @@ test "the totals are grouped too" with scenarios {
     )
   })
 }
+
+// A version that misread these names wrote this. It took the stays for one piece, and the cape for
+// two. It deleted the dress's saves between these, the cape's 14-00 and the stays' 14-05.
+const misread_ledger: [u8] = embed "golden/misread.ledger"
+
+fn stays(time: Str) -> Text { "2027-01-05-{time}-18th-century-stays.txt" }
+
+fn dress(time: Str) -> Text { "autosave_1920s-dress_2027-01-05_{time}.txt" }
+
+fn restore_misread_pieces() {
+  write_file("saves/thinsaves.ledger", misread_ledger)
+  write_file("saves/2027-01-05-13-00-19th-century-stays.txt", draft(50, 60))
+  write_file("saves/{stays("14-00")}", draft(0, 40))
+  write_file("saves/{stays("14-10")}", draft(4, 40))
+  write_file("saves/{dress("14-00")}", draft(0, 40))
+  write_file("saves/{dress("14-20")}", draft(10, 48))
+  write_file("saves/{dress("14-30")}", draft(10, 52))
+  write_file("saves/cape_2027-01-05T14-05-00-139Z.txt", draft(0, 30))
+  write_file("saves/cape_2027-01-05T14-10-00-139Z.txt", draft(10, 30))
+}
+
+test "a ledger from when names were misread still protects its saves" with scenarios {
+  with_tool(() => {
+    restore_misread_pieces()
+    for _ in 0..2 {
+      expect kept_in(run_command("saves -a 0B")) == [
+        "keep 2027-01-05-13-00-19th-century-stays.txt 90 B newest readable save",
+        "keep {stays("14-00")} 350 B undecided: the piece has shrunk since this save",
+        "keep {stays("14-10")} 318 B newest readable save",
+        "keep {dress("14-00")} 350 B before a gradual deletion: 10 of 40 lines then lost",
+        "keep {dress("14-20")} 342 B abandoned direction: 2 lines then given up",
+        "keep {dress("14-30")} 378 B newest readable save",
+        "keep cape_2027-01-05T14-05-00-139Z.txt 260 B before a large deletion: 10 of 30 lines then lost",
+        "keep cape_2027-01-05T14-10-00-139Z.txt 180 B newest readable save",
+      ]
+    }
+  })
+}
+
+test "a ledger from when names were misread still shows a return to a deleted save" with scenarios {
+  with_tool(() => {
+    restore_misread_pieces()
+    (abandoned, next, text) = each(
+      (stays("14-10"), stays("14-15"), draft(2, 40)),
+      (dress("14-30"), dress("14-35"), draft(10, 46)),
+      (
+        Text("cape_2027-01-05T14-10-00-139Z.txt"),
+        Text("cape_2027-01-05T14-15-00-900Z.txt"),
+        draft(0, 20),
+      ),
+    )
+
+    write_file("saves/{next}", text)
+    expect kept_in(run_command("saves -a 0B"))
+      .any(row => row.contains(abandoned) and row.contains("abandoned direction"))
+  })
+}

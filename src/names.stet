@@ -74,7 +74,7 @@ fn counter_start(name: Str) -> Size? {
 
 // Whether the number follows a separator and runs into a lowercase letter, as in "-1920s".
 fn begins_word(name: Str, start: Size) -> Bool {
-  next = name[name.skip(start, digits)..].chars.first() else return false
+  (next, _) = name.bytes.decode_char(name.skip(start, digits)) else return false
   start > 0 and separators.has(name[start - 1]) and unicode.is_lower(next)
 }
 

@@ -15,7 +15,12 @@ pub fn join_pieces(take split: Ledger) -> Ledger {
   for piece, trail in split.trails {
     stamp = rest_of_stamp(piece, current)
     if joined.trails.has(stamp.piece) or stamp.piece.between is not none { mixed.add(stamp.piece) }
-    joined.trails.get_or_insert(stamp.piece, Trail()).append(trail, stamp.order)
+    orders = trail.footprints.map(footprint => some(names.Order {
+      ..stamp.order,
+      major: footprint.order.major,
+    }))
+
+    joined.trails.get_or_insert(stamp.piece, Trail()).append(trail, orders)
   }
 
   for name, edit note in joined.notes {

@@ -41,16 +41,19 @@ pub Trail is Bytes { is_saved = true }
 
 pub fn Trail.new() -> Trail { Trail {} }
 
-// Adds the footprints of another trail, with the milliseconds and the counter of `rest`.
-pub fn Trail.append(edit self, other: Trail, rest: Order) {
-  if other.footprints.is_empty() { return }
+// Adds those footprints of another trail that have a new order in `orders`.
+pub fn Trail.append(edit self, other: Trail, orders: [Order?]) {
+  require orders.size == other.footprints.size
+
+  // For each of the other's footprints, the position of the next one that's added.
   start = @footprints.size
-  for footprint in other.footprints {
-    @footprints.push(Footprint {
-      ..footprint,
-      order: Order { ..rest, major: footprint.order.major },
-    })
+  var places = List<Size>()
+  for at, footprint in other.footprints {
+    places.push(@footprints.size)
+    if orders[at] is some(order) { @footprints.push(Footprint { ..footprint, order }) }
   }
+
+  if @footprints.size == start { return }
 
   // The other trail begins with no lines.
   for _, edit turns in @turns {
@@ -58,7 +61,14 @@ pub fn Trail.append(edit self, other: Trail, rest: Order) {
   }
 
   for line, turns in other.turns {
-    for at in turns { @turns.get_or_insert(line, []).push(start + at) }
+    for at in turns {
+      place = places[at]
+      if place == @footprints.size { break }
+
+      // Two turns in one place undo each other.
+      edit own = @turns.get_or_insert(line, [])
+      if own.last() == place { _ = own.pop() } else { own.push(place) }
+    }
   }
 }
 

@@ -78,7 +78,10 @@ test "the gaps are those that comparing every pair of saves gives" (samples: Lis
   })
 }
 
-test "trails that are joined keep their footprints' lines" (samples: List<Sample>) {
+test "trails that are joined keep their footprints' lines, whichever are left out" (
+  samples: List<Sample>,
+  left_out: List<u8>,
+) {
   texts = samples.map(sample => sample.words.map(word => word.name).join("\n"))
   var joined = Trail {}
   for is_first in [true, false] {
@@ -87,7 +90,18 @@ test "trails that are joined keep their footprints' lines" (samples: List<Sample
       texts,
       all_positions(texts).filter(at => samples[at].is_in_first_walk == is_first),
     )
-    joined.append(part.trail, Order { major: 0 })
+    orders = part.trail.footprints.map(footprint => {
+      if left_out.any(at => at % samples.size == footprint.order.major) {
+        none
+      } else {
+        footprint.order
+      }
+    })
+
+    start = joined.footprints.size
+    joined.append(part.trail, orders)
+    expect joined.footprints[start..].map(footprint => footprint.order)
+      == orders.filter_map(order => order)
   }
 
   var walk = Walk.new(joined)

@@ -1,0 +1,92 @@
+// Brings a ledger up to date from when names were read by the rules in former_names. What it has
+// under a piece that was misread moves to the pieces that those saves now belong to. Its notes go
+// by name, so they protect the same saves as before.
+import ./course { Course, Mark }
+import ./former_names
+import ./ledger { Ledger }
+import ./names { Order, Piece, Stamp }
+import ./returns { Trail }
+
+// A save that the ledger has a name for, and how that was and is read.
+data Named { name: Text, former: Stamp, stamp: Stamp }
+
+// What's known of a file that's no longer a save stays where it is.
+fn Named.of(name: Str) -> Named? {
+  former = try former_names.parse(name)
+  Named { name, former, stamp: names.parse(name, true) else former }
+}
+
+// Returns the saves of each piece that had one misread, in their former order.
+fn misread_pieces(known: Ledger) -> Map<Piece, List<Named>> {
+  marked = known.courses.values().flat_map(course => course.marks.map(mark => mark.name))
+  var pieces = (known.notes.keys() + marked)
+    .filter_map(name => Named.of(name))
+    .sorted_by(save => (save.former.order, save.name[..]))
+    .group_by(save => save.former.piece)
+
+  pieces.retain((_, saves) => saves.any(save => save.stamp != save.former))
+  pieces
+}
+
+pub fn move_pieces(take known: Ledger) -> Ledger {
+  claim never panics
+  claim terminates
+
+  misread = misread_pieces(known)
+  var moved = known
+  moved.trails.retain((piece, _) => not misread.has(piece))
+  moved.courses.retain((piece, _) => not misread.has(piece))
+
+  // The pieces that aren't simply a former one under another title.
+  var mixed = Set<Piece>()
+  for former, saves in misread {
+    pieces = Set.of(saves.map(save => save.stamp.piece))
+    trail = known.trail_of(former)
+    places = trail.footprints.map(footprint => place_of(footprint.order, saves))
+    for piece in pieces {
+      if pieces.size > 1 or moved.trails.has(piece) { mixed.add(piece) }
+      orders = places.map(place => if place?.0 == piece { place?.1 } else { none })
+      moved.trails.get_or_insert(piece, Trail()).append(trail, orders)
+    }
+
+    move_course(known.course_of(former), edit moved.courses)
+  }
+
+  for name, edit note in moved.notes {
+    if Named.of(name) is some(save) and mixed.has(save.stamp.piece) {
+      note.had_other_neighbors = true
+      note.next_kept = none
+    }
+  }
+
+  moved
+}
+
+// Returns the piece and the order that a footprint now has. It has no name, so it goes with the
+// next save that has one, which is in the same state unless a much older version deleted that.
+fn place_of(order: Order, saves: [Named]) -> (Piece, Order)? {
+  next = saves.partition_point(save => save.former.order < order)
+  Named { former, stamp, .. } = try (saves.get(next) else saves.last())
+
+  // If the former reading wasn't even right about the minute, the footprint's time means nothing.
+  minute = stamp.order.major.floor_div(60)
+  if not former.piece.is_dated or former.order.major.floor_div(60) != minute {
+    return (stamp.piece, stamp.order)
+  }
+
+  false_seconds = former.order.major.floor_mod(60) - stamp.order.major.floor_mod(60)
+  (stamp.piece, Order { ..stamp.order, major: try order.major.checked_sub(false_seconds) })
+}
+
+fn move_course(course: Course, edit courses: Map<Piece, Course>) {
+  for mark in course.marks {
+    save = Named.of(mark.name) else continue
+    edit moved = courses.get_or_insert(save.stamp.piece, Course {})
+    moved.marks.push(Mark { ..mark, order: save.stamp.order })
+  }
+
+  for (name, digest), depths in course.depths {
+    save = Named.of(name) else continue
+    courses.get_or_insert(save.stamp.piece, Course {}).depths[(name, digest)] = depths
+  }
+}
