@@ -64,6 +64,9 @@ pub data History {
   empties: List<Save> = [],
   first_unread: Order? = none,    // the order of the first save that can't be read yet
   is_out_of_order: Bool = false,  // the real saves' numbers disagree with their times
+
+  // By name, the repeats that were states of their own while their piece was misread.
+  former_states: Map<Text, State> = Map(),
 }
 
 pub spec fn History.real_saves(self) -> [Save] {

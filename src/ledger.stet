@@ -4,7 +4,7 @@
 import bytes { Bytes }
 import xxh
 import ./course { Course }
-import ./history { Ending, Facts, History, Save, State, Tracer }
+import ./history { Amounts, Ending, Facts, History, Save, Start, State, Tracer }
 import ./lines { Digest }
 import ./names { Piece }
 import ./regroup
@@ -18,12 +18,16 @@ pub data Note {
   had_other_neighbors: Bool = false,  // its piece was split then, so only its ending still counts
 }
 
+// What was known of the last save of a state, when its piece turned out to have been misread.
+pub data FormerState { facts: Facts, depths: Amounts }
+
 // A note stays until its save is thinned out, since a save that's missing or unreadable may be
 // back.
 pub data Ledger {
   notes: Map<Text, Note> = Map(),
   trails: Map<Piece, Trail> = Map(),
   courses: Map<Piece, Course> = Map(),
+  former_states: Map<(Text, Digest), FormerState> = Map(),
 }
 
 Ledger is Bytes {
@@ -72,6 +76,25 @@ pub fn decode(contents: [u8]) -> Ledger? {
 pub fn Ledger.trail_of(self, piece: Piece) -> Trail { @trails.get(piece) else Trail() }
 
 pub fn Ledger.course_of(self, piece: Piece) -> Course { @courses.get(piece) else Course {} }
+
+// In its true piece, a save that was protected may be followed by another with the same contents.
+pub fn Ledger.former_states_in(self, states: [State]) -> Map<Text, State> {
+  var found = Map<Text, State>()
+  for state in states {
+    for save in state.repeats {
+      FormerState { facts, depths } = @former_states.get((save.name, save.digest)) else continue
+      found[save.name] = State {
+        save,
+        repeats: [],
+        text_size: state.text_size,
+        facts,
+        start: Start { depths },
+      }
+    }
+  }
+
+  found
+}
 
 // A note doesn't apply to a file that has been rewritten.
 fn Ledger.note_on(self, save: Save) -> read Note? {

@@ -1979,3 +1979,18 @@ test "a ledger from when names were misread still shows a return to a deleted sa
       .any(row => row.contains(abandoned) and row.contains("abandoned direction"))
   })
 }
+
+test "a save that the ledger protected stays, though the next of its true piece is the same"
+    with scenarios {
+  with_tool(() => {
+    restore_misread_pieces()
+    write_file("saves/cape_2027-01-05T14-06-00-412Z.txt", draft(0, 30))
+    for _ in 0..3 {
+      expect kept_in(run_command("saves -a 0B")).filter(row => row.contains("cape")) == [
+        "keep cape_2027-01-05T14-05-00-139Z.txt 260 B before a large deletion: 10 of 30 lines then lost",
+        "keep cape_2027-01-05T14-06-00-412Z.txt 260 B before a large deletion: 10 of 30 lines then lost",
+        "keep cape_2027-01-05T14-10-00-139Z.txt 180 B newest readable save",
+      ]
+    }
+  })
+}

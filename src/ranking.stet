@@ -171,13 +171,16 @@ spec fn is_undecided(save: Save, saves: [Save], first_unread: Order?) -> Bool {
 
 // Whether this state is the newest, was abandoned or precedes a large deletion.
 pub spec fn is_landmark(states: [State], at: Int, rules: Rules) -> Bool {
-  facts = states[at].facts
-  if at == states.size - 1 { return true }
+  at == states.size - 1 or has_kept_ending(states[at], rules)
+}
+
+spec fn has_kept_ending(state: State, rules: Rules) -> Bool {
+  facts = state.facts
   ending = facts.ending else return false
   ending.is_abandoned
     or ending.lost >= rules.large_deletion
     or (ending.lost >= 3 and 4 * ending.lost >= facts.line_count)
-    or (ending.bytes_lost is some(bytes) and bytes >= 1000 and 4 * bytes >= states[at].text_size)
+    or (ending.bytes_lost is some(bytes) and bytes >= 1000 and 4 * bytes >= state.text_size)
 }
 
 // Whether this state starts a gradual deletion, or a decline that may still become one.
@@ -196,10 +199,18 @@ spec fn state_must_stay(states: [State], at: Int, rules: Rules) -> Bool {
     or at >= states.size - rules.keep_last
 }
 
+// Whether a repeat stays for what the ledger knew of it while its piece was misread.
+spec fn repeat_must_stay(save: Save, history: History, rules: Rules) -> Bool {
+  history.former_states.get(save.name) is some(state)
+    and (has_kept_ending(state, rules) or is_kept_start(state, rules))
+}
+
 spec fn real_must_stay(save: Save, history: History, rules: Rules, now: Moment) -> Bool {
   history.is_out_of_order
     or is_written_last(save, history.real_saves(), now)
     or is_undecided(save, history.real_saves(), history.first_unread)
+    or (history.states.flat_map(state => state.repeats).has(save)
+      and repeat_must_stay(save, history, rules))
     or any at, state in history.states {
       state.save == save and state_must_stay(history.states, at, rules)
     }
@@ -235,6 +246,16 @@ fn rank_states(states: [State], rules: Rules) -> List<Ranked> {
   })
 }
 
+fn rank_repeat(save: Save, history: History, rules: Rules) -> Ranked {
+  claim result.save == save and not result.is_empty()
+  claim result.is_protected() == repeat_must_stay(save, history, rules)
+
+  state = history.former_states.get(save.name) else return Ranked { save, reason: :repeat }
+  ranked = Ranked { save, reason: reason_from(state, rules) }
+  if ranked.is_protected() { return ranked }
+  Ranked { save, reason: reason_from_start(state, rules) else :repeat }
+}
+
 // It's the very save that was written last that stays, and not a repeat of it with an earlier time,
 // which the next run would have no reason to keep.
 fn rank_real(history: History, rules: Rules, now: Moment) -> List<Ranked> {
@@ -250,7 +271,7 @@ fn rank_real(history: History, rules: Rules, now: Moment) -> List<Ranked> {
 
   repeats = history.states.flat_map(state => state.repeats)
   by_lines =
-    rank_states(history.states, rules) + repeats.map(save => Ranked { save, reason: :repeat })
+    rank_states(history.states, rules) + repeats.map(save => rank_repeat(save, history, rules))
 
   saves = by_lines.map(ranked => ranked.save)
   last = LastWritings.of(saves, now)

@@ -3,36 +3,35 @@
 // by name, so they protect the same saves as before.
 import ./course { Course, Mark }
 import ./former_names
-import ./ledger { Ledger }
+import ./ledger { FormerState, Ledger }
+import ./lines { Digest }
 import ./names { Order, Piece, Stamp }
 import ./returns { Trail }
 
 // A save that the ledger has a name for, and how that was and is read.
-data Named { name: Text, former: Stamp, stamp: Stamp }
+data Named { name: Text, digest: Digest, former: Stamp, stamp: Stamp }
 
 // What's known of a file that's no longer a save stays where it is.
-fn Named.of(name: Str) -> Named? {
+fn Named.of(name: Str, digest: Digest) -> Named? {
   former = try former_names.parse(name)
-  Named { name, former, stamp: names.parse(name, true) else former }
+  Named { name, digest, former, stamp: names.parse(name, true) else former }
 }
 
-// Returns the saves of each piece that had one misread, in their former order.
-fn misread_pieces(known: Ledger) -> Map<Piece, List<Named>> {
-  marked = known.courses.values().flat_map(course => course.marks.map(mark => mark.name))
-  var pieces = (known.notes.keys() + marked)
-    .filter_map(name => Named.of(name))
+// Returns the saves of each former piece, in their former order.
+fn former_pieces(known: Ledger) -> Map<Piece, List<Named>> {
+  noted = known.notes.filter_map((name, note) => Named.of(name, note.digest))
+  marks = known.courses.values().flat_map(course => course.marks)
+  (noted + marks.filter_map(mark => Named.of(mark.name, mark.digest)))
     .sorted_by(save => (save.former.order, save.name[..]))
     .group_by(save => save.former.piece)
-
-  pieces.retain((_, saves) => saves.any(save => save.stamp != save.former))
-  pieces
 }
 
 pub fn move_pieces(take known: Ledger) -> Ledger {
   claim never panics
   claim terminates
 
-  misread = misread_pieces(known)
+  pieces = former_pieces(known)
+  misread = pieces.filter((_, saves) => saves.any(save => save.stamp != save.former))
   var moved = known
   moved.trails.retain((piece, _) => not misread.has(piece))
   moved.courses.retain((piece, _) => not misread.has(piece))
@@ -40,11 +39,11 @@ pub fn move_pieces(take known: Ledger) -> Ledger {
   // The pieces that aren't simply a former one under another title.
   var mixed = Set<Piece>()
   for former, saves in misread {
-    pieces = Set.of(saves.map(save => save.stamp.piece))
+    heirs = Set.of(saves.map(save => save.stamp.piece))
     trail = known.trail_of(former)
     places = trail.footprints.map(footprint => place_of(footprint.order, saves))
-    for piece in pieces {
-      if pieces.size > 1 or moved.trails.has(piece) { mixed.add(piece) }
+    for piece in heirs {
+      if heirs.size > 1 or moved.trails.has(piece) { mixed.add(piece) }
       orders = places.map(place => if place?.0 == piece { place?.1 } else { none })
       moved.trails.get_or_insert(piece, Trail()).append(trail, orders)
     }
@@ -52,10 +51,19 @@ pub fn move_pieces(take known: Ledger) -> Ledger {
     move_course(known.course_of(former), edit moved.courses)
   }
 
-  for name, edit note in moved.notes {
-    if Named.of(name) is some(save) and mixed.has(save.stamp.piece) {
+  for former, saves in pieces {
+    course = known.course_of(former)
+    for at, save in saves {
+      if not mixed.has(save.stamp.piece) { continue }
+      edit note = moved.notes.get(save.name) else continue
       note.had_other_neighbors = true
       note.next_kept = none
+
+      // A repeat has its state's note too, but only the last save of a state was protected by it.
+      if saves.get(at + 1)?.digest != save.digest {
+        depths = course.depths_of(save.name, save.digest)
+        moved.former_states[(save.name, note.digest)] = FormerState { facts: note.facts, depths }
+      }
     }
   }
 
@@ -80,13 +88,13 @@ fn place_of(order: Order, saves: [Named]) -> (Piece, Order)? {
 
 fn move_course(course: Course, edit courses: Map<Piece, Course>) {
   for mark in course.marks {
-    save = Named.of(mark.name) else continue
+    save = Named.of(mark.name, mark.digest) else continue
     edit moved = courses.get_or_insert(save.stamp.piece, Course {})
     moved.marks.push(Mark { ..mark, order: save.stamp.order })
   }
 
   for (name, digest), depths in course.depths {
-    save = Named.of(name) else continue
+    save = Named.of(name, digest) else continue
     courses.get_or_insert(save.stamp.piece, Course {}).depths[(name, digest)] = depths
   }
 }

@@ -212,7 +212,8 @@ fn Survey.new(
   Traced { tracer, unreadable, first_unread } = take traced
   recalled = known.recall(tracer.history, tracer.walk.trail)
   is_out_of_order = piece.is_numbered() and recalled.has_late_save()
-  var history = History { ..recalled, first_unread, is_out_of_order }
+  former_states = known.former_states_in(recalled.states)
+  var history = History { ..recalled, first_unread, is_out_of_order, former_states }
   var course = known.course_of(piece)
   lineup = course.follow(edit history)
   proof known.recall_is_faithful(history.states, (old traced).tracer)
