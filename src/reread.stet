@@ -44,7 +44,8 @@ pub fn move_pieces(take known: Ledger) -> Ledger {
     places = trail.footprints.map(footprint => place_of(footprint.order, saves))
     for piece in heirs {
       if heirs.size > 1 or moved.trails.has(piece) { mixed.add(piece) }
-      orders = places.map(place => if place?.0 == piece { place?.1 } else { none })
+      orders =
+        places.map(place => if (place?.piece else piece) == piece { place?.order } else { none })
       moved.trails.get_or_insert(piece, Trail()).append(trail, orders)
     }
 
@@ -70,20 +71,26 @@ pub fn move_pieces(take known: Ledger) -> Ledger {
   moved
 }
 
-// Returns the piece and the order that a footprint now has. It has no name, so it goes with the
-// next save that has one, which is in the same state unless a much older version deleted that.
-fn place_of(order: Order, saves: [Named]) -> (Piece, Order)? {
+// Where a footprint now belongs. If its first save was deleted as a repeat, which leaves no name,
+// the piece isn't known, and a return to it counts in each that it may have been.
+data Place { piece: Piece?, order: Order }
+
+// A footprint goes by the next save that has a name, which is in the same state unless a much older
+// version deleted that.
+fn place_of(order: Order, saves: [Named]) -> Place? {
   next = saves.partition_point(save => save.former.order < order)
   Named { former, stamp, .. } = try (saves.get(next) else saves.last())
+  if former.order == order { return Place { piece: stamp.piece, order: stamp.order } }
 
   // If the former reading wasn't even right about the minute, the footprint's time means nothing.
   minute = stamp.order.major.floor_div(60)
   if not former.piece.is_dated or former.order.major.floor_div(60) != minute {
-    return (stamp.piece, stamp.order)
+    return Place { piece: none, order: stamp.order }
   }
 
   false_seconds = former.order.major.floor_mod(60) - stamp.order.major.floor_mod(60)
-  (stamp.piece, Order { ..stamp.order, major: try order.major.checked_sub(false_seconds) })
+  major = try order.major.checked_sub(false_seconds)
+  Place { piece: none, order: Order { ..stamp.order, major } }
 }
 
 fn move_course(course: Course, edit courses: Map<Piece, Course>) {

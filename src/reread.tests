@@ -100,3 +100,15 @@ test "a piece that was only misnamed is thinned as if it had always been read ri
 
   expect misread.thin_as_now() == right.thin_as_now()
 }
+
+test "a return is seen to a save that was deleted as a repeat of another piece's" {
+  form = each(Form.seconds, Form.counter)
+  var shelf = Shelf {}
+  shelf.save(form.first, 0, "a")
+  shelf.save(form.second, 5, "a")
+  shelf.save(form.first, 10, "a\nb")
+  _ = shelf.thin_as_before()
+  shelf.ledger = move_pieces(shelf.ledger)
+  shelf.save(form.first, 15, "a")
+  expect shelf.thin_as_now().values().has(:abandoned(1))
+}
