@@ -1,5 +1,9 @@
 # Notes
 
+## Open questions
+- Should a time's own digits belong to the piece's name when they run into a lowercase letter? The ticket says so of any number after a separator, but names only seconds and counters. So `14-00hem` and `140030hem` are still times. Four digits aren't, or `2027-01-05_1920s-dress` and `2027-01-05_1950s-dress` would be one piece. That leaves `20270105-1400hem` with no time.
+- Should `fitting_2026-12-01_2026-12-31.txt` be left alone even with `--numbered`? The ticket says that of the other names, but not of this one. So it's a numbered save then, like any name with a date and no time.
+
 ## Rules that must always hold
 1. I never lose the newest readable save of a piece.
 2. I never lose the save from just before a large deletion, by lines or by size, however often the cleaner runs.
@@ -12,11 +16,14 @@
 9. I never lose the start of a gradual deletion, however often the cleaner runs with the same options, even in the middle of the decline.
 10. Thinning many times finds the same gradual deletions as thinning once, apart from saves that were thinned before declines were followed.
 11. With `--keep-last`, I can always step back through the last saves of each piece, however small the allowance.
+12. A file that isn't a save is never touched, and doesn't count against the allowance.
+13. A save that's treated as open is never deleted, or judged as finished.
+14. A save that my ledger protects still stays, even if its name is now read differently.
 
 ## Other rules
 - An edited line counts as one lost and one added, so rewriting 20 lines is a large deletion. Moving a line, or changing blank lines or the space around a line, counts as nothing. A line ends with LF, CR or both.
 - A save with only white space, of any script, is empty. Real saves are compared across empty ones, so an empty save isn't itself a large deletion or a return.
-- Of several saves in a row with the same contents, the last one gets their reason, though the one written last stays too. A pause runs from the first of them to the next different save.
+- Of several saves in a row with the same contents, the last one gets their reason, though the one written last stays too, as does one that the ledger protected while its piece was misread. A pause runs from the first of them to the next different save.
 - Going back to an earlier state's very lines is a return, however few were undone. Otherwise a return is near enough if it leaves the work at most half as far from an earlier state as from the save before, and at least 3 lines nearer.
 - A direction that's undone over several saves keeps the last save before the return, and not its fullest one.
 - The lines changed in a work-in-progress save are those that it added and lost, plus those that the next save lost from it.
@@ -27,6 +34,9 @@
 - For `--keep-last`, saves with the same contents are still in a row if only empty or unreadable ones come between them. Going back to an earlier state's contents counts as another save.
 - Saves are ordered by their stamps, and then by their names. A numbered save's time is when it was last modified.
 - While a piece's numbers are out of order, the ledger keeps what it knew of the piece, and learns nothing. A save that can't be read doesn't put them out of order.
+- Any punctuation or space may come between a time and its AM or PM, and the hour may have one digit. Lowercase letters and words go by Unicode, so `-18ème` belongs to a piece's name, and `_amélie` isn't AM.
+- Three digits that run into a lowercase letter aren't milliseconds.
+- Every count in the report and the labels has commas between its thousands.
 - A stamp without milliseconds counts as .000. If a name has "autosave" and a number twice, the last is the counter.
 - Between saves of equal rank, the older goes first. All the pieces share one allowance.
 - The allowance needs a unit, so that a forgotten M can't delete nearly everything. K is 1,000 bytes and KiB is 1,024. Sizes are the files' lengths, not their blocks.
@@ -35,7 +45,7 @@
 - A save that a ledger protects stays, even if it was compared with the wrong neighbor. Removing the ledger frees it, but also forgets what the deleted saves showed.
 - A save that's renumbered with its time kept isn't a return to itself. It may pass for one if it repeats a save that was thinned out, and then one more save stays.
 - Where an older ledger has no text sizes, the drop is measured between the saves that are left, even across a gap that thinning made.
-- Where an older ledger split a piece by its counters or milliseconds, the saves that are left are compared afresh. The losses, returns and earlier states that it has still count.
+- Where an older ledger split a piece, or took several for one, the losses, returns, depths and earlier states that it has still count. An earlier state that can't be traced to one of those pieces counts in each.
 - A save that's missing from the folder can't be allowed for. When it turns up, the saves that are left are compared afresh, except across the gaps that thinning has made.
 - A doomed save that someone else removes during a run is reported as removed, and isn't a failure.
 - If someone else removes a survivor, the saves on either side are compared afresh, and the earlier one may become protected. The same goes for a save that can't be read, and that protection lasts.

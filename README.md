@@ -24,14 +24,30 @@ The first command prints something like this:
 It exits with 0 if the saves now fit, with 1 if those that always stay are too large or one couldn't be deleted, and with 2 if it had to stop or couldn't write its own files. It's safe to run while you draft, and to interrupt.
 
 ## What counts as a save
-A file directly in the folder, with one of these stamps in its name. The rest of the name says which piece it is. Other files, links and subfolders are never touched.
+A file directly in the folder, with one of these stamps in its name. The rest of the name says which piece it is. Other files, links and subfolders are never touched, and don't count against the allowance.
 
 | Stamp | Examples |
 |-|-|
-| A date and a time | `cape_2027-01-05_14-10.txt`, `cape-20270105T141000.txt`, or with milliseconds, `cape_2027-01-05T14-10-00.137Z.txt` |
+| A date and a time | `cape_2027-01-05_14-10.txt`, `cape-20270105T141000.txt`, or with milliseconds, `cape_2027-01-05T14-10-00.137Z.txt` and `cape_2027-01-05T14-10-00-137Z.txt`. After a hyphen they need the `Z`, or they're part of the piece's name |
 | "autosave" and a number | `cape.autosave-17.txt`, `cape.txt.autosave17` |
 | Both, in either order | `cape_2027-01-05_14-00.autosave2`. These are numbered saves, ordered by the date and time, and then by the number |
 | Any number, with `--numbered` | `cape.0017.txt`. Don't use this if `panel-1.txt` and `panel-2.txt` are different pieces. A bare number beside a date is still part of the piece's name |
+
+A piece's name may have numbers of its own:
+
+| Rule | Its limit |
+|-|-|
+| Digits that begin a date are never a time. So `gown_2027-02-14_2027-01-05_14-00.txt` is a save of `gown_2027-02-14`, and `fitting_2026-12-01_2026-12-31.txt` isn't a save | The date needs its year first, and any year counts, so `20270105-1405-06-08` has no time. With `--numbered`, a name with no time is still a save, by its last number |
+| A number that follows a separator and runs into a lowercase letter belongs to the piece's name, and is never seconds or a counter: `autosave_1920s-dress_…`, `2027-01-05-14-00-18th-century-stays.txt` | `…-14-00-10-gore-skirt.txt` and `…-14-00-10TH.txt` have 10 seconds, and `autosave1920s` has a counter. `14-00hem` and `140030hem` are still times, though `_1920s` isn't |
+| So do three or more digits after the minutes and a separator: `2027-01-05-14-00-8941-bodice.txt` | With no separator, as in `20270105-14008`, there's no time |
+
+The separators are `-`, `_`, `.`, `:` and the space. Some names can't be read safely, so they aren't saves, even with `--numbered`:
+
+| Rule | Its limit |
+|-|-|
+| Two dates that each have a time: `cape_2027-01-04_14-00_2027-01-05_10-00.txt` | Work that goes on from an opened autosave may get such names, and is then never thinned |
+| AM or PM, in either case, as the next word after the time: `cape_2027-01-05_01-05_PM.txt`, `…_01-05pm.txt` | The time has to follow a date, and the word has to be whole, so `…_14-00_amber.txt` is a save |
+| "autosave" and then a date with its year last: `cape.autosave-05-01-2027_14-00.txt` | It has to be a real date, day or month first, with one kind of separator and a four-digit year. In `cape.autosave-05-01-27.txt`, 05 is a counter |
 
 ## What stays
 These always stay, whatever the allowance:
@@ -50,6 +66,9 @@ The others go in this order, until the rest fit:
 2. saves that are the same as the next one
 3. work in progress, from the fewest lines changed
 4. ends of work sessions, from the shortest pause. A session ends after 30 minutes without a change (`--pause`)
+
+## Saves that may be open
+Linux won't say whether a save is open for writing if it belongs to another user, or is in a network folder. There, one that was last modified within 10 minutes of now, before or after, is treated as open, and labeled `may still be open for writing`. Any other is treated as closed, so **a save that's held open for over 10 minutes without a change can be deleted.** To be sure, run the cleaner as the saves' owner, on the machine that has them.
 
 ## Keeping the last few saves
 Your latest saves are often small changes, so they're among the first to go. To be able to step back through them, give `--keep-last` a whole number of at least 1:
@@ -91,10 +110,12 @@ Both are in the folder, and neither counts against the allowance.
 
 Both are written before anything is deleted, so the disk needs room for them. An older version's ledger still opens, but that version can't read one that this has written.
 
+A save that an older ledger protects, as abandoned or before a large or gradual deletion, still stays if its name is now read differently. That's so even if it was compared with another piece's save, or the next of its own piece is the same. Where pieces have been told apart or joined, the saves that are left are compared afresh, which can't make up for those that are gone. The start of a decline that was only going on stays if it's still going on in its true piece.
+
 ## How sure this is
 A *real* save is one that isn't empty. The numbers are those of the rules in NOTES.md.
 
-**The proofs start once the names have been read.** Which files are saves, which piece each belongs to and where it comes in that piece are only tested. If two pieces are taken for one, either may lose its newest save, so check the pieces in a dry run. Below, "newest", "last" and "before" go by the stamps in the names, even where the clock was wrong.
+**The proofs start once the names have been read.** Which files are saves (12), which piece each belongs to and where it comes in that piece are only tested. If two pieces are taken for one, either may lose its newest save, so check the pieces in a dry run. Below, "newest", "last" and "before" go by the stamps in the names, even where the clock was wrong.
 
 **Proved,** for the options that a run was given and the saves that it could read:
 
@@ -110,6 +131,7 @@ It never deletes:
 When it deletes:
 - (5) It picks saves from the lowest rank up, in the order that's given above, and stops as soon as the rest fit, or only those that always stay are left. Each one that it picks is deleted, or else has a reason for being left.
 - (6) It deletes only saves that it has read and picked. First it saves the ledger, syncs the real survivors, and reads them and the save itself again to see that they're unchanged.
+- (13) It only judges or deletes a save that was closed when it read it: Linux said so, or else couldn't tell, and the save was last modified over 10 minutes from then.
 - (6) It writes only its own two files, and a dry run writes and deletes nothing.
 - (7) Before it deletes anything, it has saved a label for each save that it found. A save only loses its label once its deletion is on the disk, and a run that ends with no error leaves a label for each that's left.
 - (7) Once it has deleted a save, no disk error keeps it from going on to its report.
@@ -120,11 +142,12 @@ For each piece that it found, the ledger that it writes:
 - (8) stays as it was instead, if the piece's numbers are out of order.
 
 **Only tested:**
-- Telling which saves can't be read, and which of those a later run may be able to read.
+- Telling which saves can't be read, and which of those a later run may be able to read. That includes not taking a save for open when it's known to be closed, or is old enough.
 - Turning a save's text into lines, without the space around them. The proofs start from those lines, and assume that this step returns.
 - Finding pauses, and which of the lower ranks a real save gets, with or without `--keep-last`.
 - That no save is protected without cause: taken for abandoned, say, or for a decline's start, or for out of order, when it isn't.
-- Reading an older version's ledger, and telling which saves have been renumbered.
+- (14) Reading an older version's ledger, and keeping what it protects once names are read differently.
+- Telling which saves have been renumbered.
 - (2, 3, 9, 10) That thinning many times loses no protected save that thinning once would keep, and finds the same gradual deletions. That's compared with a plain model, also with saves that can't be read for a while.
 - That a label gives the right reason and the right numbers. The same goes for the printed report and the exit codes.
 - Kills, power cuts, disk errors, two runs at once, and saves that change during a run.
