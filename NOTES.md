@@ -1,24 +1,17 @@
 # Notes
 
-## Open questions
-- Should a time's own digits belong to the piece's name when they run into a lowercase letter? The ticket says so of any number after a separator, but names only seconds and counters. So `14-00hem` and `140030hem` are still times. Four digits aren't, or `2027-01-05_1920s-dress` and `2027-01-05_1950s-dress` would be one piece. That leaves `20270105-1400hem` with no time.
-- Should `fitting_2026-12-01_2026-12-31.txt` be left alone even with `--numbered`? The ticket says that of the other names, but not of this one. So it's a numbered save then, like any name with a date and no time.
-
 ## Rules that must always hold
 1. I never lose the newest readable save of a piece.
 2. I never lose the save from just before a large deletion, by lines or by size, however often the cleaner runs.
 3. When I go back to an earlier state, the last save of what I gave up stays.
-4. An empty save never costs me a real one.
-5. The cleaner deletes the least valuable saves first, and stops as soon as the rest fit.
-6. Nothing is deleted but a save that the cleaner has read and judged, and a dry run changes nothing.
-7. Every save that stays says why.
-8. While a piece's numbers are out of order, none of its real saves is deleted.
-9. I never lose the start of a gradual deletion, however often the cleaner runs with the same options, even in the middle of the decline.
-10. Thinning many times finds the same gradual deletions as thinning once, apart from saves that were thinned before declines were followed.
-11. With `--keep-last`, I can always step back through the last saves of each piece, however small the allowance.
-12. A file that isn't a save is never touched, and doesn't count against the allowance.
-13. A save that's treated as open is never deleted, or judged as finished.
-14. A save that my ledger protects still stays, even if its name is now read differently.
+4. I never lose the start of a gradual deletion. Thinning many times with the same options, even in the middle of a decline, finds the same ones as thinning once, apart from saves that were thinned before declines were followed.
+5. With `--keep-last`, I can always step back through the last saves of each piece, however small the allowance.
+6. While a piece's numbers are out of order, none of its real saves is deleted.
+7. A save that my ledger protects still stays, even if its name is now read differently.
+8. An empty save never costs me a real one.
+9. The cleaner deletes the least valuable saves first, and stops as soon as the rest fit.
+10. Nothing is deleted but a save that the cleaner has read and judged, and one that's treated as open is never judged. A file that isn't a save is never touched, and doesn't count against the allowance. A dry run changes nothing.
+11. Every save that stays says why.
 
 ## Other rules
 - An edited line counts as one lost and one added, so rewriting 20 lines is a large deletion. Moving a line, or changing blank lines or the space around a line, counts as nothing. A line ends with LF, CR or both.

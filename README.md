@@ -37,8 +37,8 @@ A piece's name may have numbers of its own:
 
 | Rule | Its limit |
 |-|-|
-| Digits that begin a date are never a time. So `gown_2027-02-14_2027-01-05_14-00.txt` is a save of `gown_2027-02-14`, and `fitting_2026-12-01_2026-12-31.txt` isn't a save | The date needs its year first, and any year counts, so `20270105-1405-06-08` has no time. With `--numbered`, a name with no time is still a save, by its last number |
-| A number that follows a separator and runs into a lowercase letter belongs to the piece's name, and is never seconds or a counter: `autosave_1920s-dress_…`, `2027-01-05-14-00-18th-century-stays.txt` | `…-14-00-10-gore-skirt.txt` and `…-14-00-10TH.txt` have 10 seconds, and `autosave1920s` has a counter. `14-00hem` and `140030hem` are still times, though `_1920s` isn't |
+| Digits that begin a date are never a time. So `gown_2027-02-14_2027-01-05_14-00.txt` is a save of `gown_2027-02-14`, and `fitting_2026-12-01_2026-12-31.txt` isn't a save | The date needs its year first, and any year counts, so `20270105-1405-06-08` has no time. With `--numbered`, a name with no time is still a save, by its last number, so the fitting is then a numbered save |
+| A number that follows a separator and runs into a lowercase letter belongs to the piece's name, and is never seconds or a counter: `autosave_1920s-dress_…`, `2027-01-05-14-00-18th-century-stays.txt` | `…-14-00-10-gore-skirt.txt` and `…-14-00-10TH.txt` have 10 seconds, and `autosave1920s` has a counter. `14-00hem` and `140030hem` are still times, though `_1920s` isn't, so `20270105-1400hem` has no time |
 | So do three or more digits after the minutes and a separator: `2027-01-05-14-00-8941-bodice.txt` | With no separator, as in `20270105-14008`, there's no time |
 
 The separators are `-`, `_`, `.`, `:` and the space. Some names can't be read safely, so they aren't saves, even with `--numbered`:
@@ -113,42 +113,42 @@ Both are written before anything is deleted, so the disk needs room for them. An
 A save that an older ledger protects, as abandoned or before a large or gradual deletion, still stays if its name is now read differently. That's so even if it was compared with another piece's save, or the next of its own piece is the same. Where pieces have been told apart or joined, the saves that are left are compared afresh, which can't make up for those that are gone. The start of a decline that was only going on stays if it's still going on in its true piece.
 
 ## How sure this is
-A *real* save is one that isn't empty. The numbers are those of the rules in NOTES.md.
+A *real* save is one that isn't empty.
 
-**The proofs start once the names have been read.** Which files are saves (12), which piece each belongs to and where it comes in that piece are only tested. If two pieces are taken for one, either may lose its newest save, so check the pieces in a dry run. Below, "newest", "last" and "before" go by the stamps in the names, even where the clock was wrong.
+**The proofs start once the names have been read.** Which files are saves, which piece each belongs to and where it comes in that piece are only tested. If two pieces are taken for one, either may lose its newest save, so check the pieces in a dry run. Below, "newest", "last" and "before" go by the stamps in the names, even where the clock was wrong.
 
 **Proved,** for the options that a run was given and the saves that it could read:
 
 It never deletes:
-- (1) a piece's newest real save, the save written last, or a newest save that's empty.
-- (2, 3) the last save before a large deletion, by lines or by size, or before a return, exact or near, even a return to a state whose saves are gone. Where saves are missing between two others, and the ledger has already measured the first, it may go by that measurement alone.
-- (2, 3) the real save before one that can't be read yet, or any real save after it.
-- (4) any real save, unless the real saves are too large by themselves. Only a blank save counts as empty.
-- (8) any real save of a numbered piece in which one was written more than 60 seconds after another with a later stamp.
-- (9) the start of a gradual deletion, by lines or by size, or of a decline that's going on, or a save whose depth in the ledger makes it one. Once saves have been deleted, this depends on putting them back in their places, which is only tested.
-- (11) one of a piece's last `--keep-last` real saves. Saves in a row with the same contents count as one, and the last of them stays.
+- a piece's newest real save, the save written last, or a newest save that's empty.
+- the last save before a large deletion, by lines or by size, or before a return, exact or near, even a return to a state whose saves are gone. Where saves are missing between two others, and the ledger has already measured the first, it may go by that measurement alone.
+- the real save before one that can't be read yet, or any real save after it.
+- any real save, unless the real saves are too large by themselves. Only a blank save counts as empty.
+- any real save of a numbered piece in which one was written more than 60 seconds after another with a later stamp.
+- the start of a gradual deletion, by lines or by size, or of a decline that's going on, or a save whose depth in the ledger makes it one. Once saves have been deleted, this depends on putting them back in their places, which is only tested.
+- one of a piece's last `--keep-last` real saves. Saves in a row with the same contents count as one, and the last of them stays.
 
 When it deletes:
-- (5) It picks saves from the lowest rank up, in the order that's given above, and stops as soon as the rest fit, or only those that always stay are left. Each one that it picks is deleted, or else has a reason for being left.
-- (6) It deletes only saves that it has read and picked. First it saves the ledger, syncs the real survivors, and reads them and the save itself again to see that they're unchanged.
-- (13) It only judges or deletes a save that was closed when it read it: Linux said so, or else couldn't tell, and the save was last modified over 10 minutes from then.
-- (6) It writes only its own two files, and a dry run writes and deletes nothing.
-- (7) Before it deletes anything, it has saved a label for each save that it found. A save only loses its label once its deletion is on the disk, and a run that ends with no error leaves a label for each that's left.
-- (7) Once it has deleted a save, no disk error keeps it from going on to its report.
+- It picks saves from the lowest rank up, in the order that's given above, and stops as soon as the rest fit, or only those that always stay are left. Each one that it picks is deleted, or else has a reason for being left.
+- It deletes only saves that it has read and picked. First it saves the ledger, syncs the real survivors, and reads them and the save itself again to see that they're unchanged.
+- It only judges or deletes a save that was closed when it read it: Linux said so, or else couldn't tell, and the save was last modified over 10 minutes from then.
+- It writes only its own two files, and a dry run writes and deletes nothing.
+- Before it deletes anything, it has saved a label for each save that it found. A save only loses its label once its deletion is on the disk, and a run that ends with no error leaves a label for each that's left.
+- Once it has deleted a save, no disk error keeps it from going on to its report.
 
 For each piece that it found, the ledger that it writes:
-- (2, 3) has the piece's earlier states, and the measurements of each real save that's left. It reads back as it was written, and the next run forgets none of an unchanged save's losses and returns.
-- (9) has the depth of each decline that the run followed, and forgets no earlier one. It also has the lines and text size of each real save that's deleted, other than a repeat.
-- (8) stays as it was instead, if the piece's numbers are out of order.
+- has the piece's earlier states, and the measurements of each real save that's left. It reads back as it was written, and the next run forgets none of an unchanged save's losses and returns.
+- has the depth of each decline that the run followed, and forgets no earlier one. It also has the lines and text size of each real save that's deleted, other than a repeat.
+- stays as it was instead, if the piece's numbers are out of order.
 
 **Only tested:**
 - Telling which saves can't be read, and which of those a later run may be able to read. That includes not taking a save for open when it's known to be closed, or is old enough.
 - Turning a save's text into lines, without the space around them. The proofs start from those lines, and assume that this step returns.
 - Finding pauses, and which of the lower ranks a real save gets, with or without `--keep-last`.
 - That no save is protected without cause: taken for abandoned, say, or for a decline's start, or for out of order, when it isn't.
-- (14) Reading an older version's ledger, and keeping what it protects once names are read differently.
+- Reading an older version's ledger, and keeping what it protects once names are read differently.
 - Telling which saves have been renumbered.
-- (2, 3, 9, 10) That thinning many times loses no protected save that thinning once would keep, and finds the same gradual deletions. That's compared with a plain model, also with saves that can't be read for a while.
+- That thinning many times loses no protected save that thinning once would keep, and finds the same gradual deletions. That's compared with a plain model, also with saves that can't be read for a while.
 - That a label gives the right reason and the right numbers. The same goes for the printed report and the exit codes.
 - Kills, power cuts, disk errors, two runs at once, and saves that change during a run.
 
