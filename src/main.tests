@@ -911,16 +911,14 @@ test "a gap from before sizes were noted doesn't hide a large drop" with scenari
   })
 }
 
-fn points(count: Int) -> Text { draft(0, count).replace("point", "pt") }
-
 test "saves with a session's date and a counter are one piece" with scenarios {
   with_tool(() => {
-    collar = draft(0, 4).replace("point", "collar")
-    write_file("saves/cape_2027-01-05_14-00.autosave1", points(20))
-    write_file("saves/cape_2027-01-05_14-00.autosave2", points(20) + collar)
-    write_file("saves/cape_2027-01-05_14-00.autosave3", points(20))
-    write_file("saves/cape_2027-01-06_16-00.autosave1", points(21))
-    write_file("saves/cape_2027-01-06_16-00.autosave2", points(22))
+    collar = draft(0, 4, "collar")
+    write_file("saves/cape_2027-01-05_14-00.autosave1", draft(0, 20, "pt"))
+    write_file("saves/cape_2027-01-05_14-00.autosave2", draft(0, 20, "pt") + collar)
+    write_file("saves/cape_2027-01-05_14-00.autosave3", draft(0, 20, "pt"))
+    write_file("saves/cape_2027-01-06_16-00.autosave1", draft(0, 21, "pt"))
+    write_file("saves/cape_2027-01-06_16-00.autosave2", draft(0, 22, "pt"))
     expect run_command("saves -a 300B -n") == CommandResult {
       stdout: """
         cape_*.autosave#
@@ -940,7 +938,7 @@ test "saves with a session's date and a counter are one piece" with scenarios {
 test "a date after the word autosave isn't a counter" with scenarios {
   with_tool(() => {
     for at, time in ["14-00", "17-00", "17-05"] {
-      write_file("saves/cape.autosave_2027-01-05_{time}.txt", points(3 + at))
+      write_file("saves/cape.autosave_2027-01-05_{time}.txt", draft(0, 3 + at, "pt"))
     }
 
     expect run_command("saves -a 40B -n") == CommandResult {
@@ -975,10 +973,10 @@ test "a session's saves go by when they were written, and can be out of order" w
 
 test "saves with milliseconds in their stamps are one piece" with scenarios {
   with_tool(() => {
-    write_file("saves/cape_2027-01-05T14-00-00.137Z.txt", points(8))
-    write_file("saves/cape_2027-01-05T14-00-00.900Z.txt", points(3))
-    write_file("saves/cape_2027-01-05T14-05-00.020Z.txt", points(3) + "hem\n")
-    write_file("saves/cape_2027-01-05T14-10-00.411Z.txt", points(3) + "hem\ndart\n")
+    write_file("saves/cape_2027-01-05T14-00-00.137Z.txt", draft(0, 8, "pt"))
+    write_file("saves/cape_2027-01-05T14-00-00.900Z.txt", draft(0, 3, "pt"))
+    write_file("saves/cape_2027-01-05T14-05-00.020Z.txt", draft(0, 3, "pt") + "hem\n")
+    write_file("saves/cape_2027-01-05T14-10-00.411Z.txt", draft(0, 3, "pt") + "hem\ndart\n")
     expect run_command("saves -a 70B -n") == CommandResult {
       stdout: """
         cape_*Z.txt
@@ -1047,22 +1045,17 @@ fn saved_course() -> course.Course {
 test "the ledger has a mark for each deleted state, and learns nothing while out of order"
     with scenarios {
   with_tool(() => {
-    for at, count in [100, 100, 90, 95] { autosave(at + 1, points(count)) }
+    for at, count in [100, 100, 90, 95] { autosave(at + 1, draft(0, count, "pt")) }
     _ = run_command("saves -a 0B")
     learned = saved_course()
     expect learned.marks.map(mark => (mark.order.major, Int(mark.amounts.lines)))
       == [(2, 100), (3, 90)]
     expect learned.depths.values().map(depths => depths.lines) == [10]
 
-    autosave(1, points(200))
+    autosave(1, draft(0, 200, "pt"))
     expect run_command("saves -a 0B").stdout.count("out of order") == 2
     expect saved_course() == learned
   })
-}
-
-// Returns the points from `first` up to `end`, and then some lines of a hem.
-fn cut(first: Int, end: Int, hems: Int = 0) -> Text {
-  draft(first, end).replace("point", "pt") + draft(0, hems).replace("point", "hem")
 }
 
 // Writes a piece's saves, five minutes apart from 14:00 on.
@@ -1074,9 +1067,12 @@ fn save_series(piece: Str, texts: [Text], extension: Str = "txt") {
 
 test "the fullest save before a gradual deletion stays" with scenarios {
   with_tool(() => {
-    save_series("cape", List.filled_by(8, at => cut(15 * at, 200)) + [cut(105, 200, 5)])
-    save_series("cuff", [cut(0, 16), cut(0, 16), cut(2, 16), ""])
-    write_file("saves/cuff_2027-01-05_16-15.txt", cut(4, 16))
+    save_series(
+      "cape",
+      List.filled_by(8, at => draft(15 * at, 200, "pt")) + [draft(105, 200, "pt", hems: 5)],
+    )
+    save_series("cuff", [draft(0, 16, "pt"), draft(0, 16, "pt"), draft(2, 16, "pt"), ""])
+    write_file("saves/cuff_2027-01-05_16-15.txt", draft(4, 16, "pt"))
     expect run_command("saves -a 2500B -n") == CommandResult {
       stdout: """
         cape_*.txt
@@ -1107,19 +1103,19 @@ test "the fullest save before a gradual deletion stays" with scenarios {
 test "regaining 4 lines doesn't end a decline, but 5 do" with scenarios {
   with_tool(() => {
     save_series("cape", [
-      cut(0, 100),
-      cut(10, 100),
-      cut(10, 100, 4),
-      cut(24, 100, 4),
-      cut(24, 100, 9),
+      draft(0, 100, "pt"),
+      draft(10, 100, "pt"),
+      draft(10, 100, "pt", hems: 4),
+      draft(24, 100, "pt", hems: 4),
+      draft(24, 100, "pt", hems: 9),
     ])
     save_series("hood", [
-      cut(0, 100),
-      cut(10, 100),
-      cut(10, 100, 5),
-      cut(25, 100, 5),
-      cut(29, 100, 5),
-      cut(29, 100, 10),
+      draft(0, 100, "pt"),
+      draft(10, 100, "pt"),
+      draft(10, 100, "pt", hems: 5),
+      draft(25, 100, "pt", hems: 5),
+      draft(29, 100, "pt", hems: 5),
+      draft(29, 100, "pt", hems: 10),
     ])
     expect run_command("saves -a 0B -n") == CommandResult {
       exit_code: 1,
@@ -1180,8 +1176,8 @@ test "declines in text size are followed too" with scenarios {
 
 test "a gradual deletion is as deep as a large one by default" with scenarios {
   with_tool(() => {
-    save_series("cape", [cut(0, 60), cut(12, 60), cut(17, 60)])
-    save_series("hood", [cut(0, 60), cut(6, 60), cut(12, 60)])
+    save_series("cape", [draft(0, 60, "pt"), draft(12, 60, "pt"), draft(17, 60, "pt")])
+    save_series("hood", [draft(0, 60, "pt"), draft(6, 60, "pt"), draft(12, 60, "pt")])
     expect run_command("saves -a 0B -n --large-deletion 10") == CommandResult {
       exit_code: 1,
       stdout: """
@@ -1206,7 +1202,7 @@ test "a gradual deletion is as deep as a large one by default" with scenarios {
 test "a decline goes on from run to run, and each run applies its own option to the depth"
     with scenarios {
   with_tool(() => {
-    save_series("cape", [cut(0, 120), cut(6, 120), cut(12, 120)])
+    save_series("cape", [draft(0, 120, "pt"), draft(6, 120, "pt"), draft(12, 120, "pt")])
     expect run_command("saves -a 0B") == CommandResult {
       exit_code: 1,
       stdout: """
@@ -1220,9 +1216,9 @@ test "a decline goes on from run to run, and each run applies its own option to 
         """,
     }
 
-    save("14-15", cut(24, 120))
-    save("14-20", cut(24, 120, 2))
-    save("14-25", cut(24, 120, 8))
+    save("14-15", draft(24, 120, "pt"))
+    save("14-20", draft(24, 120, "pt", hems: 2))
+    save("14-25", draft(24, 120, "pt", hems: 8))
     expect run_command("saves -a 0B") == CommandResult {
       exit_code: 1,
       stdout: """
@@ -1265,7 +1261,12 @@ test "a decline goes on from run to run, and each run applies its own option to 
 
 test "a decline keeps its start while a save in it can't be read" with scenarios {
   with_tool(() => {
-    save_series("cape", [cut(0, 100), cut(10, 100), cut(20, 100), cut(20, 100, 16)])
+    save_series("cape", [
+      draft(0, 100, "pt"),
+      draft(10, 100, "pt"),
+      draft(20, 100, "pt"),
+      draft(20, 100, "pt", hems: 16),
+    ])
     main_host().edit_disk(disk => { disk.denied = ["saves/{cape("14-10")}"] })
     expect kept_in(run_command("saves -a 0B"))[0]
       == "keep {cape("14-00")} 590 B undecided: the piece has shrunk since this save"
@@ -1284,8 +1285,8 @@ test "across a gap from before declines were followed, they're measured on the s
     with scenarios {
   with_tool(() => {
     write_file("saves/thinsaves.ledger", no_declines_ledger)
-    save("13-00", cut(0, 16))
-    save("14-20", cut(5, 16, 1))
+    save("13-00", draft(0, 16, "pt"))
+    save("14-20", draft(5, 16, "pt", hems: 1))
     for _ in 0..2 {
       expect kept_in(run_command("saves -a 0B"))[0]
         == "keep {cape("13-00")} 86 B before a gradual deletion: 4 of 16 lines then lost"
@@ -1297,14 +1298,14 @@ test "whatever fails in the middle of a decline, its start stays and its depth i
     with scenarios {
   with_tool(() => {
     save_series("cape", [
-      cut(0, 100),
-      cut(10, 100),
-      cut(10, 100, 5),
-      cut(25, 100, 5),
-      cut(25, 100, 7),
+      draft(0, 100, "pt"),
+      draft(10, 100, "pt"),
+      draft(10, 100, "pt", hems: 5),
+      draft(25, 100, "pt", hems: 5),
+      draft(25, 100, "pt", hems: 7),
     ])
     simulate(() => { _ = run_command("saves -a 0B") })
-    save("14-25", cut(32, 100, 7))
+    save("14-25", draft(32, 100, "pt", hems: 7))
     expect kept_in(run_command("saves -a 0B")) == [
       "keep {cape("14-10")} 570 B before a gradual deletion: 20 of 95 lines then lost",
       "keep {cape("14-25")} 450 B newest readable save",
@@ -1423,7 +1424,7 @@ test "however often it runs, and whatever can't be read for a while, it finds th
 
 test "--keep-last refuses anything but a whole number from 1 up" with scenarios {
   with_tool(() => {
-    save_series("cape", [cut(0, 10), cut(0, 11)])
+    save_series("cape", [draft(0, 10, "pt"), draft(0, 11, "pt")])
     before = disk_files()
     result = run_command("saves -a 0B --keep-last {each("0", "-1", "1.5", "three", "")}")
     expect result is CommandResult { exit_code: 2, stdout: "", .. }
@@ -1431,14 +1432,11 @@ test "--keep-last refuses anything but a whole number from 1 up" with scenarios 
   })
 }
 
-// Returns a draft of this many lines, each of 6 bytes.
-fn seam(count: Int) -> Text { cut(10, 10 + count) }
-
 test "other saves go to make room for the last ones" with scenarios {
   with_tool(() => {
-    save_series("cape", [seam(10), seam(16), seam(20)])
+    save_series("cape", [draft(10, 20, "pt"), draft(10, 26, "pt"), draft(10, 30, "pt")])
     for at, time in ["14-00", "14-05", "14-10", "14-15"] {
-      write_file("saves/cape_2027-01-06_{time}.txt", seam(24 + at))
+      write_file("saves/cape_2027-01-06_{time}.txt", draft(10, 34 + at, "pt"))
     }
 
     expect run_command("saves -a 600B -n --keep-last 3") == CommandResult {
@@ -1462,9 +1460,9 @@ test "other saves go to make room for the last ones" with scenarios {
 test "each piece keeps its own last saves, or all that it has, and repeats count as one"
     with scenarios {
   with_tool(() => {
-    save_series("cape", [10, 11, 12, 12, 13, 13].map(count => seam(count)))
-    write_file("saves/hood_2027-01-05_14-01.txt", seam(4).replace("pt", "arc"))
-    write_file("saves/hood_2027-01-05_15-01.txt", seam(5).replace("pt", "arc"))
+    save_series("cape", [20, 21, 22, 22, 23, 23].map(end => draft(10, end, "pt")))
+    write_file("saves/hood_2027-01-05_14-01.txt", draft(10, 14, "arc"))
+    write_file("saves/hood_2027-01-05_15-01.txt", draft(10, 15, "arc"))
     expect run_command("saves -a 0B -n --keep-last 3") == CommandResult {
       exit_code: 1,
       stdout: """
@@ -1492,13 +1490,13 @@ test "a save that stays for another reason keeps its label, and is one of the la
     with scenarios {
   with_tool(() => {
     save_series("cape", [
-      seam(10),
-      seam(11),
-      seam(12),
-      cut(14, 22),
-      cut(14, 28),
-      cut(15, 28),
-      cut(16, 28),
+      draft(10, 20, "pt"),
+      draft(10, 21, "pt"),
+      draft(10, 22, "pt"),
+      draft(14, 22, "pt"),
+      draft(14, 28, "pt"),
+      draft(15, 28, "pt"),
+      draft(16, 28, "pt"),
     ])
     expect run_command("saves -a 0B -n --keep-last 5") == CommandResult {
       exit_code: 1,
@@ -1522,7 +1520,7 @@ test "a save that stays for another reason keeps its label, and is one of the la
 
 test "being one of the last saves isn't remembered" with scenarios {
   with_tool(() => {
-    save_series("cape", List.filled_by(5, at => seam(10 + at)))
+    save_series("cape", List.filled_by(5, at => draft(10, 20 + at, "pt")))
     expect run_command("saves -a 250B --keep-last 3") == CommandResult {
       stdout: """
         cape_*.txt
@@ -1535,8 +1533,8 @@ test "being one of the last saves isn't remembered" with scenarios {
         """,
     }
 
-    save("14-25", seam(15))
-    save("14-30", seam(16))
+    save("14-25", draft(10, 25, "pt"))
+    save("14-30", draft(10, 26, "pt"))
     expect run_command("saves -a 0B --keep-last 3") == CommandResult {
       exit_code: 1,
       stdout: """
@@ -1567,7 +1565,7 @@ test "being one of the last saves isn't remembered" with scenarios {
 
 test "a save that can't be read isn't one of the last saves" with scenarios {
   with_tool(() => {
-    save_series("cape", [seam(10), seam(11), "a\0b", seam(13)])
+    save_series("cape", [draft(10, 20, "pt"), draft(10, 21, "pt"), "a\0b", draft(10, 23, "pt")])
     expect run_command("saves -a 0B -n --keep-last 2") == CommandResult {
       exit_code: 1,
       stdout: """
@@ -1588,7 +1586,14 @@ test "a save that can't be read isn't one of the last saves" with scenarios {
 
 test "empty saves neither push out the last real ones nor take their room" with scenarios {
   with_tool(() => {
-    save_series("cape", [seam(10), seam(11), " ".repeat(100), seam(12), "", "\n"])
+    save_series("cape", [
+      draft(10, 20, "pt"),
+      draft(10, 21, "pt"),
+      " ".repeat(100),
+      draft(10, 22, "pt"),
+      "",
+      "\n",
+    ])
     expect run_command("saves -a 198B --keep-last 2").exit_code == 0
     expect survivors() == ["14-00", "14-05", "14-15", "14-20", "14-25"]
     expect run_command("saves -a 0B --keep-last 2").exit_code == 1
@@ -1648,14 +1653,11 @@ test "from run to run, the model's last saves stay, and the others are ranked as
   })
 }
 
-// Returns a draft whose lines are "p 1", "p 2" and so on.
-fn pins(count: Int) -> Text { draft(1, count + 1).replace("point", "p") }
-
 test "a date in a piece's name doesn't cost it its saves" with scenarios {
   with_tool(() => {
     pieces = ["bodice-8941-06-08", "bodice-8941-10-12", "gown_2027-02-14", "gown_2027-03-20"]
     for at, piece in pieces {
-      save_series(piece, [20, 25].map(count => pins(count) + "hem {at}\n"))
+      save_series(piece, [21, 26].map(end => draft(1, end, "p") + "hem {at}\n"))
     }
 
     expect run_command("saves -a 500B") == CommandResult {
@@ -1685,13 +1687,13 @@ test "a file with no time, or with two, is left alone and takes none of the allo
     others = [
       ("fitting_2026-12-01_2026-12-31.txt", "waist 70\nhip 92\n"),
       ("fitting_2026-12-15_2026-12-31.txt", "waist 70\nhip 93\n"),
-      ("cape_2027-01-04_14-00_2027-01-05_10-00.txt", pins(20)),
-      ("cape_2027-01-04_15-00_2027-01-05_10-00.txt", pins(20)),
+      ("cape_2027-01-04_14-00_2027-01-05_10-00.txt", draft(1, 21, "p")),
+      ("cape_2027-01-04_15-00_2027-01-05_10-00.txt", draft(1, 21, "p")),
     ]
 
     for (name, text) in others { write_file("saves/{name}", text) }
     for minute in 0..3 {
-      write_file("saves/gown_2027-02-14_2027-01-05_14-0{minute}.txt", pins(20))
+      write_file("saves/gown_2027-02-14_2027-01-05_14-0{minute}.txt", draft(1, 21, "p"))
     }
 
     expect run_command("saves -a 100B -n") == CommandResult {
@@ -1723,7 +1725,7 @@ test "another user's run leaves the saves that may be open" with scenarios {
   with_tool(() => {
     for at, time in ["14-00", "14-05", "14-10"] {
       _ = tasks.sleep(6m)
-      save(time, pins(100 + at))
+      save(time, draft(1, 101 + at, "p"))
     }
 
     expect run_as_another_user("saves -a 1K") == CommandResult {
@@ -1746,13 +1748,13 @@ test "another user's run leaves the saves that may be open" with scenarios {
 test "a save that may be half written isn't judged until it has stood for 10 minutes"
     with scenarios {
   with_tool(() => {
-    save_series("cape", [pins(100), pins(101), pins(102)])
+    save_series("cape", [draft(1, 101, "p"), draft(1, 102, "p"), draft(1, 103, "p")])
     _ = tasks.sleep(1h)
-    save("14-15", pins(50))
+    save("14-15", draft(1, 51, "p"))
     _ = run_as_another_user("saves -a 0B --keep-last 3")
     expect survivors() == ["14-00", "14-05", "14-10", "14-15"]
 
-    save("14-15", pins(103))
+    save("14-15", draft(1, 104, "p"))
     _ = tasks.sleep(11m)
     expect kept_in(run_as_another_user("saves -a 0B"))
       == ["keep {cape("14-15")} 510 B newest readable save"]
@@ -1761,9 +1763,9 @@ test "a save that may be half written isn't judged until it has stood for 10 min
 
 test "the saves around one that may be open stay, as they do around one that is" with scenarios {
   with_tool(() => {
-    save_series("cape", List.filled_by(5, at => pins(100 + at)))
+    save_series("cape", List.filled_by(5, at => draft(1, 101 + at, "p")))
     _ = tasks.sleep(1h)
-    save("14-10", pins(102))
+    save("14-10", draft(1, 103, "p"))
     expect run_as_another_user("saves -a 0B").stdout.count("a save that can't be read yet") == 2
     expect survivors() == ["14-05", "14-10", "14-15", "14-20"]
   })
@@ -1771,10 +1773,10 @@ test "the saves around one that may be open stay, as they do around one that is"
 
 test "pieces whose names begin with different numbers each keep their only save" with scenarios {
   with_tool(() => {
-    write_file("saves/2027-01-05-14-00-18th-century-stays.txt", pins(20))
-    write_file("saves/2027-01-05-14-00-19th-century-stays.txt", pins(21))
-    write_file("saves/autosave_1920s-dress_2027-01-05_14-00.txt", pins(20))
-    write_file("saves/autosave_1950s-dress_2027-01-05_14-05.txt", pins(21))
+    write_file("saves/2027-01-05-14-00-18th-century-stays.txt", draft(1, 21, "p"))
+    write_file("saves/2027-01-05-14-00-19th-century-stays.txt", draft(1, 22, "p"))
+    write_file("saves/autosave_1920s-dress_2027-01-05_14-00.txt", draft(1, 21, "p"))
+    write_file("saves/autosave_1950s-dress_2027-01-05_14-05.txt", draft(1, 22, "p"))
     expect run_command("saves -a 0B -n") == CommandResult {
       exit_code: 1,
       stdout: """
@@ -1802,7 +1804,7 @@ test "saves are found though a number follows their minutes" with scenarios {
   with_tool(() => {
     for at, piece in ["10-gore-skirt", "1920s-dress", "70s-dress", "8941-bodice"] {
       for time in ["14-00", "14-05"] {
-        write_file("saves/2027-01-05-{time}-{piece}.txt", pins(20 + at))
+        write_file("saves/2027-01-05-{time}-{piece}.txt", draft(1, 21 + at, "p"))
       }
     }
 
@@ -1833,12 +1835,12 @@ test "saves are found though a number follows their minutes" with scenarios {
 
 test "milliseconds after a hyphen don't split a piece" with scenarios {
   with_tool(() => {
-    cuffs = draft(1, 8).replace("point", "q")
-    write_file("saves/cape_2027-01-05T14-00-00-137Z.txt", pins(40))
-    write_file("saves/cape_2027-01-05T14-05-00-139Z.txt", pins(46))
-    write_file("saves/cape_2027-01-05T14-10-00-412Z.txt", pins(40))
-    write_file("saves/cape_2027-01-05T14-10-00-900Z.txt", pins(40) + "q 1\n")
-    write_file("saves/cape_2027-01-05T14-15-00-139Z.txt", pins(40) + cuffs)
+    cuffs = draft(1, 8, "q")
+    write_file("saves/cape_2027-01-05T14-00-00-137Z.txt", draft(1, 41, "p"))
+    write_file("saves/cape_2027-01-05T14-05-00-139Z.txt", draft(1, 47, "p"))
+    write_file("saves/cape_2027-01-05T14-10-00-412Z.txt", draft(1, 41, "p"))
+    write_file("saves/cape_2027-01-05T14-10-00-900Z.txt", draft(1, 41, "p") + "q 1\n")
+    write_file("saves/cape_2027-01-05T14-15-00-139Z.txt", draft(1, 41, "p") + cuffs)
     expect run_command("saves -a 500B -n") == CommandResult {
       stdout: """
         cape_*Z.txt
@@ -1869,7 +1871,7 @@ test "files with a 12-hour time, or with the year last, are left alone" with sce
       "cuff_2027-01-05_14-05_amber",
     ]
 
-    for name in names { write_file("saves/{name}.txt", pins(20)) }
+    for name in names { write_file("saves/{name}.txt", draft(1, 21, "p")) }
     expect run_command("saves -a 100B -n --numbered") == CommandResult {
       stdout: """
         cuff_*_amber.txt
@@ -1883,13 +1885,10 @@ test "files with a 12-hour time, or with the year last, are left alone" with sce
   })
 }
 
-// Returns a draft whose lines are the numbers from 0 up.
-fn numerals(count: Int) -> Text { draft(0, count).replace("point ", "") }
-
 test "a label groups the digits of both its counts" with scenarios {
   with_tool(() => {
-    save_series("cape", [1200, 11].map(count => numerals(count)))
-    save_series("hood", [2000, 1600, 1260, 1000].map(count => numerals(count)))
+    save_series("cape", [1200, 11].map(count => draft(0, count, "")))
+    save_series("hood", [2000, 1600, 1260, 1000].map(count => draft(0, count, "")))
     expect run_command("saves -a 0B -n --large-deletion 2000 --keep-last 1000") == CommandResult {
       exit_code: 1,
       stdout: """

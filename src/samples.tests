@@ -3,10 +3,12 @@ import ./history { Contents, History, Save, Tracer }
 import ./lines
 import ./names { Order }
 
-// Returns a draft with the lines numbered from `first` up to, but not including, `end`.
-pub fn draft(first: Int, end: Int) -> Text {
+// Returns a draft with the lines numbered from `first` up to, but not including, `end`. Each is
+// `word` and its number, or just the number if `word` is empty. Some lines of a hem may follow.
+pub fn draft(first: Int, end: Int, word: Str = "point", hems: Int = 0) -> Text {
   var text = ""
-  for number in first..end { text.add("point {number}\n") }
+  for number in first..end { text.add("{word} {number}\n".trim_start()) }
+  for number in 0..hems { text.add("hem {number}\n") }
   text
 }
 
