@@ -1,44 +1,19 @@
 // These tests run the real main on a simulated machine.
-import file_details
 import printf
 import sim
-import system { FileTime }
 import tasks
 import server/scenarios {
   CommandResult, check_concurrent, main_host, read_file, run_command, write_file,
 }
 import ./course
-import ./ledger
 import ./samples { draft }
+import ./scenes/folder {
+  autosave, cape, counted_back, disk_files, kept_in, labels_in, numbered, outline, read_numbered,
+  run_with_locked, save, save_next, save_series, save_written_at, saved_ledger, survivors,
+  work_a_day,
+}
 
 fn with_tool(scene: fn()) { scenarios.run(main, autostart: false, scene) }
-
-fn cape(time: Str) -> Text { "cape_2027-01-05_{time}.txt" }
-
-fn save(time: Str, text: Str) { write_file("saves/{cape(time)}", text) }
-
-// A day's work, with a save of every kind.
-fn work_a_day() {
-  save("14-00", draft(100, 200))
-  save("14-05", draft(100, 202))
-  save("14-10", draft(100, 202))
-  save("17-00", draft(100, 204))
-  save("17-05", draft(100, 210))
-  save("17-10", draft(100, 204))
-  save("17-15", "")
-  save("17-20", draft(150, 204))
-  save("17-25", "point\0\0\0")
-  write_file("saves/cape.txt", "the pattern itself")
-}
-
-fn disk_files() -> Map<Text, List<u8>> { main_host().edit_disk(disk => disk.files) }
-
-// Returns the times of the saves that are left.
-fn survivors() -> List<Text> {
-  disk_files().keys().sorted().filter_map(path => {
-    Text(try (try path.strip_prefix("saves/cape_2027-01-05_")).strip_suffix(".txt"))
-  })
-}
 
 test "a dry run gives each save's reason" with scenarios {
   with_tool(() => {
@@ -165,8 +140,7 @@ test "a save that can't be opened is left and reported, and the one before it st
     with scenarios {
   with_tool(() => {
     for time in ["14-00", "14-05", "14-10"] { save(time, "as of {time}") }
-    main_host().edit_disk(disk => { disk.denied = ["saves/{cape("14-10")}"] })
-    result = run_command("saves -a 11B")
+    result = run_with_locked([cape("14-10")], "saves -a 11B")
     expect result.exit_code == 0 and result.stdout.contains("no permission to read it")
     expect survivors() == ["14-05", "14-10"]
   })
@@ -183,11 +157,9 @@ test "an abandoned save stays, though the save that shows it up can't be read fo
 
     // Either the state that the work went back to, or the return itself.
     locked = each("14-05", "14-15")
-    main_host().edit_disk(disk => { disk.denied = ["saves/{cape(locked)}"] })
-    expect run_command("saves -a 0B").exit_code == 1
+    expect run_with_locked([cape(locked)], "saves -a 0B").exit_code == 1
     expect survivors().has("14-10")
 
-    main_host().edit_disk(disk => { disk.denied = [] })
     expect run_command("saves -a 0B").stdout.contains("abandoned direction: 2 lines")
     expect survivors() == ["14-10", "14-20"]
   })
@@ -241,7 +213,7 @@ fn is_each_survivor_labeled() -> Bool {
 
 fn has_finished_the_day() -> Bool {
   labels = read_file("saves/thinsaves-labels.txt") else return false
-  known = ledger.decode(disk_files()["saves/thinsaves.ledger"]) else return false
+  known = saved_ledger() else return false
   survivors().size == 5 and known.notes.size == 4 and not labels.contains("  delete  ")
 }
 
@@ -336,13 +308,6 @@ test "two runs at once act as if one ran after the other" with scenarios {
     second = each("saves -a 3K", "saves -a 3K --dry-run")
     check_concurrent("saves -a 4K", second, reads: ["saves -n -a 1M"], busy: ["another run"])
   })
-}
-
-// Returns the report's lines about the saves that are kept, without their padding.
-fn kept_in(result: CommandResult) -> List<Text> {
-  result.stdout.lines()
-    .filter(line => line.starts_with("  keep"))
-    .map(line => line.words().list().join(" "))
 }
 
 test "whatever fails, no survivor is lost, and the next run finishes the job" with scenarios {
@@ -547,18 +512,14 @@ test "however often it runs, no allowance at all leaves just the saves that the 
     var work = samples.Work {}, texts = List<Text>()
     write_file("saves/cape.txt", "the pattern itself")
     for (change, allowance) in events {
-      text = work.save_after(change)
-      write_file("saves/cape.autosave{texts.size}", text)
-      texts.push(text)
+      save_next(edit texts, work.save_after(change))
       if allowance is some(size) { expect run_command("saves -a {size}B").exit_code is 0 | 1 }
     }
 
     var expected = must_survive(texts)
     expect run_command("saves -a 0B").exit_code == if expected.is_empty() { 0 } else { 1 }
 
-    left = List
-      .filled_by(texts.size, at => Int(at))
-      .filter(at => read_file("saves/cape.autosave{at}") == texts[at])
+    left = List.filled_by(texts.size, at => Int(at)).filter(at => read_numbered(at) == texts[at])
 
     expect left.filter(at => not texts[at].is_blank()) == expected
     if not texts.is_empty() { expect left.has(texts.size - 1) }
@@ -575,26 +536,15 @@ test "whichever saves can't be read for a while, none that the model keeps is de
   with_tool(() => {
     var work = samples.Work {}, texts = List<Text>()
     for (change, hampered) in events {
-      text = work.save_after(change)
-      write_file("saves/cape.autosave{texts.size}", text)
-      texts.push(text)
-
+      save_next(edit texts, work.save_after(change))
       run = hampered else continue
-      locked = run.locked.map(back => "saves/cape.autosave{texts.size - 1 - back % texts.size}")
-      main_host().edit_disk(disk => { disk.denied = locked })
-      expect run_command("saves -a {run.allowance}B").exit_code is 0 | 1
-      main_host().edit_disk(disk => { disk.denied = [] })
+      locked = run.locked.map(back => numbered(counted_back(texts, back)))
+      expect run_with_locked(locked, "saves -a {run.allowance}B").exit_code is 0 | 1
     }
 
     if not texts.is_empty() { expect run_command("saves -a 0B").exit_code is 0 | 1 }
-    for at in must_survive(texts) { expect read_file("saves/cape.autosave{at}") == texts[at] }
+    for at in must_survive(texts) { expect read_numbered(at) == texts[at] }
   })
-}
-
-// Writes a numbered save, five minutes after the last one.
-fn autosave(number: Int, text: Str) {
-  _ = tasks.sleep(5m)
-  write_file("saves/cape.autosave{number}", text)
 }
 
 // The save keeps its time.
@@ -622,7 +572,7 @@ test "saves whose numbers are out of order all stay, until they're renumbered" w
       "keep cape.autosave4 100 B newest readable save",
     ]
 
-    expect read_file("saves/cape.autosave2") is none
+    expect read_numbered(2) is none
   })
 }
 
@@ -643,7 +593,7 @@ test "however the saves are numbered, those that the model keeps stay, and renum
     _ = run_command("saves -a 0B")
     if not real.map(at => numbers[at]).is_sorted() {
       for at in real {
-        expect read_file("saves/cape.autosave{numbers[at]}") == texts[at]
+        expect read_numbered(numbers[at]) == texts[at]
         renumber(numbers[at], 100 * events.size + at)
         numbers[at] = 100 * events.size + at
       }
@@ -651,24 +601,8 @@ test "however the saves are numbered, those that the model keeps stay, and renum
       _ = run_command("saves -a 0B")
     }
 
-    expect real.filter(at => read_file("saves/cape.autosave{numbers[at]}") == texts[at])
-      == must_survive(texts)
+    expect real.filter(at => read_numbered(numbers[at]) == texts[at]) == must_survive(texts)
   })
-}
-
-// Returns the names of the saves that are left.
-fn saves_left() -> List<Text> {
-  disk_files().keys().sorted().filter_map(path => {
-    name = try path.strip_prefix("saves/")
-    if name.starts_with("thinsaves") { none } else { Text(name) }
-  })
-}
-
-// Writes a save that was last modified this many seconds into the year 2000.
-fn save_written_at(second: Int, name: Str, text: Str) {
-  write_file("saves/{name}", text)
-  written = FileTime.of(Moment.from_seconds(946_684_800 + second))
-  main_host().run_function(() => file_details.set_times("saves/{name}", written, written))
 }
 
 test "the order stands if a save is 60 seconds late, but not if it's 61" with scenarios {
@@ -678,7 +612,7 @@ test "the order stands if a save is 60 seconds late, but not if it's 61" with sc
     save_written_at(late, "cape.autosave2", "a\nb")
     save_written_at(0, "cape.autosave3", "a\nb\nc")
     expect run_command("saves -a 0B").exit_code == 1
-    expect saves_left()
+    expect survivors("*")
       == if late == 60 {
         ["cape.autosave2", "cape.autosave3"]
       } else {
@@ -711,7 +645,7 @@ test "numbers that are out of order hold up neither empty saves nor other pieces
     save_written_at(900, "yoke_2027-01-05_14-10", "a\nb\nc")
 
     expect run_command("saves -a 12B").exit_code == 0
-    expect saves_left()
+    expect survivors("*")
       == ["cape.autosave1", "cape.autosave3", "hood.autosave3", "yoke_2027-01-05_14-10"]
   })
 }
@@ -741,7 +675,7 @@ test "saves that were measured in the wrong order aren't returns to themselves o
     for number in 1..=3 { renumber(number, number + 5) }
     _ = run_command("saves -a 1M")
     _ = run_command("saves -a 0B")
-    expect saves_left() == ["cape.autosave8"]
+    expect survivors("*") == ["cape.autosave8"]
   })
 }
 
@@ -751,7 +685,7 @@ test "a renumbered save is recognized though its repeat had the new number" with
     _ = run_command("saves -a 1M")
     for number in reverse 0..3 { renumber(number, number + 1) }
     _ = run_command("saves -a 0B")
-    expect saves_left() == ["cape.autosave3"]
+    expect survivors("*") == ["cape.autosave3"]
   })
 }
 
@@ -763,7 +697,7 @@ test "going back to a save that was removed by hand isn't taken for renumbering 
     autosave(2, "a\nb")
     autosave(3, "a")
     _ = run_command("saves -a 0B")
-    expect saves_left() == ["cape.autosave2", "cape.autosave3"]
+    expect survivors("*") == ["cape.autosave2", "cape.autosave3"]
   })
 }
 
@@ -798,8 +732,7 @@ test "renumbering saves that were measured already leaves just those that the mo
       }
     }
 
-    expect real.filter(at => read_file("saves/cape.autosave{at + shift + 1}") == texts[at])
-      == expected.keys().sorted()
+    expect real.filter(at => read_numbered(at + shift + 1) == texts[at]) == expected.keys().sorted()
   })
 }
 
@@ -820,11 +753,9 @@ test "a save with a protected save's name and contents stays, even after renumbe
     _ = run_command("saves -a 1M")
     for number in reverse 0..4 { renumber(number, number + 2) }
     _ = run_command("saves -a 0B")
-    expect saves_left().size == 4
+    expect survivors("*").size == 4
   })
 }
-
-fn outline(name: Str, text: Str) { write_file("saves/{name}.svg", text + "\n") }
 
 test "a drop of 1,000 bytes that's a quarter of the text is a large deletion" with scenarios {
   with_tool(() => {
@@ -1038,7 +969,7 @@ test "a ledger whose pieces were split still shows a return to a deleted save" w
 }
 
 fn saved_course() -> course.Course {
-  known = ledger.decode(disk_files()["saves/thinsaves.ledger"]) else panic("it was just saved")
+  known = saved_ledger() else panic("it was just saved")
   known.courses.values()[0]
 }
 
@@ -1056,13 +987,6 @@ test "the ledger has a mark for each deleted state, and learns nothing while out
     expect run_command("saves -a 0B").stdout.count("out of order") == 2
     expect saved_course() == learned
   })
-}
-
-// Writes a piece's saves, five minutes apart from 14:00 on.
-fn save_series(piece: Str, texts: [Text], extension: Str = "txt") {
-  for at, text in texts {
-    write_file("saves/{piece}_2027-01-05_14-{(5 * at).zero_pad(2)}.{extension}", text)
-  }
 }
 
 test "the fullest save before a gradual deletion stays" with scenarios {
@@ -1267,11 +1191,9 @@ test "a decline keeps its start while a save in it can't be read" with scenarios
       draft(20, 100, "pt"),
       draft(20, 100, "pt", hems: 16),
     ])
-    main_host().edit_disk(disk => { disk.denied = ["saves/{cape("14-10")}"] })
-    expect kept_in(run_command("saves -a 0B"))[0]
+    expect kept_in(run_with_locked([cape("14-10")], "saves -a 0B"))[0]
       == "keep {cape("14-00")} 590 B undecided: the piece has shrunk since this save"
 
-    main_host().edit_disk(disk => { disk.denied = [] })
     expect kept_in(run_command("saves -a 0B"))[0]
       == "keep {cape("14-00")} 590 B before a gradual deletion: 20 of 100 lines then lost"
   })
@@ -1360,15 +1282,6 @@ fn decline_labels(texts: [Text], least_lines: Int) -> Map<Int, Text> {
   labels
 }
 
-// Returns the labels of the saves that are kept, by their numbers.
-fn labels_in(result: CommandResult) -> Map<Int, Text> {
-  Map.of(kept_in(result), row => {
-    words = row.words().list()
-    number = words[1].trim_prefix("cape.autosave").to_int() else panic("they're all numbered")
-    (number, words[4..].join(" "))
-  })
-}
-
 fn expect_declines(result: CommandResult, take expected: Map<Int, Text>, was_hampered: Bool) {
   var labels = labels_in(result)
 
@@ -1397,22 +1310,14 @@ test "however often it runs, and whatever can't be read for a while, it finds th
     option = if least_lines is some(count) { " --gradual-deletion {count}" } else { "" }
     var work = Trimmed {}, texts = List<Text>(), was_hampered = false
     for (first, second, planned) in events {
-      for trim in [first, second] {
-        text = work.save_after(trim)
-        write_file("saves/cape.autosave{texts.size}", text)
-        texts.push(text)
-      }
-
+      for trim in [first, second] { save_next(edit texts, work.save_after(trim)) }
       run = planned else continue
+      arguments = "saves -a {run.allowance % 16_000}B{option}"
       if run.locked is some(back) {
-        locked = "saves/cape.autosave{texts.size - 1 - back % texts.size}"
-        main_host().edit_disk(disk => { disk.denied = [locked] })
+        _ = run_with_locked([numbered(counted_back(texts, back))], arguments)
         was_hampered = true
-      }
-
-      result = run_command("saves -a {run.allowance % 16_000}B{option}")
-      main_host().edit_disk(disk => { disk.denied = [] })
-      if run.locked is none {
+      } else {
+        result = run_command(arguments)
         expect_declines(result, decline_labels(texts, least_lines else 20), was_hampered)
       }
     }
@@ -1605,7 +1510,7 @@ test "empty saves neither push out the last real ones nor take their room" with 
 fn last_saves(save_count: Int, locked: Int?, count: Int) -> List<Int> {
   var found = List<Int>(), later: Text? = none
   for at in reverse 0..save_count {
-    text = read_file("saves/cape.autosave{at}") else continue
+    text = read_numbered(at) else continue
     if at == locked or text.is_blank() or text == later { continue }
     if found.size < count { found.push(at) }
     later = text
@@ -1625,30 +1530,23 @@ test "from run to run, the model's last saves stay, and the others are ranked as
   with_tool(() => {
     var work = samples.Work {}, texts = List<Text>()
     for (first, second, planned) in events {
-      for change in [first, second] {
-        text = work.save_after(change)
-        write_file("saves/cape.autosave{texts.size}", text)
-        texts.push(text)
-      }
-
+      for change in [first, second] { save_next(edit texts, work.save_after(change)) }
       run = planned else continue
-      locked = run.locked.map(back => texts.size - 1 - back % texts.size)
-      last = last_saves(texts.size, locked, run.count)
-      if locked is some(at) {
-        main_host().edit_disk(disk => { disk.denied = ["saves/cape.autosave{at}"] })
-      }
+      locked_at = run.locked.map(back => counted_back(texts, back))
+      last = last_saves(texts.size, locked_at, run.count)
 
-      var expected = labels_in(run_command("saves -n -a 1G"))
-      protected = labels_in(run_command("saves -n -a 0B"))
+      locked: List<Text> = if locked_at is some(at) { [numbered(at)] } else { [] }
+      var expected = labels_in(run_with_locked(locked, "saves -n -a 1G"))
+      protected = labels_in(run_with_locked(locked, "saves -n -a 0B"))
       for at in last {
         expected[at] = protected.get(at) else "one of the last {run.count} saves"
       }
 
-      expect labels_in(run_command("saves -n -a 1G --keep-last {run.count}")) == expected
+      option = "--keep-last {run.count}"
+      expect labels_in(run_with_locked(locked, "saves -n -a 1G {option}")) == expected
 
-      expect run_command("saves -a {run.allowance}B --keep-last {run.count}").exit_code is 0 | 1
-      main_host().edit_disk(disk => { disk.denied = [] })
-      for at in last { expect read_file("saves/cape.autosave{at}") == texts[at] }
+      expect run_with_locked(locked, "saves -a {run.allowance}B {option}").exit_code is 0 | 1
+      for at in last { expect read_numbered(at) == texts[at] }
     }
   })
 }
