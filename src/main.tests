@@ -341,35 +341,46 @@ test "a power cut after a run can't lose a newest save that its writer never syn
   })
 }
 
-const rewritten = "w\nx\ny\nz"
+// How a run ended, and what its first save and its labels then held.
+data Race { result: CommandResult, first: Text?, labels: Text? }
 
-// How a run ended, and what its first save then held.
-data Race { result: CommandResult, first: Text? }
-
-// Thins two saves down to the second, again and again. One of them is rewritten during each run,
-// just before each of the run's file operations in turn.
-fn race_to_rewrite(time: Str) -> List<Race> {
+// Thins two saves down to the second, again and again. During each run, `meddle` is given the path
+// of the save from `time`, just before each of the run's file operations in turn.
+fn race_for(time: Str, meddle: fn(Str)) -> List<Race> {
   var races = List<Race>()
   loop {
     folder = "race{races.size}"
     write_file("{folder}/{cape("14-00")}", "a")
     write_file("{folder}/{cape("14-05")}", "a\nb")
-    (result, rewrite) = sim.pause_at_file_operation(
+    (result, meddled) = sim.pause_at_file_operation(
       races.size + 1,
       1m,
       () => run_command("{folder} -a 3B"),
-      _ => write_file("{folder}/{cape(time)}", rewritten),
+      _ => meddle("{folder}/{cape(time)}"),
     )
 
-    if rewrite is none { return races }
-    races.push(Race { result, first: read_file("{folder}/{cape("14-00")}") })
+    if meddled is none { return races }
+    races.push(Race {
+      result,
+      first: read_file("{folder}/{cape("14-00")}"),
+      labels: read_file("{folder}/thinsaves-labels.txt"),
+    })
   }
+}
+
+const rewritten = "w\nx\ny\nz"
+
+fn rewrite(path: Str) { write_file(path, rewritten) }
+
+fn remove(path: Str) {
+  (folder, some(name)) = path.cut('/') else panic("a save is in a folder")
+  main_host().run_function(() => io.remove("./{folder}/{name}"))
 }
 
 test "a doomed save that's rewritten stays, unless that's in the instant of its unlink"
     with scenarios {
   with_tool(() => {
-    races = race_to_rewrite("14-00")
+    races = race_for("14-00", rewrite)
     expect races.count(race => race.first != rewritten) == 1
     expect races.any(
       race => race.result.exit_code == 1 and race.result.stdout.contains("changed while")
@@ -379,7 +390,7 @@ test "a doomed save that's rewritten stays, unless that's in the instant of its 
 
 test "nothing is deleted if a survivor has changed since it was judged" with scenarios {
   with_tool(() => {
-    refused = race_to_rewrite("14-05").filter(race => race.result.exit_code == 2)
+    refused = race_for("14-05", rewrite).filter(race => race.result.exit_code == 2)
     expect not refused.is_empty()
     for race in refused {
       expect race.first == "a" and race.result.stderr.contains("14-05.txt changed during the run")
@@ -405,25 +416,15 @@ test "if the newest save is removed before the survivors are checked, the one be
     with scenarios {
   with_tool(() => {
     var removals = List<Removal>()
-    loop {
-      folder = "race{removals.size}"
-      write_file("{folder}/{cape("14-00")}", "a")
-      write_file("{folder}/{cape("14-05")}", "a\nb")
-      (result, removed) = sim.pause_at_file_operation(
-        removals.size + 1,
-        1m,
-        () => run_command("{folder} -a 3B"),
-        _ => main_host().run_function(() => io.remove("./{folder}/{cape("14-05")}")),
-      )
-
-      if removed is none { break }
-      if read_file("{folder}/{cape("14-00")}") is none {
+    for race in race_for("14-05", remove) {
+      result = race.result
+      if race.first is none {
         removals.push(:too_late)
       } else if result.exit_code == 0 {
         removals.push(if result.stdout.contains("removed while") { :reported } else { :unnoticed })
       } else {
         expect result.exit_code == 2 and result.stderr.contains("nothing was deleted")
-        expect read_file("{folder}/thinsaves-labels.txt") == unfinished_labels
+        expect race.labels == unfinished_labels
         removals.push(:refused)
       }
     }
@@ -433,33 +434,15 @@ test "if the newest save is removed before the survivors are checked, the one be
   })
 }
 
-// Thins two saves down to the second, while someone else removes the first just before this one of
-// the run's file operations. Returns none if the run doesn't have that many.
-fn race_to_remove(operation: Int) -> CommandResult? {
-  folder = "race{operation}"
-  write_file("{folder}/{cape("14-00")}", "a")
-  write_file("{folder}/{cape("14-05")}", "a\nb")
-  (result, removed) = sim.pause_at_file_operation(
-    operation,
-    1m,
-    () => run_command("{folder} -a 3B"),
-    _ => main_host().run_function(() => io.remove("./{folder}/{cape("14-00")}")),
-  )
-
-  if removed is none { none } else { result }
-}
-
 test "a doomed save that someone else removes, at whatever moment, isn't reported as a failure"
     with scenarios {
   with_tool(() => {
-    var operation = 1
-    while race_to_remove(operation) is some(result) {
+    results = race_for("14-00", remove).map(race => race.result)
+    expect results.size >= 10
+    for result in results {
       expect result.exit_code == 0 and not result.stdout.contains("Couldn't delete")
       expect not result.stdout.contains("changed while")
-      operation += 1
     }
-
-    expect operation > 10
   })
 }
 
