@@ -1,11 +1,11 @@
 // These tests run the real main on a simulated machine.
-import printf
 import sim
 import tasks
 import server/scenarios {
   CommandResult, check_concurrent, main_host, read_file, run_command, write_file,
 }
 import ./course
+import ./model
 import ./samples { draft }
 import ./scenes/folder {
   autosave, cape, counted_back, disk_files, kept_in, labels_in, numbered, outline, read_numbered,
@@ -446,47 +446,6 @@ test "a doomed save that someone else removes, at whatever moment, isn't reporte
   })
 }
 
-// A plain model of the saves that always stay.
-fn must_survive(texts: [Text]) -> List<Int> {
-  starts = samples.declines_in(texts).filter(decline => decline.is_gradual or decline.is_going_on)
-  Set.of(landmarks(texts) + starts.map(decline => decline.start)).keys().sorted()
-}
-
-// Those that stay for a single step, or as the newest. It compares every save with every earlier
-// one. A draft's lines are all different.
-fn landmarks(texts: [Text]) -> List<Int> {
-  var real = List<(Int, Set<Str>)>(), positions = List<Int>()
-  for at, text in texts {
-    if not text.is_blank() { real.push((at, Set.of(text.lines()))) }
-  }
-
-  for index, (at, this) in real {
-    (_, next) = real.get(index + 1) else {
-      positions.push(at)
-      break
-    }
-
-    lost = this.difference(next).size
-    drop = bytes_in(this) - bytes_in(next)
-    is_large_deletion = lost >= 20
-      or (lost >= 3 and lost >= this.size.ceil_div(4))
-      or drop >= max(1000, bytes_in(this).ceil_div(4))
-    step = distance(this, next)
-    is_abandoned = step > 0 and real[..index].any(((_, earlier)) => {
-      gap = distance(earlier, next)
-      gap == 0 or (2 * gap <= step and gap + 3 <= step)
-    })
-
-    if is_large_deletion or is_abandoned { positions.push(at) }
-  }
-
-  positions
-}
-
-fn bytes_in(lines: Set<Str>) -> Int { lines.keys().sum(line => line.size) }
-
-fn distance(a: Set<Str>, b: Set<Str>) -> Int { a.difference(b).size + b.difference(a).size }
-
 test "however often it runs, no allowance at all leaves just the saves that the model keeps" (
   events: List<(samples.Edit, u16?)>,
 ) with scenarios {
@@ -499,7 +458,7 @@ test "however often it runs, no allowance at all leaves just the saves that the 
       if allowance is some(size) { expect run_command("saves -a {size}B").exit_code is 0 | 1 }
     }
 
-    var expected = must_survive(texts)
+    var expected = model.must_survive(texts)
     expect run_command("saves -a 0B").exit_code == if expected.is_empty() { 0 } else { 1 }
 
     left = List.filled_by(texts.size, at => Int(at)).filter(at => read_numbered(at) == texts[at])
@@ -526,7 +485,7 @@ test "whichever saves can't be read for a while, none that the model keeps is de
     }
 
     if not texts.is_empty() { expect run_command("saves -a 0B").exit_code is 0 | 1 }
-    for at in must_survive(texts) { expect read_numbered(at) == texts[at] }
+    for at in model.must_survive(texts) { expect read_numbered(at) == texts[at] }
   })
 }
 
@@ -572,7 +531,7 @@ test "however the saves are numbered, those that the model keeps stay, and renum
       autosave(numbers[at], texts[at])
     }
 
-    real = List.filled_by(texts.size, at => Int(at)).filter(at => not texts[at].is_blank())
+    real = model.real_saves(texts)
     _ = run_command("saves -a 0B")
     if not real.map(at => numbers[at]).is_sorted() {
       for at in real {
@@ -584,7 +543,7 @@ test "however the saves are numbered, those that the model keeps stay, and renum
       _ = run_command("saves -a 0B")
     }
 
-    expect real.filter(at => read_numbered(numbers[at]) == texts[at]) == must_survive(texts)
+    expect real.filter(at => read_numbered(numbers[at]) == texts[at]) == model.must_survive(texts)
   })
 }
 
@@ -700,33 +659,23 @@ test "renumbering saves that were measured already leaves just those that the mo
     _ = run_command("saves -a 1G")
     for at in reverse 0..texts.size { renumber(at, at + shift + 1) }
     _ = run_command("saves -a 0B")
-    real = List.filled_by(texts.size, at => Int(at)).filter(at => not texts[at].is_blank())
+    real = model.real_saves(texts)
 
     // A save that takes the name of a protected one with the same contents is protected too.
-    protected = landmarks(texts)
-    gradual = samples.declines_in(texts).filter(decline => decline.is_gradual)
-    var expected = Set.of(must_survive(texts))
+    protected = model.landmarks(texts)
+    gradual = model.declines_in(texts).filter(decline => decline.is_gradual)
+    var expected = Set.of(model.must_survive(texts))
     for at in real {
       if texts.get(at + shift + 1) != texts[at] { continue }
-      namesake = last_repeat(texts, at + shift + 1)
+      namesake = model.last_repeat(texts, at + shift + 1)
       if (protected.has(namesake) and namesake != real.last())
           or gradual.any(decline => decline.start == at + shift + 1) {
-        expected.add(last_repeat(texts, at))
+        expected.add(model.last_repeat(texts, at))
       }
     }
 
     expect real.filter(at => read_numbered(at + shift + 1) == texts[at]) == expected.keys().sorted()
   })
-}
-
-// Returns the position of the last save in this one's run of real saves with the same text.
-fn last_repeat(texts: [Text], first: Int) -> Int {
-  var last = first
-  for at in first..texts.size {
-    if texts[at] == texts[first] { last = at } else if not texts[at].is_blank() { break }
-  }
-
-  last
 }
 
 test "a save with a protected save's name and contents stays, even after renumbering"
@@ -1239,32 +1188,6 @@ fn Trimmed.save_after(edit self, trim: Trim) -> Text {
   draft(@first, @end) + "M".repeat(@outline)
 }
 
-// Returns the labels that the model gives for declines, by the position of the save.
-fn decline_labels(texts: [Text], least_lines: Int) -> Map<Int, Text> {
-  declines = samples.declines_in(texts, least_lines)
-  var labels = Map<Int, Text>()
-  for decline in declines {
-    if decline.is_going_on {
-      labels[decline.start] = "undecided: the piece has shrunk since this save"
-    }
-  }
-
-  for decline in reverse declines {
-    if not decline.is_gradual { continue }
-    depth = decline.top - decline.lowest
-    lost = if decline.is_in_bytes {
-      "{printf.format_size(depth, :decimal)} of {printf.format_size(decline.top, :decimal)}"
-    } else {
-      "{depth.with_commas()} of {decline.top.with_commas()} lines"
-    }
-
-    labels[decline.start] = "before a gradual deletion: {lost} then lost"
-  }
-
-  for at in landmarks(texts) { _ = labels.swap_remove(at) }
-  labels
-}
-
 fn expect_declines(result: CommandResult, take expected: Map<Int, Text>, was_hampered: Bool) {
   var labels = labels_in(result)
 
@@ -1301,12 +1224,12 @@ test "however often it runs, and whatever can't be read for a while, it finds th
         was_hampered = true
       } else {
         result = run_command(arguments)
-        expect_declines(result, decline_labels(texts, least_lines else 20), was_hampered)
+        expect_declines(result, model.decline_labels(texts, least_lines else 20), was_hampered)
       }
     }
 
     last = run_command("saves -a 0B{option}")
-    expect_declines(last, decline_labels(texts, least_lines else 20), was_hampered)
+    expect_declines(last, model.decline_labels(texts, least_lines else 20), was_hampered)
   })
 }
 
@@ -1489,19 +1412,6 @@ test "empty saves neither push out the last real ones nor take their room" with 
   })
 }
 
-// A plain model of --keep-last, which counts back through the saves that are in the folder.
-fn last_saves(save_count: Int, locked: Int?, count: Int) -> List<Int> {
-  var found = List<Int>(), later: Text? = none
-  for at in reverse 0..save_count {
-    text = read_numbered(at) else continue
-    if at == locked or text.is_blank() or text == later { continue }
-    if found.size < count { found.push(at) }
-    later = text
-  }
-
-  found
-}
-
 // The locked save is counted back from the newest.
 data KeepingRun { allowance: u8, count: FewSaves, locked: samples.Amount? }
 type FewSaves = Int where 1 <= it <= 6
@@ -1516,7 +1426,9 @@ test "from run to run, the model's last saves stay, and the others are ranked as
       for change in [first, second] { save_next(edit texts, work.save_after(change)) }
       run = planned else continue
       locked_at = run.locked.map(back => counted_back(texts, back))
-      last = last_saves(texts.size, locked_at, run.count)
+      readable =
+        List.filled_by(texts.size, at => if at == locked_at { none } else { read_numbered(at) })
+      last = model.last_saves(readable, run.count)
 
       locked: List<Text> = if locked_at is some(at) { [numbered(at)] } else { [] }
       var expected = labels_in(run_with_locked(locked, "saves -n -a 1G"))

@@ -85,50 +85,3 @@ fn Work.write(edit self, edit points: List<Int>, count: Int) {
     @next_line += 1
   }
 }
-
-// `start` is a position among all the saves, and `top` is that save's lines or text size.
-pub data Decline {
-  start: Int,
-  is_in_bytes: Bool,
-  top: Int,
-  lowest: Int,
-  is_gradual: Bool = false,
-  is_going_on: Bool = true,
-}
-
-// A plain model of declines, which sees every save. Those in lines come first.
-pub fn declines_in(texts: [Text], least_lines: Int = 20) -> List<Decline> {
-  var found = List<Decline>()
-  real = List.filled_by(texts.size, at => Int(at)).filter(at => not texts[at].is_blank())
-  for is_in_bytes in [false, true] {
-    amounts = real.map(at => texts[at].lines().sum(line => if is_in_bytes { line.size } else { 1 }))
-    var declines = List<Decline>()
-    for at, amount in amounts {
-      if edit declines.last() is some(decline) and decline.is_going_on {
-        rise = if is_in_bytes { 250 } else { 5 }
-        decline.is_going_on = amount < decline.top and amount - decline.lowest < rise
-        decline.lowest = min(decline.lowest, amount)
-        if decline.is_going_on { continue }
-      }
-
-      if amounts.get(at + 1) is some(next)
-          and next < amount
-          and (amount > 1000 or not is_in_bytes) {
-        declines.push(Decline { start: real[at], is_in_bytes, top: amount, lowest: amount })
-      }
-    }
-
-    found.append(declines)
-  }
-
-  for edit decline in found {
-    depth = decline.top - decline.lowest
-    decline.is_gradual = if decline.is_in_bytes {
-      depth >= max(1000, decline.top.ceil_div(4))
-    } else {
-      depth >= min(least_lines, max(3, decline.top.ceil_div(4)))
-    }
-  }
-
-  found
-}
