@@ -3,7 +3,9 @@ import tasks
 import server/scenarios { CommandResult, read_file, run_command, write_file }
 import ./model
 import ./samples { draft }
-import ./scenes/folder { disk_files, read_numbered, save, save_next, survivors, work_a_day }
+import ./scenes/folder {
+  disk_files, read_numbered, save, save_next, save_series, survivors, work_a_day,
+}
 
 pub fn with_tool(scene: fn()) { scenarios.run(main, autostart: false, scene) }
 
@@ -58,6 +60,56 @@ test "the save that was written last outlasts a second run, though a repeat foll
   })
 }
 
+test "a return is seen to a save that an earlier run deleted" with scenarios {
+  with_tool(() => {
+    save_series("cape", [40, 42, 44].map(end => draft(10, end, "pt")))
+    expect run_command("saves -a 250B") == CommandResult {
+      stdout: """
+        cape_*.txt
+          keep  cape_2027-01-05_14-10.txt  204 B  newest readable save
+
+        Deleted 2 saves (372 B) and kept 1 (204 B). The allowance is 250 B.
+
+        """,
+    }
+
+    save("14-15", draft(10, 40, "pt"))
+    save("14-20", draft(10, 40, "pt") + draft(0, 7, "dart"))
+    expect run_command("saves -a 450B") == CommandResult {
+      stdout: """
+        cape_*.txt
+          keep  cape_2027-01-05_14-10.txt  204 B  abandoned direction: 4 lines then given up
+          keep  cape_2027-01-05_14-20.txt  229 B  newest readable save
+
+        Deleted 1 save (180 B) and kept 2 (433 B). The allowance is 450 B.
+
+        """,
+    }
+  })
+}
+
+test "however often it runs, no allowance at all leaves just the saves that the model keeps" (
+  events: List<(samples.Edit, u16?)>,
+) with scenarios {
+  set_time_limit(120s)
+  with_tool(() => {
+    var work = samples.Work {}, texts = List<Text>()
+    write_file("saves/cape.txt", "the pattern itself")
+    for (change, allowance) in events {
+      save_next(edit texts, work.save_after(change))
+      if allowance is some(size) { expect run_command("saves -a {size}B").exit_code is 0 | 1 }
+    }
+
+    var expected = model.must_survive(texts)
+    expect run_command("saves -a 0B").exit_code == if expected.is_empty() { 0 } else { 1 }
+
+    left = List.filled_by(texts.size, at => Int(at)).filter(at => read_numbered(at) == texts[at])
+
+    expect left.filter(at => not texts[at].is_blank()) == expected
+    if not texts.is_empty() { expect left.has(texts.size - 1) }
+  })
+}
+
 test "the options set what counts as a pause, a large deletion and a save" with scenarios {
   with_tool(() => {
     work_a_day()
@@ -90,29 +142,17 @@ test "a mistaken command line is refused" with scenarios {
   })
 }
 
+test "an allowance with no unit is refused, and nothing is changed" with scenarios {
+  with_tool(() => {
+    save_series("cape", ["hem\n", "hem\ndart\n"])
+    before = disk_files()
+    result = run_command("saves -a 20")
+    expect result is CommandResult { exit_code: 2, stdout: "", .. }
+    expect result.stderr.contains("unit") and disk_files() == before
+  })
+}
+
 test "an allowance can be written in several ways" {
   expect Allowance.read(each("2M", "2m", "2MB", "2000k", "2000000B"))?.bytes == 2_000_000
   expect Allowance.read("1.5KiB")?.bytes == 1536
-}
-
-test "however often it runs, no allowance at all leaves just the saves that the model keeps" (
-  events: List<(samples.Edit, u16?)>,
-) with scenarios {
-  set_time_limit(120s)
-  with_tool(() => {
-    var work = samples.Work {}, texts = List<Text>()
-    write_file("saves/cape.txt", "the pattern itself")
-    for (change, allowance) in events {
-      save_next(edit texts, work.save_after(change))
-      if allowance is some(size) { expect run_command("saves -a {size}B").exit_code is 0 | 1 }
-    }
-
-    var expected = model.must_survive(texts)
-    expect run_command("saves -a 0B").exit_code == if expected.is_empty() { 0 } else { 1 }
-
-    left = List.filled_by(texts.size, at => Int(at)).filter(at => read_numbered(at) == texts[at])
-
-    expect left.filter(at => not texts[at].is_blank()) == expected
-    if not texts.is_empty() { expect left.has(texts.size - 1) }
-  })
 }

@@ -28,8 +28,8 @@ test "nothing is deleted while the ledger is damaged" {
     write_file("saves/thinsaves.ledger", each("", "not what was written"))
     before = disk_files()
     result = run_command("saves -a 0B")
-    expect result.exit_code == 2 and result.stderr.contains("thinsaves.ledger is damaged")
-    expect disk_files() == before
+    expect result is CommandResult { exit_code: 2, stdout: "", .. }
+    expect result.stderr.contains("thinsaves.ledger is damaged") and disk_files() == before
   })
 }
 

@@ -30,6 +30,55 @@ test "a dry run gives each save's reason" {
   })
 }
 
+test "moving or respacing lines changes none, and a return is seen across an empty save" {
+  with_tool(() => {
+    plain = draft(10, 50, "pt")
+    save_series("cape", [
+      plain,
+      plain.lines().reversed().map(line => "  {line}\r\n").join(""),
+      plain + draft(0, 6, "ruffle"),
+      " \n",
+      plain + draft(0, 2, "pleat"),
+      "\n".repeat(20),
+    ])
+
+    expect run_command("saves -a 600B -n") == CommandResult {
+      stdout: """
+        cape_*.txt
+          delete  cape_2027-01-05_14-00.txt  240 B  work in progress: 40 lines changed
+          delete  cape_2027-01-05_14-05.txt  360 B  work in progress: 0 lines changed
+          keep    cape_2027-01-05_14-10.txt  294 B  abandoned direction: 6 lines then given up
+          delete  cape_2027-01-05_14-15.txt    2 B  empty
+          keep    cape_2027-01-05_14-20.txt  256 B  newest readable save
+          keep    cape_2027-01-05_14-25.txt   20 B  newest save, but empty
+
+        Would delete 3 saves (602 B) and keep 3 (550 B). The allowance is 600 B.
+
+        """,
+    }
+  })
+}
+
+test "a pause as long as --pause ends a session, and the shortest pauses go first" {
+  with_tool(() => {
+    for at, time in ["14-00", "14-09", "14-19", "15-04"] { save(time, draft(10, 30 + at, "pt")) }
+    write_file("saves/cape_2027-01-08_15-04.txt", draft(10, 34, "pt"))
+    expect run_command("saves -a 0.5KiB -n --pause 10m") == CommandResult {
+      stdout: """
+        cape_*.txt
+          delete  cape_2027-01-05_14-00.txt  120 B  work in progress: 20 lines changed
+          delete  cape_2027-01-05_14-09.txt  126 B  end of a work session: a pause of 10 minutes
+          keep    cape_2027-01-05_14-19.txt  132 B  end of a work session: a pause of 45 minutes
+          keep    cape_2027-01-05_15-04.txt  138 B  end of a work session: a pause of 3 days
+          keep    cape_2027-01-08_15-04.txt  144 B  newest readable save
+
+        Would delete 2 saves (246 B) and keep 3 (414 B). The allowance is 512 B.
+
+        """,
+    }
+  })
+}
+
 test "each survivor is labeled with its reason" {
   with_tool(() => {
     work_a_day()

@@ -8,11 +8,46 @@ with scenarios
 
 test "a folder with no saves is left as it is" {
   with_tool(() => {
-    write_file("saves/panel-1.txt", "a")
-    write_file("saves/panel-2.txt", "a")
+    names = [
+      "panel-1.txt", "panel-2.txt", "cape_20270105-1400hem.txt", "cape_20270105-1405hem.txt",
+      "old/cape_2027-01-05_14-00.txt",
+    ]
+    for name in names { write_file("saves/{name}", "hem\n") }
     before = disk_files()
-    expect run_command("saves -a 0B").stdout.starts_with("No saves were found.")
+    expect run_command("saves -a 0B")
+      == CommandResult { stdout: "No saves were found. --help says how they have to be named.\n" }
+
     expect disk_files() == before
+  })
+}
+
+test "with --numbered, any name with a number and no time is a save, in the order of its value" {
+  with_tool(() => {
+    for (number, end) in [(8, 30), (9, 34), (10, 30)] {
+      write_file("saves/cape.{number}.txt", draft(10, end, "pt"))
+    }
+
+    write_file("saves/cape.11.txt", draft(10, 30, "pt") + "hem\n")
+    write_file("saves/fitting_2026-12-01_2026-12-30.txt", "waist 70\n")
+    write_file("saves/fitting_2026-12-01_2026-12-31.txt", "waist 70\nhip 92\n")
+    expect run_command("saves -a 0B -n --numbered") == CommandResult {
+      exit_code: 1,
+      stdout: """
+        cape.#.txt
+          delete  cape.8.txt   120 B  work in progress: 20 lines changed
+          keep    cape.9.txt   144 B  abandoned direction: 4 lines then given up
+          delete  cape.10.txt  120 B  work in progress: 4 lines changed
+          keep    cape.11.txt  124 B  newest readable save
+
+        fitting_2026-12-01_2026-12-#.txt
+          delete  fitting_2026-12-01_2026-12-30.txt   9 B  work in progress: 1 line changed
+          keep    fitting_2026-12-01_2026-12-31.txt  16 B  newest readable save
+
+        Would delete 3 saves (249 B) and keep 3 (284 B). The allowance is 0 B.
+        The saves that always stay exceed the allowance by 284 B.
+
+        """,
+    }
   })
 }
 
