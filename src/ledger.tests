@@ -1,33 +1,6 @@
-import ./history { Tracer }
-import ./plan
-import ./ranking { Reason, Rules }
-import ./samples { at_minute, draft, save_at }
-
-const piece = Piece { before: "", after: "", is_dated: false }
-const usual = Rules { pause: 30m, large_deletion: 20, gradual_deletion: 20, keep_last: 1 }
-
-// The saves of one piece by minute, and their ledger.
-data Shelf { saves: Map<Int, Text> = Map(), ledger: Ledger = Ledger {} }
-
-// Returns the survivors' reasons.
-fn Shelf.thin(edit self, allowance: Int) -> Map<Int, Reason> {
-  var tracer = Tracer.new(@ledger.trail_of(piece))
-  for minute in @saves.keys().sorted() {
-    tracer.add(save_at(minute, @saves[minute]), @saves[minute])
-  }
-
-  var recalled = @ledger.recall(tracer.history, tracer.walk.trail)
-  var course = @ledger.course_of(piece)
-  _ = course.follow(edit recalled)
-  decided = plan.decide([recalled], usual, at_minute(1_000_000), allowance)
-  doomed = Set.of(decided.doomed.map(ranked => ranked.save.name))
-  @ledger.record(piece, recalled, tracer.walk.trail, doomed)
-  @ledger.courses[piece] = course.with_marks_for(recalled.states, doomed)
-  @ledger.forget(doomed)
-  @ledger = decode(@ledger.encode()) else panic("a ledger reads back")
-  @saves.retain((minute, _) => not doomed.has("{minute}"))
-  Map.of(decided.kept, ranked => (ranked.save.order.major, ranked.reason))
-}
+import ./ranking { Reason }
+import ./samples { draft }
+import ./shelf { Shelf }
 
 fn shelf_of(saves: [(Int, Text)]) -> Shelf { Shelf { saves: Map.of_pairs(saves) } }
 

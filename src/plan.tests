@@ -1,6 +1,4 @@
-import ./samples { at_minute, draft, history_of }
-
-const usual = Rules { pause: 30m, large_deletion: 20, gradual_deletion: 20, keep_last: 1 }
+import ./samples { at_minute, draft, history_of, usual }
 
 fn survivors(pieces: [List<(Int, Text)>], allowance: Int) -> List<Int> {
   plan = decide(pieces.map(saves => history_of(saves)), usual, at_minute(10_000), allowance)

@@ -1,7 +1,5 @@
 import ./course { Course }
-import ./samples { at_minute, draft, history_of }
-
-const usual = Rules { pause: 30m, large_deletion: 20, gradual_deletion: 20, keep_last: 1 }
+import ./samples { at_minute, draft, history_of, usual }
 
 fn reasons_in(history: History, keep_last: Int = 1) -> List<Reason> {
   rank(history, Rules { ..usual, keep_last }, at_minute(10_000))

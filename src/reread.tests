@@ -1,43 +1,15 @@
-import ./history { History, Save, Tracer }
-import ./plan
-import ./ranking { Reason, Rules }
-import ./samples { at_minute, save_at }
+import ./ranking { Reason }
+import ./samples { at_minute }
+import ./shelf { Shelf }
 
-const usual = Rules { pause: 30m, large_deletion: 20, gradual_deletion: 20, keep_last: 1 }
-
-// Saves by name, with the minute of each, and their ledger.
-data Shelf { saves: Map<Text, (Int, Text)> = Map(), ledger: Ledger = Ledger {} }
-
-// Thins each piece down to the saves that always stay, and returns their reasons.
-fn Shelf.thin(edit self, read: fn(Str) -> Stamp?) -> Map<Text, Reason> {
-  stamped = @saves.keys().sorted().filter_map(name => (name, try read(name)))
-  var reasons = Map<Text, Reason>()
-  for piece, files in stamped.sorted_by(file => file.1.order).group_by(file => file.1.piece) {
-    var tracer = Tracer.new(@ledger.trail_of(piece))
-    for (name, stamp) in files {
-      (minute, text) = @saves[name]
-      tracer.add(Save { ..save_at(minute, text), name, order: stamp.order }, text)
-    }
-
-    var recalled = @ledger.recall(tracer.history, tracer.walk.trail)
-    recalled.former_states = @ledger.former_states_in(recalled.states)
-    var course = @ledger.course_of(piece)
-    _ = course.follow(edit recalled)
-    decided = plan.decide([recalled], usual, at_minute(1_000_000), 0)
-    doomed = Set.of(decided.doomed.map(ranked => ranked.save.name))
-    @ledger.record(piece, recalled, tracer.walk.trail, doomed)
-    @ledger.courses[piece] = course.with_marks_for(recalled.states, doomed)
-    @ledger.forget(doomed)
-    @saves.retain((name, _) => not doomed.has(name))
-    for ranked in decided.kept { reasons[ranked.save.name] = ranked.reason }
-  }
-
-  reasons
+// These two leave only the saves that always stay, and return their reasons.
+fn Shelf.thin_as_before(edit self) -> Map<Int, Reason> {
+  @thin_reading(name => former_names.parse(name), 0)
 }
 
-fn Shelf.thin_as_before(edit self) -> Map<Text, Reason> { @thin(name => former_names.parse(name)) }
-
-fn Shelf.thin_as_now(edit self) -> Map<Text, Reason> { @thin(name => names.parse(name, false)) }
+fn Shelf.thin_as_now(edit self) -> Map<Int, Reason> {
+  @thin_reading(name => names.parse(name, false), 0)
+}
 
 // Names that were misread. The two of a kind were one piece and are now two, or the other way
 // round.
@@ -51,7 +23,8 @@ table Form     | first: Str              | second: Str {
 
 fn Shelf.save(edit self, title: Str, minute: Int, text: Str) {
   stamp = "{at_minute(minute)}"[..16].replace(":", "-")
-  @saves[title.replace("*", stamp)] = (minute, text)
+  @names[minute] = title.replace("*", stamp)
+  @saves[minute] = text
 }
 
 fn is_for_good(reason: Reason) -> Bool {
@@ -76,7 +49,7 @@ test "however names were misread, each save that the ledger protected goes on st
   protected = shelf.thin_as_before().filter((_, reason) => is_for_good(reason))
   shelf.ledger = move_pieces(shelf.ledger)
   for _ in 0..2 { _ = shelf.thin_as_now() }
-  for name, _ in protected { expect shelf.saves.has(name) }
+  for minute, _ in protected { expect shelf.saves.has(minute) }
 }
 
 test "a piece that was only misnamed is thinned as if it had always been read rightly" (

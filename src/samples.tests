@@ -2,6 +2,10 @@
 import ./history { Contents, History, Save, Tracer }
 import ./lines
 import ./names { Order }
+import ./ranking { Rules }
+
+// The rules of a run that is given no options.
+pub const usual = Rules { pause: 30m, large_deletion: 20, gradual_deletion: 20, keep_last: 1 }
 
 // Returns a draft with the lines numbered from `first` up to, but not including, `end`. Each is
 // `word` and its number, or just the number if `word` is empty. Some lines of a hem may follow.

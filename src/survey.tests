@@ -4,6 +4,15 @@ import system { FakeDisk, FileTime }
 
 with Fs, Disk, FileInfo, FileControl = FakeDisk.new()
 
+// Surveys a piece whose saves are given with their texts, and not read from a folder.
+pub fn of_texts(known: Ledger, piece: Piece, saves: [(Save, Text)]) -> Survey {
+  sorted = saves.sorted_by(((save, _)) => (save.order, save.name[..]))
+  var tracer = Tracer.new(known.trail_of(piece))
+  for (save, text) in sorted { tracer.add(save, text) }
+  traced = Traced { tracer, unreadable: Map(), first_unread: none }
+  Survey.new(known, piece, sorted.map(((save, _)) => save.name), Map(), traced)
+}
+
 fn put(name: Str, contents: [u8]) {
   io.make_folders("saves")
   io.save("saves/{name}", contents)
