@@ -1,4 +1,4 @@
-import ./samples { at_minute, draft, history_of }
+import ./samples { at_minute, draft, history_of, save_at }
 
 fn endings(saves: [(Int, Text)]) -> List<Ending?> {
   history_of(saves).states.map(state => state.facts.ending)
@@ -37,7 +37,10 @@ test "real saves are compared across an empty one" {
 }
 
 test "a clock that was set back makes no pause" {
-  expect endings([(60, "a"), (5, "b")])[0]?.pause == 0s
+  var tracer = Tracer.new()
+  tracer.add(save_at(60, "a"), "a")
+  tracer.add(Save { ..save_at(65, "b"), taken: at_minute(5) }, "b")
+  expect tracer.history.states[0].facts.ending?.pause == 0s
 }
 
 test "the last state before a return is abandoned" {
