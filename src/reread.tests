@@ -21,8 +21,9 @@ table Form     | first: Str              | second: Str {
   two_marks    | "cape_*-00.139Z.txt"    | "cape_*-00-412Z.txt"
 }
 
+// The year matters: 2027 could be misread as 20:27, but 1970 is no time of day.
 fn Shelf.save(edit self, title: Str, minute: Int, text: Str) {
-  stamp = "{at_minute(minute)}"[..16].replace(":", "-")
+  stamp = "{at_minute(minute)}"[..16].replace("1970", "2027").replace(":", "-")
   @names[minute] = title.replace("*", stamp)
   @saves[minute] = text
 }
