@@ -7,9 +7,8 @@ import ./course { Course }
 import ./history { Amounts, Ending, Facts, History, Save, Start, State, Tracer }
 import ./lines { Digest }
 import ./names { Piece }
-import ./regroup
-import ./reread
 import ./returns { Trail }
+import ./upgrades/ledger_v2 { LedgerV2 }
 
 pub data Note {
   digest: Digest,
@@ -30,33 +29,15 @@ pub data Ledger {
   former_states: Map<(Text, Digest), FormerState> = Map(),
 }
 
+// The older versions are in upgrades/.
 Ledger is Bytes {
   is_saved = true
   version = 3
 
   fn upgrade(take old: LedgerV2) -> Ledger {
-    reread.move_pieces(Ledger { notes: old.notes, trails: old.trails, courses: old.courses })
+    ledger_v2.move_pieces(Ledger { notes: old.notes, trails: old.trails, courses: old.courses })
   }
 }
-
-data LedgerV2 {
-  notes: Map<Text, Note> = Map(),
-  trails: Map<Piece, Trail> = Map(),
-  courses: Map<Piece, Course> = Map(),
-}
-
-LedgerV2 is Bytes {
-  version = 2
-
-  fn upgrade(take old: LedgerV1) -> LedgerV2 {
-    joined = regroup.join_pieces(Ledger { notes: old.notes, trails: old.trails })
-    LedgerV2 { notes: joined.notes, trails: joined.trails }
-  }
-}
-
-data LedgerV1 { notes: Map<Text, Note> = Map(), trails: Map<Piece, Trail> = Map() }
-
-LedgerV1 is Bytes
 
 // The checksum matters, because one flipped bit could take away a save's protection.
 pub fn Ledger.encode(self) -> List<u8> {

@@ -1,12 +1,29 @@
-// Brings a ledger up to date from when names were read by the rules in former_names. What it has
-// under a piece that was misread moves to the pieces that those saves now belong to. Its notes go
-// by name, so they protect the same saves as before.
-import ./course { Course, Mark }
+// Version 2 of the ledger, and its upgrade to version 3. It read names by the rules in
+// former_names. What it has under a piece that was misread moves to the pieces that those saves now
+// belong to. Its notes go by name, so they protect the same saves as before.
+import bytes { Bytes }
+import ../course { Course, Mark }
+import ../ledger { FormerState, Ledger, Note }
+import ../lines { Digest }
+import ../names { Order, Piece, Stamp }
+import ../returns { Trail }
 import ./former_names
-import ./ledger { FormerState, Ledger }
-import ./lines { Digest }
-import ./names { Order, Piece, Stamp }
-import ./returns { Trail }
+import ./ledger_v1 { LedgerV1 }
+
+pub data LedgerV2 {
+  notes: Map<Text, Note> = Map(),
+  trails: Map<Piece, Trail> = Map(),
+  courses: Map<Piece, Course> = Map(),
+}
+
+pub LedgerV2 is Bytes {
+  version = 2
+
+  fn upgrade(take old: LedgerV1) -> LedgerV2 {
+    joined = ledger_v1.join_pieces(Ledger { notes: old.notes, trails: old.trails })
+    LedgerV2 { notes: joined.notes, trails: joined.trails }
+  }
+}
 
 // A save that the ledger has a name for, and how that was and is read.
 data Named { name: Text, digest: Digest, former: Stamp, stamp: Stamp }

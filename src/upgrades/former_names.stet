@@ -2,7 +2,7 @@
 // ledger's pieces and orders only make sense by these rules, so they must never change.
 import scan
 import time
-import ./names { Order, Piece, Stamp }
+import ../names { Order, Piece, Stamp }
 
 const digits = ascii_set("0123456789")
 const separators = ascii_set("-_.: ")

@@ -1,9 +1,14 @@
-// Brings a ledger up to date from when a stamp's milliseconds, or a counter beside its date, were
-// taken for part of the piece's name. That split one piece into many.
+// Version 1 of the ledger, and its upgrade to version 2. It took a stamp's milliseconds, or a
+// counter beside its date, for part of the piece's name. That split one piece into many.
+import bytes { Bytes }
+import ../ledger { Ledger, Note }
+import ../names { Piece, Stamp }
+import ../returns { Trail }
 import ./former_names
-import ./ledger { Ledger }
-import ./names { Piece, Stamp }
-import ./returns { Trail }
+
+pub data LedgerV1 { notes: Map<Text, Note> = Map(), trails: Map<Piece, Trail> = Map() }
+
+pub LedgerV1 is Bytes
 
 pub fn join_pieces(take split: Ledger) -> Ledger {
   claim never panics

@@ -1,6 +1,6 @@
-import ./ranking { Reason }
-import ./samples { at_minute }
-import ./shelf { Shelf }
+import ../ranking { Reason }
+import ../samples { at_minute }
+import ../shelf { Shelf }
 
 // These two leave only the saves that always stay, and return their reasons.
 fn Shelf.thin_as_before(edit self) -> Map<Int, Reason> {
