@@ -66,7 +66,7 @@ pub data History {
   is_out_of_order: Bool = false,  // the real saves' numbers disagree with their times
 
   // By name, the repeats that were states of their own while their piece was misread.
-  former_states: Map<Text, State> = Map(),
+  misread_states: Map<Text, State> = Map(),
 }
 
 pub spec fn History.real_saves(self) -> [Save] {

@@ -14,11 +14,14 @@ pub data Note {
   digest: Digest,
   facts: Facts,
   next_kept: Text?,  // the name of the piece's next real save that was meant to stay
-  had_other_neighbors: Bool = false,  // its piece was split then, so only its ending still counts
+
+  // Set by an upgrade, if this was noted while one piece was taken for several, or several for one.
+  // The save may have been compared with the wrong neighbors, so only its ending still counts.
+  had_other_neighbors: Bool = false,
 }
 
 // What was known of the last save of a state, when its piece turned out to have been misread.
-pub data FormerState { facts: Facts, depths: Amounts }
+pub data MisreadState { facts: Facts, depths: Amounts }
 
 // A note stays until its save is thinned out, since a save that's missing or unreadable may be
 // back.
@@ -26,13 +29,14 @@ pub data Ledger {
   notes: Map<Text, Note> = Map(),
   trails: Map<Piece, Trail> = Map(),
   courses: Map<Piece, Course> = Map(),
-  former_states: Map<(Text, Digest), FormerState> = Map(),
+  misread_states: Map<(Text, Digest), MisreadState> = Map(),  // only an upgrade adds to these
 }
 
 // The older versions are in upgrades/.
 Ledger is Bytes {
   is_saved = true
   version = 3
+  misread_states as "former_states"  // the name that saved ledgers have for it
 
   fn upgrade(take old: LedgerV2) -> Ledger {
     ledger_v2.move_pieces(Ledger { notes: old.notes, trails: old.trails, courses: old.courses })
@@ -59,11 +63,12 @@ pub fn Ledger.trail_of(self, piece: Piece) -> Trail { @trails.get(piece) else Tr
 pub fn Ledger.course_of(self, piece: Piece) -> Course { @courses.get(piece) else Course {} }
 
 // In its true piece, a save that was protected may be followed by another with the same contents.
-pub fn Ledger.former_states_in(self, states: [State]) -> Map<Text, State> {
+// Returns what was known of such repeats, by name.
+pub fn Ledger.misread_states_in(self, states: [State]) -> Map<Text, State> {
   var found = Map<Text, State>()
   for state in states {
     for save in state.repeats {
-      FormerState { facts, depths } = @former_states.get((save.name, save.digest)) else continue
+      MisreadState { facts, depths } = @misread_states.get((save.name, save.digest)) else continue
       found[save.name] = State {
         save,
         repeats: [],

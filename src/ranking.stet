@@ -201,7 +201,7 @@ spec fn state_must_stay(states: [State], at: Int, rules: Rules) -> Bool {
 
 // Whether a repeat stays for what the ledger knew of it while its piece was misread.
 spec fn repeat_must_stay(save: Save, history: History, rules: Rules) -> Bool {
-  history.former_states.get(save.name) is some(state)
+  history.misread_states.get(save.name) is some(state)
     and (has_kept_ending(state, rules) or is_kept_start(state, rules))
 }
 
@@ -250,7 +250,7 @@ fn rank_repeat(save: Save, history: History, rules: Rules) -> Ranked {
   claim result.save == save and not result.is_empty()
   claim result.is_protected() == repeat_must_stay(save, history, rules)
 
-  state = history.former_states.get(save.name) else return Ranked { save, reason: :repeat }
+  state = history.misread_states.get(save.name) else return Ranked { save, reason: :repeat }
   ranked = Ranked { save, reason: reason_from(state, rules) }
   if ranked.is_protected() { return ranked }
   Ranked { save, reason: reason_from_start(state, rules) else :repeat }

@@ -10,27 +10,27 @@ import ./returns { Moves, Trail }
 type Writing = (Digest, Moment)
 
 // The noted names, by the writing that began their state.
-pub type FormerNames { by_writing: Map<Writing, List<Text>> }
+pub type NotedNames { by_writing: Map<Writing, List<Text>> }
 
-pub fn FormerNames.new(known: Ledger) -> FormerNames {
+pub fn NotedNames.new(known: Ledger) -> NotedNames {
   var by_writing = Map<Writing, List<Text>>()
   for name, note in known.notes {
     by_writing.get_or_insert((note.digest, note.facts.since), []).push(name)
   }
 
-  FormerNames { by_writing }
+  NotedNames { by_writing }
 }
 
-pub fn FormerNames.moves_in(self, piece: Piece, history: History, trail: Trail) -> Moves {
+pub fn NotedNames.moves_in(self, piece: Piece, history: History, trail: Trail) -> Moves {
   var moves: Moves = Map()
   if not piece.is_numbered() { return moves }
 
   footprints = Set.of(trail.footprints.map(footprint => (footprint.order, footprint.digest)))
   saves = history.states.flat_map(state => state.saves())
   for (digest, written), copies in saves.group_by(save => (save.digest, save.written)) {
-    former = @by_writing.get((digest, written)) else continue
+    noted = @by_writing.get((digest, written)) else continue
     current = Set.of(copies.map(save => save.name))
-    for name in former {
+    for name in noted {
       if current.has(name) { continue }
       stamp = names.parse(name, true) else continue
       if stamp.piece == piece and footprints.has((stamp.order, digest)) {

@@ -8,7 +8,7 @@ import ./history { Contents, History, Save, Tracer }
 import ./ledger { Ledger }
 import ./lines
 import ./names { Order, Piece, Stamp }
-import ./renumbering { FormerNames }
+import ./renumbering { NotedNames }
 import ./returns { Moves, Trail }
 
 // Why a save can't be judged. Such a save is in no history, so no plan can delete it.
@@ -212,8 +212,8 @@ fn Survey.new(
   Traced { tracer, unreadable, first_unread } = take traced
   recalled = known.recall(tracer.history, tracer.walk.trail)
   is_out_of_order = piece.is_numbered() and recalled.has_late_save()
-  former_states = known.former_states_in(recalled.states)
-  var history = History { ..recalled, first_unread, is_out_of_order, former_states }
+  misread_states = known.misread_states_in(recalled.states)
+  var history = History { ..recalled, first_unread, is_out_of_order, misread_states }
   var course = known.course_of(piece)
   lineup = course.follow(edit history)
   proof known.recall_is_faithful(history.states, (old traced).tracer)
@@ -309,7 +309,7 @@ pub fn of(folder: io.Folder, known: Ledger, is_numbered: Bool) -> List<Survey> {
   }
 
   pieces = list_pieces(folder, is_numbered).entry_list()
-  former = FormerNames(known)
+  noted = NotedNames(known)
   var surveys = List<Survey>()
   for at, entry in pieces {
     invariant surveys.size == at and every done in 0..at { surveys[done].piece == pieces[done].key }
@@ -321,7 +321,7 @@ pub fn of(folder: io.Folder, known: Ledger, is_numbered: Bool) -> List<Survey> {
     // Only reading the saves shows which were renumbered, so such a piece is traced twice.
     files = entry.value.sorted_by(file => file.1.order)
     var found = survey_piece(folder, known, entry.key, files, Map())
-    moves = former.moves_in(entry.key, found.history, found.trail)
+    moves = noted.moves_in(entry.key, found.history, found.trail)
     if not moves.is_empty() { found = survey_piece(folder, known, entry.key, files, moves) }
     surveys.push(found)
   }

@@ -3,7 +3,7 @@
 // belong to. Its notes go by name, so they protect the same saves as before.
 import bytes { Bytes }
 import ../course { Course, Mark }
-import ../ledger { FormerState, Ledger, Note }
+import ../ledger { Ledger, MisreadState, Note }
 import ../lines { Digest }
 import ../names { Order, Piece, Stamp }
 import ../returns { Trail }
@@ -80,7 +80,7 @@ pub fn move_pieces(take known: Ledger) -> Ledger {
       // A repeat has its state's note too, but only the last save of a state was protected by it.
       if saves.get(at + 1)?.digest != save.digest {
         depths = course.depths_of(save.name, save.digest)
-        moved.former_states[(save.name, note.digest)] = FormerState { facts: note.facts, depths }
+        moved.misread_states[(save.name, note.digest)] = MisreadState { facts: note.facts, depths }
       }
     }
   }
