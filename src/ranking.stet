@@ -1,5 +1,6 @@
-// Gives each save of a piece the reason that it's worth keeping, and ranks the reasons.
-import ./history { History, Save, State, bytes_in }
+// Gives each save of a piece the reason that it's worth keeping, and ranks the reasons. Where
+// several apply to a real save, `reason_for` says which wins.
+import ./history { Facts, History, Save, State, bytes_in }
 import ./names { Order }
 
 pub data Rules {
@@ -13,7 +14,7 @@ pub type Reason =
   | newest
   | newest_but_empty
   | last_written
-  | undecided
+  | awaits_unread
   | out_of_order
   | abandoned(lost: Size)
   | before_large_deletion(lost: Size, line_count: Size)
@@ -40,7 +41,7 @@ pub table tier_of(reason: Reason) -> Tier {
   :before_large_drop(_, _)                      => :protected
   :before_gradual_deletion(_, _)                => :protected
   :before_gradual_drop(_, _) or :shrinking      => :protected
-  :undecided or :out_of_order or :recent(_)     => :protected
+  :awaits_unread or :out_of_order or :recent(_) => :protected
 }
 
 pub data Ranked { save: Save, reason: Reason }
@@ -91,10 +92,10 @@ fn is_large_drop(bytes_lost: Size, text_size: Size) -> Bool {
   bytes_lost >= 1000 and 4 * bytes_lost >= text_size
 }
 
-// The reasons that come from what happened to the lines.
-fn reason_from(state: State, rules: Rules) -> Reason {
+// The reason to keep a state for what happened in the step to the next, if there is one.
+fn reason_from_ending(state: State, rules: Rules) -> Reason? {
   facts = state.facts
-  ending = facts.ending else return :progress(facts.change.total())
+  ending = try facts.ending
   if ending.is_abandoned { return :abandoned(ending.lost) }
   if is_large_deletion(ending.lost, facts.line_count, rules.large_deletion) {
     return :before_large_deletion(ending.lost, facts.line_count)
@@ -104,8 +105,7 @@ fn reason_from(state: State, rules: Rules) -> Reason {
     return :before_large_drop(bytes_lost, state.text_size)
   }
 
-  if ending.pause >= rules.pause { return :session_end(ending.pause) }
-  :progress(facts.change.total() + ending.lost)
+  none
 }
 
 // The reason to keep a state for the declines that it starts, if there is one.
@@ -122,9 +122,11 @@ fn reason_from_start(state: State, rules: Rules) -> Reason? {
   if state.start.is_going_on { :shrinking } else { none }
 }
 
-// These reasons give way to any other that always keeps a save.
-fn gives_way(reason: Reason) -> Bool {
-  reason is :before_gradual_deletion(_, _) | :before_gradual_drop(_, _) | :shrinking | :recent(_)
+// The reason of a state that needn't stay.
+fn ordinary_reason(facts: Facts, rules: Rules) -> Reason {
+  ending = facts.ending else return :progress(facts.change.total())
+  if ending.pause >= rules.pause { return :session_end(ending.pause) }
+  :progress(facts.change.total() + ending.lost)
 }
 
 // When a save was written. Many can share one time, and then their names decide.
@@ -156,16 +158,16 @@ spec fn is_written_last(save: Save, saves: [Save], now: Moment) -> Bool {
 
 // A save that can't be read yet may show that the one before it was abandoned or preceded a large
 // deletion, and any later step may be a return to it. Returns the order from which that's in doubt.
-fn first_undecided(saves: [Save], first_unread: Order?) -> Order? {
+fn first_awaiting(saves: [Save], first_unread: Order?) -> Order? {
   claim every save in saves {
-    (result is some(order) and order <= save.order) == is_undecided(save, saves, first_unread)
+    (result is some(order) and order <= save.order) == awaits_unread(save, saves, first_unread)
   }
 
   unread = try first_unread
   saves.filter(save => save.order < unread).map(save => save.order).max() else unread
 }
 
-spec fn is_undecided(save: Save, saves: [Save], first_unread: Order?) -> Bool {
+spec fn awaits_unread(save: Save, saves: [Save], first_unread: Order?) -> Bool {
   first_unread is some(unread) and not any next in saves { save.order < next.order < unread }
 }
 
@@ -208,7 +210,7 @@ spec fn repeat_must_stay(save: Save, history: History, rules: Rules) -> Bool {
 spec fn real_must_stay(save: Save, history: History, rules: Rules, now: Moment) -> Bool {
   history.is_out_of_order
     or is_written_last(save, history.real_saves(), now)
-    or is_undecided(save, history.real_saves(), history.first_unread)
+    or awaits_unread(save, history.real_saves(), history.first_unread)
     or (history.states.flat_map(state => state.repeats).has(save)
       and repeat_must_stay(save, history, rules))
     or any at, state in history.states {
@@ -227,37 +229,49 @@ pub spec fn must_stay(save: Save, history: History, rules: Rules, now: Moment) -
     or (history.empties.has(save) and empty_must_stay(save, history, now))
 }
 
-fn rank_states(states: [State], rules: Rules) -> List<Ranked> {
-  claim result.size == states.size
-  claim every at, ranked in result {
-    ranked.save == states[at].save
-      and not ranked.is_empty()
-      and ranked.is_protected() == state_must_stay(states, at, rules)
+// Where a real save stands in its piece's history.
+data Standing {
+  state_at: Size?,  // the position of the state that it's the last save of, or none for a repeat
+  is_written_last: Bool,
+  awaits_unread: Bool,
+}
+
+// Returns a real save's reason. Of those that apply, the first one here wins.
+fn reason_for(save: Save, standing: Standing, history: History, rules: Rules) -> Reason {
+  proved require if standing.state_at is some(at) { at < history.states.size }
+  claim result is not :empty | :newest_but_empty
+  claim (tier_of(result) is :protected)
+    == (history.is_out_of_order
+      or standing.is_written_last
+      or standing.awaits_unread
+      or if standing.state_at is some(at) {
+        state_must_stay(history.states, at, rules)
+      } else {
+        repeat_must_stay(save, history, rules)
+      })
+
+  // A repeat only has a state of its own if it had one while its piece was misread.
+  state = if standing.state_at is some(at) {
+    history.states.get(at)
+  } else {
+    history.misread_states.get(save.name)
   }
 
-  List.filled_by(states.size, at => {
-    state = states[at]
-    reason: Reason = if at == states.size - 1 { :newest } else { reason_from(state, rules) }
-    ranked = Ranked { save: state.save, reason }
-    if ranked.is_protected() { return ranked }
-    if reason_from_start(state, rules) is some(start) { return Ranked { ..ranked, reason: start } }
-    if states.size - at > rules.keep_last { return ranked }
-    Ranked { ..ranked, reason: :recent(rules.keep_last) }
-  })
+  if history.is_out_of_order { return :out_of_order }
+  if standing.state_at == history.states.size - 1 { return :newest }
+  if state is some(own) and reason_from_ending(own, rules) is some(reason) { return reason }
+
+  // This very save stays, and not a repeat of it with an earlier time, which the next run would
+  // have no reason to keep.
+  if standing.is_written_last { return :last_written }
+  if standing.awaits_unread { return :awaits_unread }
+  if state is some(own) and reason_from_start(own, rules) is some(reason) { return reason }
+
+  at = standing.state_at else return :repeat
+  if history.states.size - at <= rules.keep_last { return :recent(rules.keep_last) }
+  ordinary_reason(history.states[at].facts, rules)
 }
 
-fn rank_repeat(save: Save, history: History, rules: Rules) -> Ranked {
-  claim result.save == save and not result.is_empty()
-  claim result.is_protected() == repeat_must_stay(save, history, rules)
-
-  state = history.misread_states.get(save.name) else return Ranked { save, reason: :repeat }
-  ranked = Ranked { save, reason: reason_from(state, rules) }
-  if ranked.is_protected() { return ranked }
-  Ranked { save, reason: reason_from_start(state, rules) else :repeat }
-}
-
-// It's the very save that was written last that stays, and not a repeat of it with an earlier time,
-// which the next run would have no reason to keep.
 fn rank_real(history: History, rules: Rules, now: Moment) -> List<Ranked> {
   claim result.map(ranked => ranked.save) == history.real_saves()
   claim every ranked in result {
@@ -269,26 +283,20 @@ fn rank_real(history: History, rules: Rules, now: Moment) -> List<Ranked> {
     if real_must_stay(save, history, rules, now) { is_protected_in(result, save) }
   }
 
-  repeats = history.states.flat_map(state => state.repeats)
-  by_lines =
-    rank_states(history.states, rules) + repeats.map(save => rank_repeat(save, history, rules))
-
-  saves = by_lines.map(ranked => ranked.save)
+  // The last save of each state comes first, at its state's position, and then the repeats.
+  states = history.states
+  saves = states.map(state => state.save) + states.flat_map(state => state.repeats)
   last = LastWritings.of(saves, now)
-  undecided = first_undecided(saves, history.first_unread)
-  by_lines.map(ranked => Ranked {
-    save: ranked.save,
-    reason: if history.is_out_of_order {
-      :out_of_order
-    } else if ranked.is_protected() and not gives_way(ranked.reason) {
-      ranked.reason
-    } else if last.has(ranked.save) {
-      :last_written
-    } else if undecided is some(order) and order <= ranked.save.order {
-      :undecided
-    } else {
-      ranked.reason
-    },
+  awaiting = first_awaiting(saves, history.first_unread)
+  List.filled_by(saves.size, at => {
+    save = saves[at]
+    standing = Standing {
+      state_at: if at < states.size { at } else { none },
+      is_written_last: last.has(save),
+      awaits_unread: awaiting is some(order) and order <= save.order,
+    }
+
+    Ranked { save, reason: reason_for(save, standing, history, rules) }
   })
 }
 

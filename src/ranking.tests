@@ -100,7 +100,7 @@ test "of saves that were all written at once, only the newest stays" {
 test "from the last real save before one that can't be read yet, they all stay" {
   history = history_of([(0, "a"), (5, "b"), (10, "b"), (15, ""), (25, "c"), (30, "c"), (35, "d")])
   expect reasons_in(History { ..history, first_unread: Order { major: 20 } })
-    == [:progress(2), :repeat, :undecided, :empty, :undecided, :undecided, :newest]
+    == [:progress(2), :repeat, :awaits_unread, :empty, :awaits_unread, :awaits_unread, :newest]
   expect reasons_in(History { ..history, first_unread: Order { major: 40 } }) == reasons_in(history)
 }
 
@@ -176,7 +176,7 @@ test "one of the last saves that always stays for another reason is labeled with
   history.states[2].save.written = at_minute(60)
   history.first_unread = Order { major: 20 }
   expect reasons_in(history, keep_last: 4)
-    == [:progress(2), :recent(4), :last_written, :undecided, :newest]
+    == [:progress(2), :recent(4), :last_written, :awaits_unread, :newest]
 
   history.is_out_of_order = true
   expect reasons_in(history, keep_last: 4).all(reason => reason is :out_of_order)

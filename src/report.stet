@@ -27,7 +27,7 @@ fn label(reason: Reason) -> Text {
     :newest => "newest readable save"
     :newest_but_empty => "newest save, but empty"
     :last_written => "most recently written, though its name isn't the newest"
-    :undecided => "undecided: it depends on a save that can't be read yet"
+    :awaits_unread => "undecided: it depends on a save that can't be read yet"
     :out_of_order => "undecided: the numbers are out of order"
     :abandoned(0) => "abandoned direction: the work then went back to an earlier state"
     :abandoned(lost) => "abandoned direction: {lines_text(lost)} then given up"
