@@ -105,9 +105,9 @@ fn planning_time() -> Moment {
 // Whether the plan was made from the folder and its ledger, as the options say.
 spec fn is_plan_for(options: Options, decided: Plan) -> Bool {
   last sweep.load_ledger returned loaded
-    and last survey.of(_, known, is_numbered) returned surveys
+    and last survey.of(_, known, allows_bare_number) returned surveys
     and identical(known, loaded)
-    and is_numbered == options.numbered
+    and allows_bare_number == options.numbered
     and last planning_time returned now
     and last plan.decide(histories, rules, at, allowance) returned made
     and histories == surveys.map(found => found.history)

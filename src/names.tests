@@ -1,6 +1,8 @@
 import time
 
-fn title(name: Str, is_numbered: Bool = false) -> Text? { parse(name, is_numbered)?.piece.title() }
+fn title(name: Str, allows_bare_number: Bool = false) -> Text? {
+  parse(name, allows_bare_number)?.piece.title()
+}
 
 fn date_in(name: Str) -> Text? { time.format(try parse(name, false)?.dated) }
 
@@ -64,7 +66,7 @@ fn has_time(text: Str) -> Bool {
 
 test "a stamp is cut out of any name without harm to the rest" (before: Text, after: Text) {
   name = "{before}é2027-01-08_14-05é{after}"
-  if [before, after].any(rest => has_time(rest) or has_backward_date(rest)) {
+  if [before, after].any(rest => has_time(rest) or has_backward_date(rest, number_starts(rest))) {
     expect parse(name, true) is none
     return
   }
@@ -88,9 +90,9 @@ test "names that differ only in their date and counter are one piece, in that or
 ) {
   form =
     each("cape_*.autosave#", "panel-2.Autosave-#_*.txt", "autosave#.autosave *", "* 3 autosave #")
-  is_numbered = each(false, true)
-  first = parse(a.name(form), is_numbered) else panic("it has a stamp")
-  second = parse(b.name(form), is_numbered) else panic("it has a stamp")
+  allows_bare_number = each(false, true)
+  first = parse(a.name(form), allows_bare_number) else panic("it has a stamp")
+  second = parse(b.name(form), allows_bare_number) else panic("it has a stamp")
   expect first.piece == second.piece and first.piece.title() == form
   expect (first.order < second.order) == ((a.day, a.minute, a.number) < (b.day, b.minute, b.number))
 }
@@ -234,11 +236,15 @@ test "a stamp's milliseconds never end up in its piece's name" (
   expect stamp?.dated == whole.moment().map(moment => moment + Duration.from_ms(millisecond))
 }
 
-test "no time with AM or PM makes a save" (taken: Taken, gap: Separator?, is_numbered: Bool) {
+test "no time with AM or PM makes a save" (
+  taken: Taken,
+  gap: Separator?,
+  allows_bare_number: Bool,
+) {
   fraction = if taken.second is none { "" } else { each("", ".137") }
   half = "{gap?.text else ""}{each("AM", "PM", "am", "pm", "Pm")}"
   rest = each("", ".txt", ".autosave3")
-  expect title("cape_{taken.text()}{fraction}{half}{rest}", is_numbered) is none
+  expect title("cape_{taken.text()}{fraction}{half}{rest}", allows_bare_number) is none
 }
 
 test "no date with its year last is taken for a counter" (

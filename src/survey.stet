@@ -248,7 +248,7 @@ fn may_be_file(folder: io.Folder, name: Str) -> Bool {
 }
 
 // Only regular files that are directly in the folder can be saves.
-fn list_pieces(folder: io.Folder, is_numbered: Bool) -> Map<Piece, List<SaveFile>> {
+fn list_pieces(folder: io.Folder, allows_bare_number: Bool) -> Map<Piece, List<SaveFile>> {
   claim if succeeds {
     every name: Text { result.values().sum(files => count_named(files, name)) <= 1 }
   }
@@ -256,7 +256,7 @@ fn list_pieces(folder: io.Folder, is_numbered: Bool) -> Map<Piece, List<SaveFile
   claim if succeeds {
     every piece, files in result {
       every file in files {
-        names.parse(file.0, is_numbered) == file.1 and file.1.piece == piece
+        names.parse(file.0, allows_bare_number) == file.1 and file.1.piece == piece
       }
     }
   }
@@ -271,20 +271,20 @@ fn list_pieces(folder: io.Folder, is_numbered: Bool) -> Map<Piece, List<SaveFile
     }
 
     if file_trees.is_unfinished(name) { continue }
-    stamp = names.parse(name, is_numbered) else continue
+    stamp = names.parse(name, allows_bare_number) else continue
     if may_be_file(folder, name) { pieces.get_or_insert(stamp.piece, []).push((name, stamp)) }
   }
 
   pieces
 }
 
-spec fn is_stamped(save: Save, piece: Piece, is_numbered: Bool) -> Bool {
-  names.parse(save.name, is_numbered) is some(stamp)
+spec fn is_stamped(save: Save, piece: Piece, allows_bare_number: Bool) -> Bool {
+  names.parse(save.name, allows_bare_number) is some(stamp)
     and stamp.piece == piece
     and stamp.order == save.order
 }
 
-pub fn of(folder: io.Folder, known: Ledger, is_numbered: Bool) -> List<Survey> {
+pub fn of(folder: io.Folder, known: Ledger, allows_bare_number: Bool) -> List<Survey> {
   // No save is there twice, in one piece or in two.
   claim if succeeds {
     every name: Text { result.sum(found => found.names.count_of(name)) <= 1 }
@@ -303,12 +303,12 @@ pub fn of(folder: io.Folder, known: Ledger, is_numbered: Bool) -> List<Survey> {
   claim if succeeds {
     every found in result {
       every save in found.history.saves() {
-        was_read(save) and is_stamped(save, found.piece, is_numbered)
+        was_read(save) and is_stamped(save, found.piece, allows_bare_number)
       }
     }
   }
 
-  pieces = list_pieces(folder, is_numbered).entry_list()
+  pieces = list_pieces(folder, allows_bare_number).entry_list()
   noted = NotedNames(known)
   var surveys = List<Survey>()
   for at, entry in pieces {
