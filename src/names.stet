@@ -40,6 +40,9 @@ const separators = ascii_set("-_.: ")
 // Returns none if the name isn't a save's. A bare number is a stamp only on request, because it may
 // as well be what tells two pieces apart.
 pub fn parse(name: Str, allows_bare_number: Bool) -> Stamp? {
+  // The ledger's upgrade calls this, and has to work on any names.
+  claim never panics
+
   starts = number_starts(name)
   dated = starts.filter_map(start => date_stamp(name, start))
   if is_unsafe(name, starts, dated) { return none }
@@ -49,8 +52,14 @@ pub fn parse(name: Str, allows_bare_number: Bool) -> Stamp? {
   number_stamp(name, try starts.last_where(start => is_bare_number(name, start)))
 }
 
+spec fn are_at_digits(name: Str, starts: [Size]) -> Bool {
+  every start in starts { start < name.size and name[start].is_digit() }
+}
+
 // Returns where each run of digits begins.
 fn number_starts(name: Str) -> List<Size> {
+  claim are_at_digits(name, result)
+
   var starts = List<Size>()
   for at, byte in name.bytes {
     if byte.is_digit() and (at == 0 or not name[at - 1].is_digit()) { starts.push(at) }
@@ -62,6 +71,8 @@ fn number_starts(name: Str) -> List<Size> {
 // Whether reading the name could put a save in the wrong piece, or in the wrong order. `dated` has
 // each date and time that was found in it.
 fn is_unsafe(name: Str, starts: [Size], dated: [Stamp]) -> Bool {
+  proved require are_at_digits(name, starts)
+
   // Of two dates and times, either could be the one that tells the pieces apart.
   dated.size > 1
     or has_twelve_hour_time(name, starts, dated.first())
@@ -71,6 +82,8 @@ fn is_unsafe(name: Str, starts: [Size], dated: [Stamp]) -> Bool {
 // Whether AM or PM follows the stamp's time. If no time could be read, that may be because its hour
 // has one digit, as in 2027-01-08_1-05_PM.
 fn has_twelve_hour_time(name: Str, starts: [Size], dated: read Stamp?) -> Bool {
+  proved require are_at_digits(name, starts)
+
   if dated is some(stamp) { return begins_am_or_pm(stamp.piece.after) }
   starts.any(start => {
     var scanner = scan.new(name[start..])
@@ -89,6 +102,8 @@ fn begins_am_or_pm(text: Str) -> Bool {
 
 // Whether "autosave" is followed by a date such as 05-01-2027, with the day or the month first.
 fn has_backward_date(name: Str, starts: [Size]) -> Bool {
+  proved require are_at_digits(name, starts)
+
   starts.any(start => follows_autosave(name[..start]) and backward_date(name[start..]) is not none)
 }
 
