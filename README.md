@@ -89,6 +89,14 @@ They count against the allowance, so other saves go to make room. If that isn't 
 
 **The option isn't remembered, so give it on every run.** Without it, with a lower count, or once newer saves have taken its place, a save is ranked as any other.
 
+## Limits
+- `--keep-last` goes by the times in the names, even after the clock goes back, so it may not keep the saves that were really made last. If the drafting program writes the time into every save, no two are the same, and saves made while you're idle use up the count too.
+- A direction that's undone over several saves keeps the last save before the return, and may lose its fullest one. Cuts with small additions between them may lose their fullest save too, since adding 5 lines ends a decline.
+- Renaming a save doesn't pin it. It may even cost the save its protection, since the ledger knows it by name. To be sure of keeping a save, copy it out of the folder.
+- A plain `cp` gives the saves new times, which can hide that their numbers are out of order. Copy the folder with `cp -a`.
+- Saves that aren't UTF-8 are never thinned. They don't count against the allowance, so the run may still exit with 0.
+- Lines that keep coming and going, as when a layer is switched on and off, make runs slow, and the ledger larger than the figures above.
+
 ## How sure this is
 A *real* save is one that isn't empty.
 
