@@ -98,48 +98,51 @@ They count against the allowance, so other saves go to make room. If that isn't 
 - Lines that keep coming and going, as when a layer is switched on and off, make runs slow, and the ledger larger than the figures above.
 
 ## How sure this is
-A *real* save is one that isn't empty.
+Stet's prover has checked some of the rules for every possible input, and those are called proved here. The rest are only tested, on chosen and generated examples. `stet prove` checks the proofs, and `stet test --scripts` runs the tests.
 
-**The proofs start once the names have been read.** Which files are saves, which piece each belongs to and where it comes in that piece are only tested. If two pieces are taken for one, either may lose its newest save, so check the pieces in a dry run. Below, "newest", "last" and "before" go by the stamps in the names, even where the clock was wrong.
+**The proofs start once the names have been read.** It's only tested which files are saves, which piece each belongs to, and where it comes in that piece. If two pieces are taken for one, either may lose its newest save. Below, "newest", "last" and "before" go by the stamps in the names, even where the clock was wrong.
 
-**Proved,** for the options that a run was given and the saves that it could read:
+### What is proved
+All of this holds for the options that a run was given, and for the saves that it could read.
 
-It never deletes:
-- a piece's newest real save, the save written last, or a newest save that's empty.
-- the last save before a large deletion, by lines or by size, or before a return, exact or near, even a return to a state whose saves are gone. Where saves are missing between two others, and the ledger has already measured the first, it may go by that measurement alone.
-- the real save before one that can't be read yet, or any real save after it.
-- any real save, unless the real saves are too large by themselves. Only a blank save counts as empty.
-- any real save of a numbered piece in which one was written more than 60 seconds after another with a later stamp.
-- the start of a gradual deletion, by lines or by size, or of a decline that's going on, or a save whose depth in the ledger makes it one. Once saves have been deleted, this depends on putting them back in their places, which is only tested.
-- one of a piece's last `--keep-last` real saves. Saves in a row with the same contents count as one, and the last of them stays.
+**The saves that must stay are never deleted.**
+- A piece keeps its newest real save and the save that was written last. If its newest save is empty, it keeps that too.
+- The last save before a large deletion stays, whether that's large in lines or in size. So does the last save before a return, exact or near, even a return to a state whose saves are gone. Where saves are missing between two others, and the ledger has already measured the first, the run may go by that measurement alone.
+- The start of a gradual deletion stays, whether that's in lines or in size, and so does the start of a decline that's going on. So does a save whose depth in the ledger makes it such a start. Once saves have been deleted, this depends on putting them back in their places in the history, which is only tested.
+- A piece keeps as many of its last real saves as `--keep-last` says. Saves in a row with the same contents count as one, and the last of them stays.
+- While a save can't be read yet, the real save before it stays, and so does every real save after it.
+- A numbered piece keeps all its real saves if one of them was written more than 60 seconds after another with a later stamp.
+- No real save is deleted unless the real saves are too large by themselves. Only a blank save counts as empty.
 
-When it deletes:
-- It picks saves from the lowest rank up, in the order that's given above, and stops as soon as the rest fit, or only those that always stay are left. Each one that it picks is deleted, or else has a reason for being left.
-- It deletes only saves that it has read and picked. First it saves the ledger, syncs the real survivors, and reads them and the save itself again to see that they're unchanged.
-- It only judges or deletes a save that was closed when it read it: Linux said so, or else couldn't tell, and the save was last modified over 10 minutes from then.
+**A run deletes carefully, and no more than it has to.**
+- It picks saves from the lowest rank up, in the order that's given above. It stops as soon as the rest fit, or only those that always stay are left. Each save that it picks is deleted, or else has a reason for being left.
+- It deletes only saves that it has read and picked. Before it does, it saves the ledger and makes sure that the real survivors are on the disk. It reads them, and the save itself, again to see that they're unchanged.
+- It only judges or deletes a save that was closed when it read it. That means that Linux said so, or else that Linux couldn't tell, and the save was last modified over 10 minutes from then.
 - It writes only its own two files, and a dry run writes and deletes nothing.
-- Before it deletes anything, it has saved a label for each save that it found. A save only loses its label once its deletion is on the disk, and a run that ends with no error leaves a label for each that's left.
+- Before it deletes anything, it has saved a label for each save that it found. A save only loses its label once its deletion is on the disk, and a run that ends with no error leaves a label for each save that's left.
 - Once it has deleted a save, no disk error keeps it from going on to its report.
 
-For each piece that it found, the ledger that it writes:
-- has the piece's earlier states, and the measurements of each real save that's left. It reads back as it was written, and the next run forgets none of an unchanged save's losses and returns.
-- has the depth of each decline that the run followed, and forgets no earlier one. It also has the lines and text size of each real save that's deleted, other than a repeat.
-- stays as it was instead, if the piece's numbers are out of order.
+**The ledger remembers what a later run needs,** for each piece that this run found.
+- It has the piece's earlier states, and the measurements of each real save that's left. It reads back as it was written, and the next run forgets none of an unchanged save's losses and returns.
+- It has the depth of each decline that the run followed, and forgets no earlier depth. It also has the lines and text size of each real save that's deleted, unless that was the same as the next save.
+- If the piece's numbers are out of order, what the ledger has about it stays as it was instead.
 
-**Only tested:**
-- Telling which saves can't be read, and which of those a later run may be able to read. That includes not taking a save for open when it's known to be closed, or is old enough.
-- Turning a save's text into lines, without the space around them. The proofs start from those lines, and assume that this step returns.
-- Finding pauses, and which of the lower ranks a real save gets, with or without `--keep-last`.
-- That no save is protected without cause: taken for abandoned, say, or for a decline's start, or for out of order, when it isn't.
-- Reading an older version's ledger, and keeping what it protects once names are read differently.
-- Telling which saves have been renumbered.
-- That thinning many times loses no protected save that thinning once would keep, and finds the same gradual deletions. That's compared with a plain model, also with saves that can't be read for a while.
-- That a label gives the right reason and the right numbers. The same goes for the printed report and the exit codes.
-- Kills, power cuts, disk errors, two runs at once, and saves that change during a run.
+### What is only tested
+Besides the reading of names, these rest on tests alone:
+- The program tells which saves can't be read, and which of those a later run may be able to read. It doesn't take a save for open when that's known to be closed, or is old enough.
+- It turns a save's text into lines, without the space around them. The proofs start from those lines, and assume that this step finishes.
+- It finds the pauses, and gives each real save that may be deleted the right rank, with or without `--keep-last`.
+- It protects no save without cause, as it would by wrongly taking one for abandoned, for the start of a decline, or for out of order.
+- It tells which saves have been renumbered.
+- It reads an older version's ledger, and keeps the saves that this protects even where their names are now read differently.
+- Thinning many times loses no protected save that thinning once would keep, and finds the same gradual deletions. The tests compare that with a plain model of the rules, also with saves that can't be read for a while.
+- Each label gives the right reason and the right numbers, and the printed report and the exit code are right too.
+- It copes with kills, power cuts, disk errors, two runs at once, and saves that change during a run.
 
-**Checked at run time:** the ledger's checksum, and that each save is unchanged, as above.
+### What is checked during a run, and what is assumed
+Each run checks the ledger's checksum, and the proofs believe a ledger whose checksum is right. Saves and lines are compared by 64-bit hashes, and the proofs take equal hashes for equal contents.
 
-Saves and lines are compared by 64-bit hashes, and the proofs take equal hashes for equal contents. They also believe a ledger whose checksum is right. Linux can't delete a file on condition that it's unchanged, so a save that's rewritten in the instant between its last check and its deletion is lost. The survivors are checked once, so one that someone else removes after that doesn't stop the deleting.
+A run also checks that each save is unchanged before it deletes it. But Linux can't delete a file on that condition, so a save that's rewritten in the instant between its last check and its deletion is lost. The survivors are checked only once, so if someone else removes one after that, the deleting goes on.
 
 ## What counts as a save
 A save is a file directly in the folder, with one of these stamps in its name. The rest of the name says which piece it is. Other files, links and subfolders are never touched, and don't count against the allowance.
