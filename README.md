@@ -3,7 +3,7 @@
 A program for drafting costume patterns leaves a full copy of the work every few minutes, and those copies pile up. thinsaves thins a folder of them by what changed in them. It sorts the copies into a history for each pattern piece, and deletes the least valuable until the rest fit a size allowance. It keeps the saves that you might want back, such as the one before a large deletion, and labels each survivor with its reason. It runs on Linux.
 
 ## Try it
-From the top of this project, build the program and make a folder with a day's saves of a cape:
+From the top of this project, build the program, which takes a few minutes, and make a folder with a day's saves of a cape:
 
     stet release -o out/thinsaves
 
